@@ -1,0 +1,18 @@
+# Notes
+
+## Open questions
+- **What does "split" mean?** It could be releasing the middle of a range, or making two locks of one.
+  The package does both, as `release` and `split_off`.
+- **Should a thread's own locks block it?** The spec orders requests, and says nothing of who made
+  them. So they do: a thread that asks again for bytes that it holds waits behind itself.
+
+## Rules that must always hold
+1. While I write a byte, nobody else holds it.
+2. I get my ranges as soon as no earlier conflicting request remains, and no later request that
+   conflicts with mine gets in first.
+3. I get all of my ranges together, or none of them.
+4. When I release or downgrade some bytes, exactly those change. Releasing the middle of a range
+   leaves me the two ends.
+5. A release wakes every thread that can now proceed, and no other.
+6. A thread that gives up waiting, fails or panics leaves nothing behind to block the others.
+7. Finding my conflicts stays quick among many thousands of ranges that aren't in my way.
