@@ -1,0 +1,25 @@
+import ./samples { SmallSpan, byte_modes, is_tidy }
+import ./spans { reading, writing }
+
+test "a write inside a read cuts it in two" {
+  footprint = Footprint([writing(4, 6), reading(0, 10)])
+  expect footprint.spans == [reading(0, 4), writing(4, 6), reading(6, 10)]
+}
+
+test "ranges that touch are joined, and empty ones are dropped" {
+  expect Footprint([writing(5, 9), reading(20, 20), writing(0, 5)]).spans == [writing(0, 9)]
+  expect Footprint([]).spans.is_empty()
+}
+
+test "a range can end at the largest offset" {
+  last = Int.max_value()
+  footprint = Footprint([reading(0, last), writing(last - 1, last), writing(last, last)])
+  expect footprint.spans == [reading(0, last - 1), writing(last - 1, last)]
+}
+
+test "each byte gets the strongest mode that was asked for" (small: List<SmallSpan>) {
+  wanted = small.map(SmallSpan.span)
+  footprint = Footprint(wanted)
+  expect byte_modes(footprint.spans) == byte_modes(wanted)
+  expect is_tidy(footprint.spans)
+}

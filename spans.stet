@@ -1,0 +1,28 @@
+// Ranges of bytes, the ways to lock them, and when two locks can't be held together.
+
+pub type Offset = Int where 0 <= it
+
+// The bytes from `start` up to `end`, which isn't included.
+pub data Range { start: Offset, end: Offset } where start <= end
+
+pub type Mode = shared | exclusive
+
+// A range, and how it's locked.
+pub data Span { range: Range, mode: Mode }
+
+pub fn reading(start: Offset, end: Offset) -> Span {
+  require start <= end
+
+  Span { range: Range { start, end }, mode: :shared }
+}
+
+pub fn writing(start: Offset, end: Offset) -> Span {
+  require start <= end
+
+  Span { range: Range { start, end }, mode: :exclusive }
+}
+
+pub fn Range.is_empty(self) -> Bool { @start == @end }
+
+// Whether one holder in each mode can share a byte.
+pub fn Mode.allows(self, other: Mode) -> Bool { self is :shared and other is :shared }
