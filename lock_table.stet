@@ -1,0 +1,130 @@
+// Decides who holds what and who waits. Nothing here waits or wakes a thread.
+//
+// Every request's spans are in the trees, whether it's granted or not. A request counts the earlier
+// ones that conflict with it, and is granted when that count is 0. No request ever grows, so a
+// count never rises from 0, and whatever conflicts with a holder is a later request that waits.
+
+import ./footprint { Footprint }
+import ./interval_tree { IntervalTree, Owner }
+import ./spans { Mode, Span }
+
+// Names a request. Slots are reused, but serial numbers aren't.
+pub type Ticket { pub readonly slot: Owner, serial: Int }
+
+type Request {
+  serial: Int,
+  footprint: Footprint,
+  blockers: Size = 0,
+  last_search: Int = 0,  // Lets a search count a request once, however many of its spans it meets.
+}
+
+// Shared spans have a tree of their own, so that a reader never has to look at other readers.
+type Trees { shared: IntervalTree, exclusive: IntervalTree }
+
+pub type LockTable {
+  trees: Trees,
+  requests: List<Request?> = [],
+  vacant: List<Owner> = [],
+  last_serial: Int = 0,
+  last_search: Int = 0,
+  found: List<Owner> = [],  // The latest search's answer. It's kept here to reuse its memory.
+}
+
+pub fn LockTable.new() -> LockTable {
+  LockTable { trees: Trees { shared: IntervalTree(), exclusive: IntervalTree() } }
+}
+
+// Puts a request at the back of the line. It's granted at once if nothing conflicts with it.
+pub fn LockTable.enqueue(edit self, take footprint: Footprint) -> Ticket {
+  @find_conflicts(footprint.spans)
+  @add(footprint, @found.size)
+}
+
+// Grants a request if it wouldn't have to wait, and otherwise changes nothing.
+pub fn LockTable.grant_if_free(edit self, take footprint: Footprint) -> Ticket? {
+  if footprint.spans.any(span => @trees.any_conflict(span, _ => true)) { return none }
+
+  @add(footprint, 0)
+}
+
+pub fn LockTable.is_granted(self, ticket: Ticket) -> Bool {
+  @has(ticket) and @request(ticket.slot).blockers == 0
+}
+
+// Ends a request, whether it holds or waits, and calls `on_grant` for each one that this lets in.
+// It does nothing if the request has already ended.
+pub fn LockTable.remove(edit self, ticket: Ticket, on_grant: fn(Owner)) {
+  if not @has(ticket) { return }
+
+  removed = @requests[ticket.slot].take() else panic("`has` found the request")
+  @vacant.push(ticket.slot)
+  @trees.remove(removed.footprint.spans, ticket.slot)
+
+  @find_conflicts(removed.footprint.spans)
+  for index in 0..@found.size {
+    slot = @found[index]
+    if @request(slot).serial > removed.serial { @unblock(slot, on_grant) }
+  }
+}
+
+fn LockTable.has(self, ticket: Ticket) -> Bool { @requests[ticket.slot]?.serial == ticket.serial }
+
+fn LockTable.request(self, slot: Owner) -> edit Request {
+  @requests[slot] else panic("a slot that's in use has a request")
+}
+
+fn LockTable.add(edit self, take footprint: Footprint, blockers: Size) -> Ticket {
+  slot = @vacant.pop() else {
+    @requests.push(none)
+    Owner(@requests.size - 1)
+  }
+
+  @last_serial += 1
+  @trees.insert(footprint.spans, slot)
+  @requests[slot] = Request { serial: @last_serial, footprint, blockers }
+  Ticket { slot, serial: @last_serial }
+}
+
+fn LockTable.unblock(edit self, slot: Owner, on_grant: fn(Owner)) {
+  edit waiter = @request(slot)
+  waiter.blockers -= 1
+  if waiter.blockers == 0 { on_grant(slot) }
+}
+
+// Sets `found` to the requests that conflict with any of the spans, with none listed twice.
+fn LockTable.find_conflicts(edit self, spans: [Span]) {
+  @found.clear()
+  @last_search += 1
+  for span in spans {
+    _ = @trees.any_conflict(span, slot => {
+      edit other = @requests[slot] else panic("a span in a tree belongs to a request")
+      if other.last_search != @last_search {
+        other.last_search = @last_search
+        @found.push(slot)
+      }
+
+      false
+    })
+  }
+}
+
+fn Trees.of_mode(self, mode: Mode) -> edit IntervalTree {
+  match mode {
+    :shared => @shared
+    :exclusive => @exclusive
+  }
+}
+
+fn Trees.insert(edit self, spans: [Span], owner: Owner) {
+  for span in spans { @of_mode(span.mode).insert(span.range, owner) }
+}
+
+fn Trees.remove(edit self, spans: [Span], owner: Owner) {
+  for span in spans { @of_mode(span.mode).remove(span.range, owner) }
+}
+
+// Calls `test` with the owner of each span that conflicts with this one, until it returns true.
+fn Trees.any_conflict(self, span: Span, test: fn(Owner) -> Bool) -> Bool {
+  @exclusive.any_overlap(span.range, test)
+    or (span.mode is :exclusive and @shared.any_overlap(span.range, test))
+}

@@ -1,0 +1,142 @@
+import random
+import ./model { Model, clash }
+import ./samples { SmallRange, SmallSpan, buffer_size, byte_modes, is_tidy }
+import ./spans { reading, writing }
+
+fn LockTable.ask(edit self, wanted: [Span]) -> Ticket { @enqueue(Footprint(wanted)) }
+
+// Ends a request, and returns the slots of those that it let in.
+fn LockTable.end(edit self, ticket: Ticket) -> List<Owner> {
+  var woken = List<Owner>()
+  @remove(ticket, slot => woken.push(slot))
+  woken
+}
+
+test "readers share bytes, and a writer waits for the last of them" {
+  var table = LockTable()
+  first = table.ask([reading(0, 10)])
+  second = table.ask([reading(5, 15)])
+  writer = table.ask([writing(9, 10)])
+  expect table.is_granted(first) and table.is_granted(second) and not table.is_granted(writer)
+  expect table.end(first).is_empty()
+  expect table.end(second) == [writer.slot]
+}
+
+test "a reader can't pass a waiting writer, but gets in when that writer gives up" {
+  var table = LockTable()
+  _ = table.ask([reading(0, 10)])
+  writer = table.ask([writing(0, 10)])
+  expect table.grant_if_free(Footprint([reading(0, 10)])) is none
+  reader = table.ask([reading(0, 10)])
+  expect not table.is_granted(reader)
+  expect table.end(writer) == [reader.slot]
+}
+
+test "a request waits for all of its ranges, and counts each blocker once" {
+  var table = LockTable()
+  low = table.ask([writing(0, 10)])
+  high = table.ask([writing(90, 100)])
+  both = table.ask([reading(0, 2), writing(4, 6), reading(95, 96)])
+  expect table.request(both.slot).blockers == 2
+  expect table.end(low).is_empty()
+  expect table.end(high) == [both.slot]
+}
+
+test "ending a request twice doesn't end the next one in its slot" {
+  var table = LockTable()
+  first = table.ask([writing(0, 10)])
+  _ = table.end(first)
+  second = table.ask([writing(0, 10)])
+  _ = table.end(first)
+  expect second.slot == first.slot and table.is_granted(second) and not table.is_granted(first)
+}
+
+// A step's number picks one of the requests that haven't ended.
+type Step = ask(List<SmallSpan>) | ask_if_free(List<SmallSpan>) | end(u8)
+
+// A table and a model that take the same steps. The tickets are in the model's order.
+type Pair { table: LockTable, model: Model = Model {}, tickets: List<Ticket> = [] }
+
+fn Pair.take_step(edit self, step: Step) {
+  was_waiting = @tickets.filter(ticket => not @table.is_granted(ticket))
+  var woken = List<Owner>()
+  match step {
+    :ask(small) => {
+      @model.add(small.map(SmallSpan.span))
+      @tickets.push(@table.ask(small.map(SmallSpan.span)))
+    }
+    :ask_if_free(small) => {
+      @model.add(small.map(SmallSpan.span))
+      ticket = @table.grant_if_free(Footprint(small.map(SmallSpan.span)))
+      expect (ticket is not none) == (@model.blockers(@tickets.size) == 0)
+      if ticket is some(granted) { @tickets.push(granted) } else { @model.requests.pop() }
+    }
+    :end(pick) => if not @tickets.is_empty() {
+      index = Int(pick) % @tickets.size
+      @model.requests.remove(index)
+      woken = @table.end(@tickets.remove(index))
+    }
+  }
+
+  @expect_agreement()
+  @expect_writers_are_alone()
+  let_in = was_waiting.filter(ticket => @table.is_granted(ticket))
+  expect woken.sorted() == let_in.map(ticket => ticket.slot).sorted()
+}
+
+fn Pair.expect_agreement(self) {
+  for index, ticket in @tickets {
+    request = @table.request(ticket.slot)
+    expect request.blockers == @model.blockers(index)
+    expect @table.is_granted(ticket) == (@model.blockers(index) == 0)
+    expect byte_modes(request.footprint.spans) == @model.requests[index].bytes
+    expect is_tidy(request.footprint.spans)
+  }
+}
+
+// This looks only at what the table has granted, so it doesn't depend on the rule for queuing.
+fn Pair.expect_writers_are_alone(self) {
+  holders = @tickets.filter(ticket => @table.is_granted(ticket))
+  held = holders.map(ticket => byte_modes(@table.request(ticket.slot).footprint.spans))
+  for index, one in held { expect not held[..index].any(other => clash(one, other)) }
+}
+
+fn Pair.end_all(edit self) {
+  while not @tickets.is_empty() { @take_step(:end(0)) }
+  expect not @table.trees.any_conflict(writing(0, Int.max_value()), _ => true)
+  expect @table.vacant.size == @table.requests.size
+}
+
+test "it agrees with the model after every step" (steps: List<Step>) {
+  var pair = Pair { table: LockTable() }
+  for step in steps { pair.take_step(step) }
+  pair.end_all()
+}
+
+fn random_range(edit rng: random.Rng) -> SmallRange {
+  one = rng.below(buffer_size)
+  SmallRange { one, other: min(one + 1 + rng.below(6), buffer_size) }
+}
+
+fn random_spans(edit rng: random.Rng) -> List<SmallSpan> {
+  List.filled_by(1 + rng.below(3), _ => SmallSpan {
+    edges: random_range(edit rng),
+    mode: if rng.below(3) == 0 { :exclusive } else { :shared },
+  })
+}
+
+// Generated lists of steps are short, so this one keeps a line of waiters going for longer.
+test "it agrees with the model through a long, busy run" (seed: u32) {
+  var rng = random.new(seed), pair = Pair { table: LockTable() }
+  for _ in 0..200 {
+    pick = u8(rng.below(256))
+    pair.take_step(match rng.below(4) {
+      _ if pair.tickets.size > 10 => :end(pick)
+      0 | 1 => :ask(random_spans(edit rng))
+      2 => :ask_if_free(random_spans(edit rng))
+      else => :end(pick)
+    })
+  }
+
+  pair.end_all()
+}
