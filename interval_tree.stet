@@ -43,7 +43,10 @@ pub fn IntervalTree.each_overlap(self, range: Range, visit: fn(Owner)) {
   })
 }
 
+// allow(deep-input): the tree is balanced, so it has only a few levels.
 fn IntervalTree.search(self, at: u32, level: Size, range: Range, test: fn(Owner) -> Bool) -> Bool {
+  decreases level
+
   node = @nodes[at]
   for entry in node.entries[..node.size] {
     if entry.start >= range.end { break }
@@ -111,7 +114,10 @@ pub fn IntervalTree.remove(edit self, range: Range, owner: Owner) {
   }
 }
 
+// allow(deep-input): the tree is balanced, so it has only a few levels.
 fn IntervalTree.remove_below(edit self, at: u32, level: Size, removed: Entry) {
+  decreases level
+
   index = @nodes[at].child_for(removed)
   entry = @nodes[at].entries[index]
   if level == 0 {

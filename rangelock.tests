@@ -1,0 +1,131 @@
+import cores
+import sim
+import ./model { clash }
+import ./samples { SmallSpan, byte_modes }
+
+with Locks = new()
+
+fn is_free(wanted: [Span]) -> Bool { try_acquire(wanted) is not none }
+
+fn is_all_free() -> Bool { is_free([writing(0, Int.max_value())]) }
+
+// Arrives at `arrival`, holds the spans for 10 s, and returns the second at which it got them.
+fn hold(arrival: Duration, wanted: [Span]) -> Int {
+  start = Clock.monotonic()
+  _ = tasks.sleep(arrival)
+  lock = acquire(wanted)
+  granted_at = (Clock.monotonic() - start).seconds()
+  _ = tasks.sleep(10s)
+  lock.unlock()
+  granted_at
+}
+
+test "a lock is held until it's unlocked, or its block ends" {
+  lock = acquire([writing(0, 10)])
+  expect not is_free([reading(9, 10)]) and is_free([writing(10, 20)])
+  lock.unlock()
+  if is_all_free() {
+    _lock = acquire([reading(0, 10)])
+    expect is_free([reading(0, 10)]) and not is_free([writing(0, 1)])
+  }
+
+  expect is_all_free()
+}
+
+test "a request for no bytes never waits" {
+  _lock = acquire([writing(0, 10)])
+  expect acquire([], 0s) succeeds
+  expect acquire([writing(5, 5)], 0s) succeeds
+}
+
+test "tasks wait only where their bytes overlap, and in the order that they came" {
+  sim.set_max_delay(0ms)
+  wanted = [reading(0, 10), writing(5, 15), reading(5, 6), reading(0, 5), writing(15, 20)]
+  expect tasks.map_index(5, n => hold(1s * n, [wanted[n]])) == [0, 10, 20, 3, 4]
+}
+
+test "requests that name the same ranges in opposite orders don't deadlock" {
+  sim.set_max_delay(0ms)
+  (low, high) = (writing(0, 10), writing(20, 30))
+  wanted: List<List<Span>> = [[low], [low, high], [high, low], [high]]
+  expect tasks.map_index(4, n => hold(1s * n, wanted[n])) == [0, 10, 20, 30]
+}
+
+test "a release wakes only the task that can proceed" {
+  sim.set_max_delay(0ms)
+  _ = tasks.map_index(21, n => hold(1ms * n, [writing(0, 10)]))
+
+  // Each of the 20 waiters looks once before it sleeps, and once when it's woken.
+  expect Locks.is_granted.calls.size == 40
+}
+
+test "a waiter that times out lets in the tasks behind it" {
+  sim.set_max_delay(0ms)
+  (_, _, granted_at) = tasks.all(
+    () => hold(0s, [reading(0, 10)]),
+    () => {
+      _ = tasks.sleep(1s)
+      expect acquire([writing(0, 10)], 4s) fails :timed_out
+    },
+    () => hold(2s, [reading(0, 10)]),
+  )
+
+  expect granted_at == 5 and is_all_free()
+}
+
+test "a waiter that's canceled says why, and leaves the line" {
+  lock = acquire([writing(0, 10)])
+  tasks.cancel_when(
+    () => { expect acquire([writing(0, 20)]) fails :by_sibling },
+    () => { _ = tasks.sleep(1s) },
+  )
+
+  expect tasks.limit_waits(1s, () => acquire([writing(0, 20)])) fails :timed_out
+  lock.unlock()
+  expect is_all_free()
+}
+
+test "a holder that panics gives up its lock" {
+  sim.allow_panics(1)
+  expect tasks.isolated(() => {
+    _lock = acquire([writing(0, 10)])
+    panic("a bug in the holder")
+  }) fails tasks.StopReport { .. }
+
+  expect is_all_free()
+}
+
+// Keeps its own record of who is using which bytes.
+type Referee { users: Map<Int, List<Mode?>> = Map() }
+
+locked port Watching = Referee { enter, leave }
+
+fn Referee.enter(edit self, user: Int, bytes: [Mode?]) {
+  expect not @users.any((other, theirs) => other != user and clash(bytes, theirs))
+  @users[user] = copy bytes
+}
+
+fn Referee.leave(edit self, user: Int) { _ = @users.swap_remove(user) }
+
+data Job { wanted: [SmallSpan; 2], is_patient: Bool }
+
+test "on several cores, no writer has company and nobody is left waiting" (jobs: [Job; 4])
+    with Watching = Referee {} {
+  simulate(only: [], () => cores.each(jobs.size, core => {
+    job = jobs[core]
+    wanted = job.wanted.map(SmallSpan.span)
+
+    // An impatient job's time runs out just as the job ahead of it finishes.
+    lock = acquire(wanted, if job.is_patient { forever } else { 5ms }) catch why {
+      expect why is :timed_out and not job.is_patient
+      return
+    }
+
+    Watching.enter(core, byte_modes(wanted))
+    _ = tasks.sleep(5ms)
+    Watching.leave(core)
+    lock.unlock()
+  }))
+
+  expect is_all_free()
+}
