@@ -12,6 +12,59 @@ pub fn Footprint.new(wanted: [Span]) -> Footprint {
   Footprint { spans: flatten(wanted.sorted_by(span => span.range.start)) }
 }
 
+// Returns the part of this footprint that's inside `range`.
+pub fn Footprint.within(self, range: Range) -> Footprint {
+  var inside = List<Span>()
+  (first, end) = @window(range)
+  for span in @spans[first..end] {
+    append(
+      edit inside,
+      max(span.range.start, range.start),
+      min(span.range.end, range.end),
+      span.mode,
+    )
+  }
+
+  Footprint { spans: inside }
+}
+
+// Whether some byte is in both footprints, and exclusive in at least one.
+pub fn Footprint.conflicts_with(self, other: Footprint) -> Bool {
+  if @spans.size <= other.spans.size {
+    @spans.any(span => other.conflicts_with_span(span))
+  } else {
+    other.spans.any(span => @conflicts_with_span(span))
+  }
+}
+
+fn Footprint.conflicts_with_span(self, span: Span) -> Bool {
+  (first, end) = @window(span.range)
+  @spans[first..end].any(own => own.conflicts_with(span))
+}
+
+// The spans that a change took out of a footprint, and those that it put in their place.
+pub data Replacement { removed: List<Span>, added: List<Span> }
+
+// Takes the bytes of `range` out.
+pub fn Footprint.release(edit self, range: Range) -> Replacement {
+  (first, end) = @window(range)
+  removed = copy @spans[first..end]
+  var added = List<Span>()
+  for span in removed {
+    append(edit added, span.range.start, min(span.range.end, range.start), span.mode)
+    append(edit added, max(span.range.start, range.end), span.range.end, span.mode)
+  }
+
+  @spans.replace_range(first, end, added)
+  Replacement { removed, added }
+}
+
+// The positions of the spans that overlap `range` or touch it.
+fn Footprint.window(self, range: Range) -> (Int, Int) {
+  first = @spans.partition_point(span => span.range.end < range.start)
+  (first, @spans.partition_point(span => span.range.start <= range.end))
+}
+
 // Sweeps over spans that are sorted by their starts. From one start to the next, the bytes are
 // exclusive until the furthest write so far ends, and then shared until the furthest read does.
 fn flatten(sorted: [Span]) -> List<Span> {

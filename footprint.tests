@@ -1,4 +1,5 @@
-import ./samples { SmallSpan, byte_modes, is_tidy }
+import ./model { clash }
+import ./samples { SmallRange, SmallSpan, byte_modes, is_tidy }
 import ./spans { reading, writing }
 
 test "a write inside a read cuts it in two" {
@@ -22,4 +23,25 @@ test "each byte gets the strongest mode that was asked for" (small: List<SmallSp
   footprint = Footprint(wanted)
   expect byte_modes(footprint.spans) == byte_modes(wanted)
   expect is_tidy(footprint.spans)
+}
+
+test "a release parts what's inside a range from the rest" (
+  small: List<SmallSpan>,
+  cut: SmallRange,
+) {
+  whole = Footprint(small.map(SmallSpan.span))
+  range = cut.range()
+  inside = whole.within(range)
+  var outside = copy whole
+  _ = outside.release(range)
+  expect is_tidy(inside.spans) and is_tidy(outside.spans)
+  for byte, mode in byte_modes(whole.spans) {
+    parts = (byte_modes(inside.spans)[byte], byte_modes(outside.spans)[byte])
+    expect parts == if range.start <= byte < range.end { (mode, none) } else { (none, mode) }
+  }
+}
+
+test "footprints conflict just when a byte does" (one: List<SmallSpan>, other: List<SmallSpan>) {
+  (a, b) = (one.map(SmallSpan.span), other.map(SmallSpan.span))
+  expect Footprint(a).conflicts_with(Footprint(b)) == clash(byte_modes(a), byte_modes(b))
 }

@@ -6,7 +6,7 @@
 
 import ./footprint { Footprint }
 import ./interval_tree { IntervalTree, Owner }
-import ./spans { Mode, Span }
+import ./spans { Mode, Range, Span }
 
 // Names a request. Slots are reused, but serial numbers aren't.
 pub type Ticket { pub readonly slot: Owner, serial: Int }
@@ -65,6 +65,29 @@ pub fn LockTable.remove(edit self, ticket: Ticket, on_grant: fn(Owner)) {
     slot = @found[index]
     if @request(slot).serial > removed.serial { @unblock(slot, on_grant) }
   }
+}
+
+// Gives up whichever bytes of `range` a granted request holds.
+pub fn LockTable.release(edit self, ticket: Ticket, range: Range, on_grant: fn(Owner)) {
+  require @is_granted(ticket)
+
+  lost = @held(ticket).within(range)
+  change = @request(ticket.slot).footprint.release(range)
+  @trees.remove(change.removed, ticket.slot)
+  @trees.insert(change.added, ticket.slot)
+
+  // Only a waiter that conflicted with the lost bytes can have stopped conflicting.
+  @find_conflicts(lost.spans)
+  for index in 0..@found.size {
+    slot = @found[index]
+    if not @held(ticket).conflicts_with(@request(slot).footprint) { @unblock(slot, on_grant) }
+  }
+}
+
+pub fn LockTable.held(self, ticket: Ticket) -> read Footprint {
+  require @is_granted(ticket)
+
+  @request(ticket.slot).footprint
 }
 
 fn LockTable.has(self, ticket: Ticket) -> Bool { @requests[ticket.slot]?.serial == ticket.serial }

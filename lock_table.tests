@@ -51,8 +51,18 @@ test "ending a request twice doesn't end the next one in its slot" {
   expect second.slot == first.slot and table.is_granted(second) and not table.is_granted(first)
 }
 
+test "a waiter is let in when the last byte in its way is released, and only once" {
+  var table = LockTable(), woken = List<Owner>()
+  holder = table.ask([writing(0, 100)])
+  waiter = table.ask([reading(10, 20), reading(80, 90)])
+  table.release(holder, Range { start: 0, end: 89 }, slot => woken.push(slot))
+  expect woken.is_empty()
+  table.release(holder, Range { start: 89, end: 90 }, slot => woken.push(slot))
+  expect woken == [waiter.slot] and table.end(holder).is_empty()
+}
+
 // A step's number picks one of the requests that haven't ended.
-type Step = ask(List<SmallSpan>) | ask_if_free(List<SmallSpan>) | end(u8)
+type Step = ask(List<SmallSpan>) | ask_if_free(List<SmallSpan>) | end(u8) | release(u8, SmallRange)
 
 // A table and a model that take the same steps. The tickets are in the model's order.
 type Pair { table: LockTable, model: Model = Model {}, tickets: List<Ticket> = [] }
@@ -76,12 +86,23 @@ fn Pair.take_step(edit self, step: Step) {
       @model.requests.remove(index)
       woken = @table.end(@tickets.remove(index))
     }
+    :release(pick, small) => if @holder(pick) is some(index) {
+      @model.release(index, small.range())
+      @table.release(@tickets[index], small.range(), slot => woken.push(slot))
+    }
   }
 
   @expect_agreement()
   @expect_writers_are_alone()
   let_in = was_waiting.filter(ticket => @table.is_granted(ticket))
   expect woken.sorted() == let_in.map(ticket => ticket.slot).sorted()
+}
+
+// Picks the position of a request that's granted.
+fn Pair.holder(self, pick: u8) -> Int? {
+  holders =
+    List.filled_by(@tickets.size, index => index).filter(index => @model.blockers(index) == 0)
+  if holders.is_empty() { none } else { holders[Int(pick) % holders.size] }
 }
 
 fn Pair.expect_agreement(self) {
@@ -130,10 +151,11 @@ test "it agrees with the model through a long, busy run" (seed: u32) {
   var rng = random.new(seed), pair = Pair { table: LockTable() }
   for _ in 0..200 {
     pick = u8(rng.below(256))
-    pair.take_step(match rng.below(4) {
+    pair.take_step(match rng.below(6) {
       _ if pair.tickets.size > 10 => :end(pick)
       0 | 1 => :ask(random_spans(edit rng))
       2 => :ask_if_free(random_spans(edit rng))
+      3 | 4 => :release(pick, random_range(edit rng))
       else => :end(pick)
     })
   }

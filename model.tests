@@ -2,13 +2,17 @@
 // for every byte. It shares no code with the lock table.
 
 import ./samples { buffer_size, byte_modes }
-import ./spans { Mode, Span }
+import ./spans { Mode, Range, Span }
 
 pub data ModelRequest { bytes: List<Mode?> }
 pub data Model { requests: List<ModelRequest> = [] }
 
 pub fn Model.add(edit self, wanted: [Span]) {
   @requests.push(ModelRequest { bytes: byte_modes(wanted) })
+}
+
+pub fn Model.release(edit self, index: Int, range: Range) {
+  for byte in range.start..range.end { @requests[index].bytes[byte] = none }
 }
 
 // How many earlier requests conflict with the one at `index`.

@@ -11,7 +11,7 @@
 pub module
 
 import tasks
-import ./footprint
+import ./footprint { Footprint }
 import ./lock_table { LockTable, Ticket }
 import ./spans
 
@@ -19,9 +19,6 @@ pub type Offset = spans.Offset
 pub type Range = spans.Range
 pub type Mode = spans.Mode
 pub type Span = spans.Span
-
-// Callers don't need this. It's public because the operations of `Locks` take one.
-pub type Footprint = footprint.Footprint
 
 // Asks to share the bytes from `start` up to `end` with other readers.
 pub fn reading(start: Offset, end: Offset) -> Span {
@@ -56,7 +53,7 @@ pub unique type Lock { key: Key } cleanup Locks.remove(key)
 // lock and ask for another can wait for each other forever. Ask for everything in one call.
 pub fn acquire(wanted: [Span], timeout: Duration = forever) -> Lock fails tasks.CancelReason
     uses Locks, tasks {
-  (key, signal) = Locks.enqueue(Footprint(wanted))
+  (key, signal) = Locks.enqueue(wanted)
 
   // This is built before the wait, so that its cleanup also withdraws a request that's abandoned.
   lock = Lock { key }
@@ -70,11 +67,29 @@ pub fn acquire(wanted: [Span], timeout: Duration = forever) -> Lock fails tasks.
 // Holds all of the spans if that takes no waiting. It never passes a conflicting request that
 // waits.
 pub fn try_acquire(wanted: [Span]) -> Lock? uses Locks {
-  Lock { key: try Locks.grant_if_free(Footprint(wanted)) }
+  Lock { key: try Locks.grant_if_free(wanted) }
 }
 
 // Gives up everything that the lock holds, without waiting for the end of its block.
 pub fn Lock.unlock(take self) uses Locks { _ = take self }
+
+// Gives up the bytes from `start` up to `end`, and keeps the rest. It ignores any that aren't held.
+pub fn Lock.release(edit self, start: Offset, end: Offset) uses Locks {
+  require start <= end
+
+  Locks.release(@key, Range { start, end })
+}
+
+// Gives up everything but the bytes from `start` up to `end`. It never gains any.
+pub fn Lock.shrink_to(edit self, start: Offset, end: Offset) uses Locks {
+  require start <= end
+
+  @release(0, start)
+  @release(end, Int.max_value())
+}
+
+// Returns what the lock holds, in order, with ranges that touch in the same mode joined.
+pub fn Lock.held(self) -> List<Span> uses Locks { Locks.held(@key) }
 
 // The state behind `Locks`. Its methods run one at a time, and none of them waits.
 pub port type BufferLocks {
@@ -88,9 +103,8 @@ pub port type BufferLocks {
 pub type Key { buffer: tasks.Notify, ticket: Ticket }
 
 // If the request has to wait, this also returns what will be woken when it's granted.
-internal fn BufferLocks.enqueue(edit self, take wanted: Footprint) -> (Key, tasks.Notify?)
-    uses tasks {
-  ticket = @table.enqueue(wanted)
+internal fn BufferLocks.enqueue(edit self, wanted: [Span]) -> (Key, tasks.Notify?) uses tasks {
+  ticket = @table.enqueue(Footprint(wanted))
   key = Key { buffer: @id, ticket }
   if @table.is_granted(ticket) { return (key, none) }
 
@@ -98,8 +112,8 @@ internal fn BufferLocks.enqueue(edit self, take wanted: Footprint) -> (Key, task
   (key, @signals[ticket.slot])
 }
 
-internal fn BufferLocks.grant_if_free(edit self, take wanted: Footprint) -> Key? {
-  Key { buffer: @id, ticket: try @table.grant_if_free(wanted) }
+internal fn BufferLocks.grant_if_free(edit self, wanted: [Span]) -> Key? {
+  Key { buffer: @id, ticket: try @table.grant_if_free(Footprint(wanted)) }
 }
 
 internal fn BufferLocks.is_granted(self, key: Key) -> Bool { @table.is_granted(@ticket(key)) }
@@ -107,6 +121,12 @@ internal fn BufferLocks.is_granted(self, key: Key) -> Bool { @table.is_granted(@
 internal fn BufferLocks.remove(edit self, key: Key) uses tasks {
   @table.remove(@ticket(key), slot => @signals[slot].wake_all())
 }
+
+internal fn BufferLocks.release(edit self, key: Key, range: Range) uses tasks {
+  @table.release(@ticket(key), range, slot => @signals[slot].wake_all())
+}
+
+internal fn BufferLocks.held(self, key: Key) -> List<Span> { @table.held(@ticket(key)).spans }
 
 // Another buffer's ticket could name a request here, and release bytes that someone is writing.
 fn BufferLocks.ticket(self, key: Key) -> Ticket {

@@ -95,6 +95,43 @@ test "a holder that panics gives up its lock" {
   expect is_all_free()
 }
 
+test "releasing the middle of a range leaves exactly the two ends" {
+  var lock = acquire([writing(0, 100)])
+  lock.release(40, 60)
+  expect lock.held() == [writing(0, 40), writing(60, 100)]
+  expect is_free([writing(40, 60)])
+  expect not is_free([reading(39, 40)]) and not is_free([reading(60, 61)])
+}
+
+test "a release doesn't touch another holder's bytes" {
+  var lock = acquire([reading(0, 10)])
+  other = acquire([reading(5, 20)])
+  lock.release(0, 100)
+  expect lock.held().is_empty() and other.held() == [reading(5, 20)]
+}
+
+test "shrinking keeps only what was held inside the range" {
+  var lock = acquire([reading(0, 10), writing(20, 30), writing(50, Int.max_value())])
+  lock.shrink_to(5, 25)
+  expect lock.held() == [reading(5, 10), writing(20, 25)]
+  lock.shrink_to(7, 7)
+  expect is_all_free()
+}
+
+test "waiters follow a holder that releases as it goes" {
+  sim.set_max_delay(0ms)
+  var lock = acquire([writing(0, 30)])
+  (_, granted_at) = tasks.all(
+    () => for start in 0..30 by 10 {
+      _ = tasks.sleep(1s)
+      lock.release(start, start + 10)
+    },
+    () => tasks.map([25, 5, 15], start => hold(0s, [reading(start, start + 1)])),
+  )
+
+  expect granted_at == [3, 1, 2]
+}
+
 // Keeps its own record of who is using which bytes.
 type Referee { users: Map<Int, List<Mode?>> = Map() }
 

@@ -24,5 +24,8 @@ pub fn writing(start: Offset, end: Offset) -> Span {
 
 pub fn Range.is_empty(self) -> Bool { @start == @end }
 
-// Whether one holder in each mode can share a byte.
-pub fn Mode.allows(self, other: Mode) -> Bool { self is :shared and other is :shared }
+// Whether the two have a byte in common, which at least one of them writes.
+pub fn Span.conflicts_with(self, other: Span) -> Bool {
+  max(@range.start, other.range.start) < min(@range.end, other.range.end)
+    and (@mode is :exclusive or other.mode is :exclusive)
+}
