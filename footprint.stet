@@ -15,8 +15,8 @@ pub fn Footprint.new(wanted: [Span]) -> Footprint {
 // Returns the part of this footprint that's inside `range`.
 pub fn Footprint.within(self, range: Range) -> Footprint {
   var inside = List<Span>()
-  (first, end) = @window(range)
-  for span in @spans[first..end] {
+  (first, past) = @window(range)
+  for span in @spans[first..past] {
     append(
       edit inside,
       max(span.range.start, range.start),
@@ -38,28 +38,37 @@ pub fn Footprint.conflicts_with(self, other: Footprint) -> Bool {
 }
 
 fn Footprint.conflicts_with_span(self, span: Span) -> Bool {
-  (first, end) = @window(span.range)
-  @spans[first..end].any(own => own.conflicts_with(span))
+  (first, past) = @window(span.range)
+  @spans[first..past].any(own => own.conflicts_with(span))
 }
 
 // The spans that a change took out of a footprint, and those that it put in their place.
 pub data Replacement { removed: List<Span>, added: List<Span> }
 
-// Takes the bytes of `range` out.
-pub fn Footprint.release(edit self, range: Range) -> Replacement {
-  (first, end) = @window(range)
-  removed = copy @spans[first..end]
+// What a holder gives up of some bytes: the bytes themselves, or just the right to write them.
+pub type Weakening = release | downgrade
+
+// Releases or downgrades the bytes of `range`.
+pub fn Footprint.weaken(edit self, range: Range, how: Weakening) -> Replacement {
+  (first, past) = @window(range)
+  removed = copy @spans[first..past]
   var added = List<Span>()
   for span in removed {
-    append(edit added, span.range.start, min(span.range.end, range.start), span.mode)
-    append(edit added, max(span.range.start, range.end), span.range.end, span.mode)
+    Range { start, end } = span.range
+    append(edit added, start, min(end, range.start), span.mode)
+    if how is :downgrade {
+      append(edit added, max(start, range.start), min(end, range.end), :shared)
+    }
+
+    append(edit added, max(start, range.end), end, span.mode)
   }
 
-  @spans.replace_range(first, end, added)
+  @spans.replace_range(first, past, added)
   Replacement { removed, added }
 }
 
-// The positions of the spans that overlap `range` or touch it.
+// The positions of the spans that overlap `range` or touch it. One that touches may be joined to a
+// span that's downgraded.
 fn Footprint.window(self, range: Range) -> (Int, Int) {
   first = @spans.partition_point(span => span.range.end < range.start)
   (first, @spans.partition_point(span => span.range.start <= range.end))

@@ -33,7 +33,7 @@ test "a release parts what's inside a range from the rest" (
   range = cut.range()
   inside = whole.within(range)
   var outside = copy whole
-  _ = outside.release(range)
+  _ = outside.weaken(range, :release)
   expect is_tidy(inside.spans) and is_tidy(outside.spans)
   for byte, mode in byte_modes(whole.spans) {
     parts = (byte_modes(inside.spans)[byte], byte_modes(outside.spans)[byte])

@@ -4,7 +4,7 @@
 // ones that conflict with it, and is granted when that count is 0. No request ever grows, so a
 // count never rises from 0, and whatever conflicts with a holder is a later request that waits.
 
-import ./footprint { Footprint }
+import ./footprint { Footprint, Weakening }
 import ./interval_tree { IntervalTree, Owner }
 import ./spans { Mode, Range, Span }
 
@@ -67,19 +67,26 @@ pub fn LockTable.remove(edit self, ticket: Ticket, on_grant: fn(Owner)) {
   }
 }
 
-// Gives up whichever bytes of `range` a granted request holds.
-pub fn LockTable.release(edit self, ticket: Ticket, range: Range, on_grant: fn(Owner)) {
+// Releases or downgrades whichever bytes of `range` a granted request holds.
+pub fn LockTable.weaken(
+  edit self,
+  ticket: Ticket,
+  range: Range,
+  how: Weakening,
+  on_grant: fn(Owner),
+) {
   require @is_granted(ticket)
 
-  lost = @held(ticket).within(range)
-  change = @request(ticket.slot).footprint.release(range)
+  affected = @held(ticket).within(range)
+  change = @request(ticket.slot).footprint.weaken(range, how)
   @trees.remove(change.removed, ticket.slot)
   @trees.insert(change.added, ticket.slot)
 
-  // Only a waiter that conflicted with the lost bytes can have stopped conflicting.
-  @find_conflicts(lost.spans)
+  // Only a waiter that conflicted with the affected bytes can have stopped conflicting.
+  @find_conflicts(affected.spans)
   for index in 0..@found.size {
     slot = @found[index]
+    if slot == ticket.slot { continue }
     if not @held(ticket).conflicts_with(@request(slot).footprint) { @unblock(slot, on_grant) }
   }
 }

@@ -55,14 +55,19 @@ test "a waiter is let in when the last byte in its way is released, and only onc
   var table = LockTable(), woken = List<Owner>()
   holder = table.ask([writing(0, 100)])
   waiter = table.ask([reading(10, 20), reading(80, 90)])
-  table.release(holder, Range { start: 0, end: 89 }, slot => woken.push(slot))
+  table.weaken(holder, Range { start: 0, end: 89 }, :release, slot => woken.push(slot))
   expect woken.is_empty()
-  table.release(holder, Range { start: 89, end: 90 }, slot => woken.push(slot))
+  table.weaken(holder, Range { start: 89, end: 90 }, :release, slot => woken.push(slot))
   expect woken == [waiter.slot] and table.end(holder).is_empty()
 }
 
 // A step's number picks one of the requests that haven't ended.
-type Step = ask(List<SmallSpan>) | ask_if_free(List<SmallSpan>) | end(u8) | release(u8, SmallRange)
+type Step =
+  | ask(List<SmallSpan>)
+  | ask_if_free(List<SmallSpan>)
+  | end(u8)
+  | release(u8, SmallRange)
+  | downgrade(u8, SmallRange)
 
 // A table and a model that take the same steps. The tickets are in the model's order.
 type Pair { table: LockTable, model: Model = Model {}, tickets: List<Ticket> = [] }
@@ -88,7 +93,11 @@ fn Pair.take_step(edit self, step: Step) {
     }
     :release(pick, small) => if @holder(pick) is some(index) {
       @model.release(index, small.range())
-      @table.release(@tickets[index], small.range(), slot => woken.push(slot))
+      @table.weaken(@tickets[index], small.range(), :release, slot => woken.push(slot))
+    }
+    :downgrade(pick, small) => if @holder(pick) is some(index) {
+      @model.downgrade(index, small.range())
+      @table.weaken(@tickets[index], small.range(), :downgrade, slot => woken.push(slot))
     }
   }
 
@@ -151,11 +160,12 @@ test "it agrees with the model through a long, busy run" (seed: u32) {
   var rng = random.new(seed), pair = Pair { table: LockTable() }
   for _ in 0..200 {
     pick = u8(rng.below(256))
-    pair.take_step(match rng.below(6) {
+    pair.take_step(match rng.below(8) {
       _ if pair.tickets.size > 10 => :end(pick)
       0 | 1 => :ask(random_spans(edit rng))
       2 => :ask_if_free(random_spans(edit rng))
       3 | 4 => :release(pick, random_range(edit rng))
+      5 | 6 => :downgrade(pick, random_range(edit rng))
       else => :end(pick)
     })
   }

@@ -15,6 +15,13 @@ pub fn Model.release(edit self, index: Int, range: Range) {
   for byte in range.start..range.end { @requests[index].bytes[byte] = none }
 }
 
+pub fn Model.downgrade(edit self, index: Int, range: Range) {
+  edit bytes = @requests[index].bytes
+  for byte in range.start..range.end {
+    if bytes[byte] == :exclusive { bytes[byte] = :shared }
+  }
+}
+
 // How many earlier requests conflict with the one at `index`.
 pub fn Model.blockers(self, index: Int) -> Int {
   @requests[..index].count(earlier => clash(earlier.bytes, @requests[index].bytes))

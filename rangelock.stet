@@ -88,6 +88,14 @@ pub fn Lock.shrink_to(edit self, start: Offset, end: Offset) uses Locks {
   @release(end, Int.max_value())
 }
 
+// Turns the bytes from `start` up to `end` from exclusive to shared, with no moment in between at
+// which a writer could get them. It ignores any that aren't held, or are shared already.
+pub fn Lock.downgrade(edit self, start: Offset, end: Offset) uses Locks {
+  require start <= end
+
+  Locks.downgrade(@key, Range { start, end })
+}
+
 // Returns what the lock holds, in order, with ranges that touch in the same mode joined.
 pub fn Lock.held(self) -> List<Span> uses Locks { Locks.held(@key) }
 
@@ -123,7 +131,11 @@ internal fn BufferLocks.remove(edit self, key: Key) uses tasks {
 }
 
 internal fn BufferLocks.release(edit self, key: Key, range: Range) uses tasks {
-  @table.release(@ticket(key), range, slot => @signals[slot].wake_all())
+  @table.weaken(@ticket(key), range, :release, slot => @signals[slot].wake_all())
+}
+
+internal fn BufferLocks.downgrade(edit self, key: Key, range: Range) uses tasks {
+  @table.weaken(@ticket(key), range, :downgrade, slot => @signals[slot].wake_all())
 }
 
 internal fn BufferLocks.held(self, key: Key) -> List<Span> { @table.held(@ticket(key)).spans }

@@ -132,6 +132,31 @@ test "waiters follow a holder that releases as it goes" {
   expect granted_at == [3, 1, 2]
 }
 
+test "a downgrade changes only the exclusive bytes in its range, and pieces join up again" {
+  var lock = acquire([writing(0, 30), reading(40, 50)])
+  lock.downgrade(10, 20)
+  expect lock.held() == [writing(0, 10), reading(10, 20), writing(20, 30), reading(40, 50)]
+  lock.downgrade(20, 100)
+  expect lock.held() == [writing(0, 10), reading(10, 30), reading(40, 50)]
+}
+
+test "a downgrade lets in the readers that are ahead of every waiting writer" {
+  sim.set_max_delay(0ms)
+  var lock = acquire([writing(0, 10)])
+  wanted = [reading(0, 10), reading(0, 10), writing(0, 10), reading(0, 10)]
+  (_, granted_at) = tasks.all(
+    () => {
+      _ = tasks.sleep(5s)
+      lock.downgrade(0, 10)
+      _ = tasks.sleep(25s)
+      lock.release(0, 10)
+    },
+    () => tasks.map_index(4, n => hold(1s * n, [wanted[n]])),
+  )
+
+  expect granted_at == [5, 5, 30, 40]
+}
+
 // Keeps its own record of who is using which bytes.
 type Referee { users: Map<Int, List<Mode?>> = Map() }
 
