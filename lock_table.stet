@@ -13,6 +13,7 @@ pub type Ticket { pub readonly slot: Owner, serial: Int }
 
 type Request {
   serial: Int,
+  arrival: Int,  // Its place in line. A part that's split off keeps the place of the whole.
   footprint: Footprint,
   blockers: Size = 0,
   last_search: Int = 0,  // Lets a search count a request once, however many of its spans it meets.
@@ -26,6 +27,7 @@ pub type LockTable {
   requests: List<Request?> = [],
   vacant: List<Owner> = [],
   last_serial: Int = 0,
+  last_arrival: Int = 0,
   last_search: Int = 0,
   found: List<Owner> = [],  // The latest search's answer. It's kept here to reuse its memory.
 }
@@ -37,14 +39,16 @@ pub fn LockTable.new() -> LockTable {
 // Puts a request at the back of the line. It's granted at once if nothing conflicts with it.
 pub fn LockTable.enqueue(edit self, take footprint: Footprint) -> Ticket {
   @find_conflicts(footprint.spans)
-  @add(footprint, @found.size)
+  @last_arrival += 1
+  @add(footprint, @last_arrival, @found.size)
 }
 
 // Grants a request if it wouldn't have to wait, and otherwise changes nothing.
 pub fn LockTable.grant_if_free(edit self, take footprint: Footprint) -> Ticket? {
   if footprint.spans.any(span => @trees.any_conflict(span, _ => true)) { return none }
 
-  @add(footprint, 0)
+  @last_arrival += 1
+  @add(footprint, @last_arrival, 0)
 }
 
 pub fn LockTable.is_granted(self, ticket: Ticket) -> Bool {
@@ -63,7 +67,7 @@ pub fn LockTable.remove(edit self, ticket: Ticket, on_grant: fn(Owner)) {
   @find_conflicts(removed.footprint.spans)
   for index in 0..@found.size {
     slot = @found[index]
-    if @request(slot).serial > removed.serial { @unblock(slot, on_grant) }
+    if @request(slot).arrival > removed.arrival { @unblock(slot, on_grant) }
   }
 }
 
@@ -91,6 +95,22 @@ pub fn LockTable.weaken(
   }
 }
 
+// Moves whichever bytes of `range` a granted request holds to a new one, which is granted too.
+pub fn LockTable.split_off(edit self, ticket: Ticket, range: Range) -> Ticket {
+  require @is_granted(ticket)
+
+  // The part's waiters count it before the whole lets go, so none of them gets in between.
+  moved = @held(ticket).within(range)
+  @find_conflicts(moved.spans)
+  for index in 0..@found.size {
+    slot = @found[index]
+    if slot != ticket.slot { @request(slot).blockers += 1 }
+  }
+
+  @weaken(ticket, range, :release, _ => panic("a split frees no bytes"))
+  @add(moved, @request(ticket.slot).arrival, 0)
+}
+
 pub fn LockTable.held(self, ticket: Ticket) -> read Footprint {
   require @is_granted(ticket)
 
@@ -103,7 +123,7 @@ fn LockTable.request(self, slot: Owner) -> edit Request {
   @requests[slot] else panic("a slot that's in use has a request")
 }
 
-fn LockTable.add(edit self, take footprint: Footprint, blockers: Size) -> Ticket {
+fn LockTable.add(edit self, take footprint: Footprint, arrival: Int, blockers: Size) -> Ticket {
   slot = @vacant.pop() else {
     @requests.push(none)
     Owner(@requests.size - 1)
@@ -111,7 +131,7 @@ fn LockTable.add(edit self, take footprint: Footprint, blockers: Size) -> Ticket
 
   @last_serial += 1
   @trees.insert(footprint.spans, slot)
-  @requests[slot] = Request { serial: @last_serial, footprint, blockers }
+  @requests[slot] = Request { serial: @last_serial, arrival, footprint, blockers }
   Ticket { slot, serial: @last_serial }
 }
 

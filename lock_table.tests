@@ -68,6 +68,7 @@ type Step =
   | end(u8)
   | release(u8, SmallRange)
   | downgrade(u8, SmallRange)
+  | split_off(u8, SmallRange)
 
 // A table and a model that take the same steps. The tickets are in the model's order.
 type Pair { table: LockTable, model: Model = Model {}, tickets: List<Ticket> = [] }
@@ -98,6 +99,10 @@ fn Pair.take_step(edit self, step: Step) {
     :downgrade(pick, small) => if @holder(pick) is some(index) {
       @model.downgrade(index, small.range())
       @table.weaken(@tickets[index], small.range(), :downgrade, slot => woken.push(slot))
+    }
+    :split_off(pick, small) => if @holder(pick) is some(index) {
+      @model.split_off(index, small.range())
+      @tickets.insert(index + 1, @table.split_off(@tickets[index], small.range()))
     }
   }
 
@@ -160,12 +165,13 @@ test "it agrees with the model through a long, busy run" (seed: u32) {
   var rng = random.new(seed), pair = Pair { table: LockTable() }
   for _ in 0..200 {
     pick = u8(rng.below(256))
-    pair.take_step(match rng.below(8) {
+    pair.take_step(match rng.below(9) {
       _ if pair.tickets.size > 10 => :end(pick)
       0 | 1 => :ask(random_spans(edit rng))
       2 => :ask_if_free(random_spans(edit rng))
       3 | 4 => :release(pick, random_range(edit rng))
       5 | 6 => :downgrade(pick, random_range(edit rng))
+      7 => :split_off(pick, random_range(edit rng))
       else => :end(pick)
     })
   }

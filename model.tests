@@ -22,6 +22,14 @@ pub fn Model.downgrade(edit self, index: Int, range: Range) {
   }
 }
 
+// The part goes in line just behind the rest.
+pub fn Model.split_off(edit self, index: Int, range: Range) {
+  @requests.insert(index + 1, copy @requests[index])
+  @release(index, range)
+  @release(index + 1, Range { start: 0, end: range.start })
+  @release(index + 1, Range { start: range.end, end: buffer_size })
+}
+
 // How many earlier requests conflict with the one at `index`.
 pub fn Model.blockers(self, index: Int) -> Int {
   @requests[..index].count(earlier => clash(earlier.bytes, @requests[index].bytes))

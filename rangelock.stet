@@ -96,6 +96,14 @@ pub fn Lock.downgrade(edit self, start: Offset, end: Offset) uses Locks {
   Locks.downgrade(@key, Range { start, end })
 }
 
+// Moves whatever is held from `start` up to `end` to a lock of its own, so that the two can be
+// given up separately. Nobody else can get those bytes in between.
+pub fn Lock.split_off(edit self, start: Offset, end: Offset) -> Lock uses Locks {
+  require start <= end
+
+  Lock { key: Locks.split_off(@key, Range { start, end }) }
+}
+
 // Returns what the lock holds, in order, with ranges that touch in the same mode joined.
 pub fn Lock.held(self) -> List<Span> uses Locks { Locks.held(@key) }
 
@@ -136,6 +144,10 @@ internal fn BufferLocks.release(edit self, key: Key, range: Range) uses tasks {
 
 internal fn BufferLocks.downgrade(edit self, key: Key, range: Range) uses tasks {
   @table.weaken(@ticket(key), range, :downgrade, slot => @signals[slot].wake_all())
+}
+
+internal fn BufferLocks.split_off(edit self, key: Key, range: Range) -> Key {
+  Key { buffer: @id, ticket: @table.split_off(@ticket(key), range) }
 }
 
 internal fn BufferLocks.held(self, key: Key) -> List<Span> { @table.held(@ticket(key)).spans }

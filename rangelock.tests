@@ -1,7 +1,7 @@
 import cores
 import sim
 import ./model { clash }
-import ./samples { SmallSpan, byte_modes }
+import ./samples { SmallRange, SmallSpan, byte_modes }
 
 with Locks = new()
 
@@ -157,6 +157,26 @@ test "a downgrade lets in the readers that are ahead of every waiting writer" {
   expect granted_at == [5, 5, 30, 40]
 }
 
+test "the parts of a split lock are given up separately, and both stay ahead of the waiters" {
+  sim.set_max_delay(0ms)
+  var lock = acquire([writing(0, 30)])
+  wanted = [reading(0, 5), reading(15, 16), reading(5, 25)]
+  (_, granted_at) = tasks.all(
+    () => {
+      _ = tasks.sleep(1s)
+      middle = lock.split_off(10, 20)
+      expect middle.held() == [writing(10, 20)] and lock.held() == [writing(0, 10), writing(20, 30)]
+      _ = tasks.sleep(1s)
+      lock.release(0, 30)
+      _ = tasks.sleep(1s)
+      middle.unlock()
+    },
+    () => tasks.map(wanted, span => hold(0s, [span])),
+  )
+
+  expect granted_at == [2, 3, 3]
+}
+
 // Keeps its own record of who is using which bytes.
 type Referee { users: Map<Int, List<Mode?>> = Map() }
 
@@ -169,7 +189,7 @@ fn Referee.enter(edit self, user: Int, bytes: [Mode?]) {
 
 fn Referee.leave(edit self, user: Int) { _ = @users.swap_remove(user) }
 
-data Job { wanted: [SmallSpan; 2], is_patient: Bool }
+data Job { wanted: [SmallSpan; 2], is_patient: Bool, downgraded: SmallRange, moved: SmallRange }
 
 test "on several cores, no writer has company and nobody is left waiting" (jobs: [Job; 4])
     with Watching = Referee {} {
@@ -178,15 +198,24 @@ test "on several cores, no writer has company and nobody is left waiting" (jobs:
     wanted = job.wanted.map(SmallSpan.span)
 
     // An impatient job's time runs out just as the job ahead of it finishes.
-    lock = acquire(wanted, if job.is_patient { forever } else { 5ms }) catch why {
+    var lock = acquire(wanted, if job.is_patient { forever } else { 15ms }) catch why {
       expect why is :timed_out and not job.is_patient
       return
     }
 
     Watching.enter(core, byte_modes(wanted))
     _ = tasks.sleep(5ms)
+
     Watching.leave(core)
+    lock.downgrade(job.downgraded.range().start, job.downgraded.range().end)
+    moved = lock.split_off(job.moved.range().start, job.moved.range().end)
+    Watching.enter(core, byte_modes(lock.held() + moved.held()))
+    _ = tasks.sleep(5ms)
+
+    Watching.enter(core, byte_modes(moved.held()))
     lock.unlock()
+    _ = tasks.sleep(5ms)
+    Watching.leave(core)
   }))
 
   expect is_all_free()
