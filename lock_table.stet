@@ -16,6 +16,7 @@ type Request {
   arrival: Int,  // Its place in line. A part that's split off keeps the place of the whole.
   footprint: Footprint,
   blockers: Size = 0,
+  has_conflicted: Bool = false,  // Until this is set, ending the request can't let anyone in.
   last_search: Int = 0,  // Lets a search count a request once, however many of its spans it meets.
 }
 
@@ -64,6 +65,8 @@ pub fn LockTable.remove(edit self, ticket: Ticket, on_grant: fn(Owner)) {
   @vacant.push(ticket.slot)
   @trees.remove(removed.footprint.spans, ticket.slot)
 
+  if not removed.has_conflicted { return }
+
   @find_conflicts(removed.footprint.spans)
   for index in 0..@found.size {
     slot = @found[index]
@@ -108,7 +111,9 @@ pub fn LockTable.split_off(edit self, ticket: Ticket, range: Range) -> Ticket {
   }
 
   @weaken(ticket, range, :release, _ => panic("a split frees no bytes"))
-  @add(moved, @request(ticket.slot).arrival, 0)
+  part = @add(moved, @request(ticket.slot).arrival, 0)
+  @request(part.slot).has_conflicted = true
+  part
 }
 
 pub fn LockTable.held(self, ticket: Ticket) -> read Footprint {
@@ -150,6 +155,7 @@ fn LockTable.find_conflicts(edit self, spans: [Span]) {
       edit other = @requests[slot] else panic("a span in a tree belongs to a request")
       if other.last_search != @last_search {
         other.last_search = @last_search
+        other.has_conflicted = true
         @found.push(slot)
       }
 
