@@ -1,0 +1,70 @@
+// Real threads take random locks among thousands of others, and mark the bytes that they hold on a
+// board that knows nothing of the package. A lost wake shows as a timeout.
+
+import cores
+import random
+import rangelock { Locks, Span, reading, writing }
+
+const buffer_size = 256
+const thread_count = 6
+const rounds = 10_000
+
+locked port Marks = Board { mark }
+
+type Board { readers: [Int; buffer_size], writers: [Int; buffer_size] }
+
+// `change` is 1 as a thread starts to use the bytes, and -1 as it stops.
+fn Board.mark(edit self, spans: [Span], change: Int) {
+  for span in spans {
+    for byte in span.range.start..span.range.end {
+      if span.mode is :exclusive { @writers[byte] += change } else { @readers[byte] += change }
+      if @writers[byte] > 0 and @writers[byte] + @readers[byte] > 1 {
+        panic("a byte has a writer and another holder")
+      }
+    }
+  }
+}
+
+fn random_range(edit rng: random.Rng) -> (Int, Int) {
+  start = rng.below(buffer_size)
+  (start, min(start + rng.below(64), buffer_size))
+}
+
+fn take_turn(edit rng: random.Rng) {
+  wanted = List.filled_by(1 + rng.below(3), _ => {
+    (start, end) = random_range(edit rng)
+    if rng.below(2) == 0 { writing(start, end) } else { reading(start, end) }
+  })
+
+  is_patient = rng.below(8) > 0
+  var lock = rangelock.acquire(wanted, if is_patient { 60s } else { 20us }) catch why {
+    if is_patient { fail why }
+    return
+  }
+
+  for _ in 0..3 {
+    held = lock.held()
+    Marks.mark(held, 1)
+    Marks.mark(held, -1)
+    (start, end) = random_range(edit rng)
+    match rng.below(4) {
+      0 => lock.release(start, end)
+      1 => lock.downgrade(start, end)
+      2 => lock.shrink_to(start, end)
+      else => lock = lock.split_off(start, end)
+    }
+  }
+}
+
+fn main() {
+  board = Board { readers: [0; buffer_size], writers: [0; buffer_size] }
+  with Marks = board, Locks = rangelock.new() {
+    _bystanders = List.filled_by(5000, n => rangelock.acquire([writing(1000 + n, 1001 + n)]))
+    cores.each(thread_count, thread => {
+      var rng = random.new(thread)
+      for _ in 0..rounds { take_turn(edit rng) }
+    })
+
+    if rangelock.try_acquire([writing(0, buffer_size)]) is none { panic("a lock was left behind") }
+  }
+}
