@@ -4,9 +4,12 @@ import ./spans { Mode, Offset, Range, Span }
 
 // The spans are in order, none is empty, and no two overlap. Two that touch have different modes.
 pub type Footprint { pub readonly spans: List<Span> }
+  claim is_ordered(@spans)
 
 // Takes spans in any order. Where they overlap, a byte gets the strongest mode that was asked for.
 pub fn Footprint.new(wanted: [Span]) -> Footprint {
+  claim is_flattened(result.spans, wanted)
+
   if wanted.is_sorted_by(span => span.range.start) { return Footprint { spans: flatten(wanted) } }
 
   Footprint { spans: flatten(wanted.sorted_by(span => span.range.start)) }
@@ -14,9 +17,25 @@ pub fn Footprint.new(wanted: [Span]) -> Footprint {
 
 // Returns the part of this footprint that's inside `range`.
 pub fn Footprint.within(self, range: Range) -> Footprint {
+  claim every byte: Int {
+    every mode: Mode {
+      has_byte(result.spans, byte, mode) == (is_in(range, byte) and has_byte(@spans, byte, mode))
+    }
+  }
+
   var inside = List<Span>()
   (first, past) = @window(range)
-  for span in @spans[first..past] {
+  for index in first..past {
+    invariant is_ordered(inside)
+    invariant every done in inside { index > 0 and done.range.end <= @spans[index - 1].range.end }
+    invariant every byte: Int {
+      every mode: Mode {
+        has_byte(inside, byte, mode)
+          == (is_in(range, byte) and has_byte(@spans[..index], byte, mode))
+      }
+    }
+
+    span = @spans[index]
     append(
       edit inside,
       max(span.range.start, range.start),
@@ -30,6 +49,10 @@ pub fn Footprint.within(self, range: Range) -> Footprint {
 
 // Whether some byte is in both footprints, and exclusive in at least one.
 pub fn Footprint.conflicts_with(self, other: Footprint) -> Bool {
+  claim result == any own in @spans {
+    any theirs in other.spans { own.conflicts_with(theirs) }
+  }
+
   if @spans.size <= other.spans.size {
     @spans.any(span => other.conflicts_with_span(span))
   } else {
@@ -38,6 +61,8 @@ pub fn Footprint.conflicts_with(self, other: Footprint) -> Bool {
 }
 
 fn Footprint.conflicts_with_span(self, span: Span) -> Bool {
+  claim result == any own in @spans { own.conflicts_with(span) }
+
   (first, past) = @window(span.range)
   @spans[first..past].any(own => own.conflicts_with(span))
 }
@@ -50,10 +75,29 @@ pub type Weakening = release | downgrade
 
 // Releases or downgrades the bytes of `range`.
 pub fn Footprint.weaken(edit self, range: Range, how: Weakening) -> Replacement {
+  claim every byte: Int {
+    every mode: Mode {
+      has_byte(@spans, byte, mode) == is_left(old @spans, range, how, byte, mode)
+    }
+  }
+
   (first, past) = @window(range)
   removed = copy @spans[first..past]
   var added = List<Span>()
-  for span in removed {
+  for index, span in removed {
+    invariant is_ordered(added)
+    invariant every done in added {
+      index > 0
+        and removed[0].range.start <= done.range.start
+        and done.range.end <= removed[index - 1].range.end
+    }
+
+    invariant every byte: Int {
+      every mode: Mode {
+        has_byte(added, byte, mode) == is_left(removed[..index], range, how, byte, mode)
+      }
+    }
+
     Range { start, end } = span.range
     append(edit added, start, min(end, range.start), span.mode)
     if how is :downgrade {
@@ -70,6 +114,12 @@ pub fn Footprint.weaken(edit self, range: Range, how: Weakening) -> Replacement 
 // The positions of the spans that overlap `range` or touch it. One that touches may be joined to a
 // span that's downgraded.
 fn Footprint.window(self, range: Range) -> (Int, Int) {
+  claim 0 <= result.0 <= result.1 <= @spans.size
+  claim every index, span in @spans {
+    (index < result.0) == (span.range.end < range.start)
+      and (index < result.1) == (span.range.start <= range.end)
+  }
+
   first = @spans.partition_point(span => span.range.end < range.start)
   (first, @spans.partition_point(span => span.range.start <= range.end))
 }
@@ -77,8 +127,25 @@ fn Footprint.window(self, range: Range) -> (Int, Int) {
 // Sweeps over spans that are sorted by their starts. From one start to the next, the bytes are
 // exclusive until the furthest write so far ends, and then shared until the furthest read does.
 fn flatten(sorted: [Span]) -> List<Span> {
+  proved require every j in 0..sorted.size {
+    every i in 0..j { sorted[i].range.start <= sorted[j].range.start }
+  }
+
+  claim is_ordered(result) and is_flattened(result, sorted)
+
   var flat = List<Span>(), write_end: Offset = 0, read_end: Offset = 0
   for index, span in sorted {
+    invariant is_ordered(flat)
+    invariant every done in flat { done.range.end <= start_of(sorted, index) }
+    invariant every byte: Int {
+      if byte < start_of(sorted, index) {
+        is_flattened_at(flat, sorted[..index], byte)
+      } else {
+        has_byte(sorted[..index], byte, :exclusive) == (byte < write_end)
+          and has_byte(sorted[..index], byte, :shared) == (byte < read_end)
+      }
+    }
+
     match span.mode {
       :exclusive => write_end = max(write_end, span.range.end)
       :shared => read_end = max(read_end, span.range.end)
@@ -100,6 +167,25 @@ fn flatten(sorted: [Span]) -> List<Span> {
 
 // Adds the bytes from `start` to `end`, if there are any, joining them to the last span if it can.
 fn append(edit spans: List<Span>, start: Offset, end: Offset, mode: Mode) {
+  proved require is_ordered(spans)
+  proved require start >= end or every span in spans { span.range.end <= start }
+  claim is_ordered(spans)
+  claim every span in spans {
+    (start < end and span.range.end <= end) or (start >= end and (old spans).has(span))
+  }
+
+  claim every span in spans {
+    (start < end and span.range.start == start)
+      or any before in old spans { before.range.start == span.range.start }
+  }
+
+  claim every byte: Int {
+    every each: Mode {
+      has_byte(spans, byte, each)
+        == (has_byte(old spans, byte, each) or (start <= byte < end and each == mode))
+    }
+  }
+
   if start >= end { return }
 
   if edit spans.last() is some(last) and last.range.end == start and last.mode == mode {
@@ -107,4 +193,42 @@ fn append(edit spans: List<Span>, start: Offset, end: Offset, mode: Mode) {
   } else {
     spans.push(Span { range: Range { start, end }, mode })
   }
+}
+
+// The claims above are written in these terms.
+
+spec fn is_in(range: Range, byte: Int) -> Bool { range.start <= byte < range.end }
+
+// Whether one of the spans has this byte, in this mode.
+spec fn has_byte(spans: [Span], byte: Int, mode: Mode) -> Bool {
+  any span in spans { is_in(span.range, byte) and span.mode == mode }
+}
+
+spec fn is_ordered(spans: [Span]) -> Bool {
+  (every span in spans { span.range.start < span.range.end }) and every j in 0..spans.size {
+    every i in 0..j { spans[i].range.end <= spans[j].range.start }
+  }
+}
+
+spec fn is_flattened(flat: [Span], wanted: [Span]) -> Bool {
+  every byte: Int { is_flattened_at(flat, wanted, byte) }
+}
+
+spec fn is_flattened_at(flat: [Span], wanted: [Span], byte: Int) -> Bool {
+  has_byte(flat, byte, :exclusive) == has_byte(wanted, byte, :exclusive)
+    and has_byte(flat, byte, :shared)
+      == (has_byte(wanted, byte, :shared) and not has_byte(wanted, byte, :exclusive))
+}
+
+// Whether a byte should be held in a mode, once `range` has been released or downgraded.
+spec fn is_left(before: [Span], range: Range, how: Weakening, byte: Int, mode: Mode) -> Bool {
+  if not is_in(range, byte) { return has_byte(before, byte, mode) }
+
+  how is :downgrade
+    and mode is :shared
+    and (has_byte(before, byte, :shared) or has_byte(before, byte, :exclusive))
+}
+
+spec fn start_of(sorted: [Span], index: Int) -> Int {
+  if 0 <= index < sorted.size { sorted[index].range.start } else { Int.max_value() }
 }

@@ -26,6 +26,12 @@ pub fn Range.is_empty(self) -> Bool { @start == @end }
 
 // Whether the two have a byte in common, which at least one of them writes.
 pub fn Span.conflicts_with(self, other: Span) -> Bool {
+  claim result == any byte: Int {
+    @range.start <= byte < @range.end
+      and other.range.start <= byte < other.range.end
+      and not (@mode is :shared and other.mode is :shared)
+  }
+
   max(@range.start, other.range.start) < min(@range.end, other.range.end)
     and (@mode is :exclusive or other.mode is :exclusive)
 }

@@ -28,7 +28,7 @@ fn best_time(count: Int) -> Duration {
           panic("a conflict was missed")
         }
 
-        _ = rangelock.acquire([reading(taken, taken + 1)], 0s) catch :timed_out { continue }
+        _reader = rangelock.acquire([reading(taken, taken + 1)], 0s) catch :timed_out { continue }
         panic("a reader got in beside a writer")
       }
 
