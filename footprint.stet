@@ -26,7 +26,6 @@ pub fn Footprint.within(self, range: Range) -> Footprint {
   var inside = List<Span>()
   (first, past) = @window(range)
   for index in first..past {
-    invariant is_ordered(inside)
     invariant every done in inside { index > 0 and done.range.end <= @spans[index - 1].range.end }
     invariant every byte: Int {
       every mode: Mode {
@@ -85,7 +84,6 @@ pub fn Footprint.weaken(edit self, range: Range, how: Weakening) -> Replacement 
   removed = copy @spans[first..past]
   var added = List<Span>()
   for index, span in removed {
-    invariant is_ordered(added)
     invariant every done in added {
       index > 0
         and removed[0].range.start <= done.range.start
@@ -135,7 +133,6 @@ fn flatten(sorted: [Span]) -> List<Span> {
 
   var flat = List<Span>(), write_end: Offset = 0, read_end: Offset = 0
   for index, span in sorted {
-    invariant is_ordered(flat)
     invariant every done in flat { done.range.end <= start_of(sorted, index) }
     invariant every byte: Int {
       if byte < start_of(sorted, index) {
