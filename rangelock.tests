@@ -95,6 +95,28 @@ test "a holder that panics gives up its lock" {
   expect is_all_free()
 }
 
+test "a waiter that's stopped by another task's panic leaves the line" {
+  sim.allow_panics(1)
+  lock = acquire([writing(0, 10)])
+  expect tasks.isolated(() => tasks.each_index(2, n => {
+    if n == 0 { acquire([writing(0, 20)]).unlock() }
+    _ = tasks.sleep(1s)
+    expect not is_free([writing(10, 20)])
+    panic("a bug beside the waiter")
+  })) fails tasks.StopReport { .. }
+
+  lock.unlock()
+  expect is_all_free()
+}
+
+test "a range that's backward or negative panics in the caller, and changes nothing" {
+  sim.allow_panics(1)
+  (start, end) = each((5, 4), (-1, 4))
+  lock = acquire([reading(0, 10)])
+  expect tasks.isolated(() => is_free([writing(start, end)])) fails tasks.StopReport { .. }
+  expect lock.held() == [reading(0, 10)]
+}
+
 test "releasing the middle of a range leaves exactly the two ends" {
   var lock = acquire([writing(0, 100)])
   lock.release(40, 60)
