@@ -16,3 +16,11 @@
 5. A release wakes every thread that can now proceed, and no other.
 6. A thread that gives up waiting, fails or panics leaves nothing behind to block the others.
 7. Finding my conflicts stays quick among many thousands of ranges that aren't in my way.
+
+## Other rules
+- A request's own ranges may overlap and come in any order. A byte that it both reads and writes is exclusive.
+- An empty range holds nothing and conflicts with nothing, so a request for no bytes never waits.
+- A request that waits keeps its place on all of its ranges, so a later one can wait for bytes that nobody holds yet. `try_acquire` doesn't pass it either.
+- Releasing, shrinking, downgrading or splitting ignores bytes that the lock doesn't hold, and never gains any.
+- Both parts of a split lock stay ahead of everyone who was waiting for them.
+- A request that needn't wait is granted even with a timeout of 0, or in a canceled task.
