@@ -56,7 +56,7 @@ fn edit_file(seed: Int, requests: Int, work: Int) {
     var lock = rangelock.acquire(wanted)
     for _ in 0..work { _ = rng.next() }
 
-    range = wanted[0].range
+    range = wanted[rng.below(count)].range
     third = (range.end - range.start) / 3
     (start, end) = (range.start + third, range.end - third)
     match rng.below(16) {
