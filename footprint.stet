@@ -3,38 +3,46 @@
 import ./spans { Mode, Offset, Range, Span }
 
 // The spans are in order, none is empty, and no two overlap. Two that touch have different modes.
-pub type Footprint { pub readonly spans: List<Span> }
-  claim is_ordered(@spans)
+//
+// They begin after `skipped` unused places, so that giving up the first doesn't move all the rest.
+pub type Footprint { places: List<Span>, skipped: Size = 0 } where skipped <= places.size
+  claim is_ordered(@places[@skipped..])
+
+pub fn Footprint.spans(self) -> [Span] { @places[@skipped..] }
 
 // Takes spans in any order. Where they overlap, a byte gets the strongest mode that was asked for.
 pub fn Footprint.new(wanted: [Span]) -> Footprint {
-  claim is_flattened(result.spans, wanted)
+  claim is_flattened(result.spans(), wanted)
 
-  if wanted.is_sorted_by(span => span.range.start) { return Footprint { spans: flatten(wanted) } }
+  if wanted.is_sorted_by(span => span.range.start) { return Footprint { places: flatten(wanted) } }
 
-  Footprint { spans: flatten(wanted.sorted_by(span => span.range.start)) }
+  Footprint { places: flatten(wanted.sorted_by(span => span.range.start)) }
 }
 
 // Returns the part of this footprint that's inside `range`.
 pub fn Footprint.within(self, range: Range) -> Footprint {
   claim every byte: Int {
     every mode: Mode {
-      has_byte(result.spans, byte, mode) == (is_in(range, byte) and has_byte(@spans, byte, mode))
+      has_byte(result.spans(), byte, mode)
+        == (is_in(range, byte) and has_byte(@spans(), byte, mode))
     }
   }
 
   var inside = List<Span>()
   (first, past) = @window(range)
   for index in first..past {
-    invariant every done in inside { index > 0 and done.range.end <= @spans[index - 1].range.end }
+    invariant every done in inside {
+      index > 0 and done.range.end <= @spans()[index - 1].range.end
+    }
+
     invariant every byte: Int {
       every mode: Mode {
         has_byte(inside, byte, mode)
-          == (is_in(range, byte) and has_byte(@spans[..index], byte, mode))
+          == (is_in(range, byte) and has_byte(@spans()[..index], byte, mode))
       }
     }
 
-    span = @spans[index]
+    span = @spans()[index]
     append(
       edit inside,
       max(span.range.start, range.start),
@@ -43,27 +51,27 @@ pub fn Footprint.within(self, range: Range) -> Footprint {
     )
   }
 
-  Footprint { spans: inside }
+  Footprint { places: inside }
 }
 
 // Whether some byte is in both footprints, and exclusive in at least one.
 pub fn Footprint.conflicts_with(self, other: Footprint) -> Bool {
-  claim result == any own in @spans {
-    any theirs in other.spans { own.conflicts_with(theirs) }
+  claim result == any own in @spans() {
+    any theirs in other.spans() { own.conflicts_with(theirs) }
   }
 
-  if @spans.size <= other.spans.size {
-    @spans.any(span => other.conflicts_with_span(span))
+  if @spans().size <= other.spans().size {
+    @spans().any(span => other.conflicts_with_span(span))
   } else {
-    other.spans.any(span => @conflicts_with_span(span))
+    other.spans().any(span => @conflicts_with_span(span))
   }
 }
 
 fn Footprint.conflicts_with_span(self, span: Span) -> Bool {
-  claim result == any own in @spans { own.conflicts_with(span) }
+  claim result == any own in @spans() { own.conflicts_with(span) }
 
   (first, past) = @window(span.range)
-  @spans[first..past].any(own => own.conflicts_with(span))
+  @spans()[first..past].any(own => own.conflicts_with(span))
 }
 
 // The spans that a change took out of a footprint, and those that it put in their place.
@@ -74,14 +82,14 @@ pub type Weakening = release | downgrade
 
 // Releases or downgrades the bytes of `range`.
 pub fn Footprint.weaken(edit self, range: Range, how: Weakening) -> Replacement {
-  claim every byte: Int {
+  tested claim every byte: Int {
     every mode: Mode {
-      has_byte(@spans, byte, mode) == is_left(old @spans, range, how, byte, mode)
+      has_byte(@spans(), byte, mode) == is_left(old @spans(), range, how, byte, mode)
     }
   }
 
   (first, past) = @window(range)
-  removed = copy @spans[first..past]
+  removed = copy @spans()[first..past]
   var added = List<Span>()
   for index, span in removed {
     invariant every done in added {
@@ -105,21 +113,37 @@ pub fn Footprint.weaken(edit self, range: Range, how: Weakening) -> Replacement 
     append(edit added, max(start, range.end), end, span.mode)
   }
 
-  @spans.replace_range(first, past, added)
+  @replace(first, past, added)
   Replacement { removed, added }
+}
+
+// Puts `added` in place of the spans from `first` up to `past`, and closes any gap from the side
+// that has fewer spans.
+fn Footprint.replace(edit self, first: Size, past: Size, added: [Span]) {
+  require first <= past <= @spans().size
+
+  gap = past - first - added.size
+  if gap <= 0 or first >= @spans().size - past {
+    return @places.replace_range(@skipped + first, @skipped + past, added)
+  }
+
+  @places[@skipped + first + gap..@skipped + past].copy_from(added)
+  @places.copy_items(@skipped, @skipped + gap, first)
+  @skipped += gap
+  if @skipped > @places.size / 2 { self = Footprint { places: copy @spans() } }
 }
 
 // The positions of the spans that overlap `range` or touch it. One that touches may be joined to a
 // span that's downgraded.
 fn Footprint.window(self, range: Range) -> (Int, Int) {
-  claim 0 <= result.0 <= result.1 <= @spans.size
-  claim every index, span in @spans {
+  claim 0 <= result.0 <= result.1 <= @spans().size
+  claim every index, span in @spans() {
     (index < result.0) == (span.range.end < range.start)
       and (index < result.1) == (span.range.start <= range.end)
   }
 
-  first = @spans.partition_point(span => span.range.end < range.start)
-  (first, @spans.partition_point(span => span.range.start <= range.end))
+  first = @spans().partition_point(span => span.range.end < range.start)
+  (first, @spans().partition_point(span => span.range.start <= range.end))
 }
 
 // Sweeps over spans that are sorted by their starts. From one start to the next, the bytes are

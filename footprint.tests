@@ -1,28 +1,28 @@
-import ./model { clash }
-import ./samples { SmallRange, SmallSpan, byte_modes, is_tidy }
+import ./model { Model, clash }
+import ./samples { SmallRange, SmallSpan, buffer_size, byte_modes, is_tidy }
 import ./spans { reading, writing }
 
 test "a write inside a read cuts it in two" {
   footprint = Footprint([writing(4, 6), reading(0, 10)])
-  expect footprint.spans == [reading(0, 4), writing(4, 6), reading(6, 10)]
+  expect footprint.spans() == [reading(0, 4), writing(4, 6), reading(6, 10)]
 }
 
 test "ranges that touch are joined, and empty ones are dropped" {
-  expect Footprint([writing(5, 9), reading(20, 20), writing(0, 5)]).spans == [writing(0, 9)]
-  expect Footprint([]).spans.is_empty()
+  expect Footprint([writing(5, 9), reading(20, 20), writing(0, 5)]).spans() == [writing(0, 9)]
+  expect Footprint([]).spans().is_empty()
 }
 
 test "a range can end at the largest offset" {
   last = Int.max_value()
   footprint = Footprint([reading(0, last), writing(last - 1, last), writing(last, last)])
-  expect footprint.spans == [reading(0, last - 1), writing(last - 1, last)]
+  expect footprint.spans() == [reading(0, last - 1), writing(last - 1, last)]
 }
 
 test "each byte gets the strongest mode that was asked for" (small: List<SmallSpan>) {
   wanted = small.map(SmallSpan.span)
   footprint = Footprint(wanted)
-  expect byte_modes(footprint.spans) == byte_modes(wanted)
-  expect is_tidy(footprint.spans)
+  expect byte_modes(footprint.spans()) == byte_modes(wanted)
+  expect is_tidy(footprint.spans())
 }
 
 test "a release parts what's inside a range from the rest" (
@@ -34,9 +34,9 @@ test "a release parts what's inside a range from the rest" (
   inside = whole.within(range)
   var outside = copy whole
   _ = outside.weaken(range, :release)
-  expect is_tidy(inside.spans) and is_tidy(outside.spans)
-  for byte, mode in byte_modes(whole.spans) {
-    parts = (byte_modes(inside.spans)[byte], byte_modes(outside.spans)[byte])
+  expect is_tidy(inside.spans()) and is_tidy(outside.spans())
+  for byte, mode in byte_modes(whole.spans()) {
+    parts = (byte_modes(inside.spans())[byte], byte_modes(outside.spans())[byte])
     expect parts == if range.start <= byte < range.end { (mode, none) } else { (none, mode) }
   }
 }
@@ -44,4 +44,27 @@ test "a release parts what's inside a range from the rest" (
 test "footprints conflict just when a byte does" (one: List<SmallSpan>, other: List<SmallSpan>) {
   (a, b) = (one.map(SmallSpan.span), other.map(SmallSpan.span))
   expect Footprint(a).conflicts_with(Footprint(b)) == clash(byte_modes(a), byte_modes(b))
+}
+
+test "a run of releases and downgrades leaves what it would byte by byte" (
+  cuts: List<(SmallRange, Weakening)>,
+) {
+  bytes =
+    List.filled_by(buffer_size, n => if n % 2 == 0 { writing(n, n + 1) } else { reading(n, n + 1) })
+  var footprint = Footprint(bytes), model = Model {}
+  model.add(bytes)
+  for (cut, how) in cuts {
+    _ = footprint.weaken(cut.range(), how)
+    if how is :release { model.release(0, cut.range()) } else { model.downgrade(0, cut.range()) }
+    expect byte_modes(footprint.spans()) == model.requests[0].bytes and is_tidy(footprint.spans())
+  }
+}
+
+test "spans that are released from the front don't keep their memory" {
+  var footprint = Footprint(List.filled_by(100, n => reading(2 * n, 2 * n + 1)))
+  for n in 0..99 {
+    _ = footprint.weaken(Range { start: 2 * n, end: 2 * n + 1 }, :release)
+    expect footprint.spans()[0] == reading(2 * n + 2, 2 * n + 3)
+    expect footprint.places.size <= 2 * footprint.spans().size
+  }
 }

@@ -39,14 +39,14 @@ pub fn LockTable.new() -> LockTable {
 
 // Puts a request at the back of the line. It's granted at once if nothing conflicts with it.
 pub fn LockTable.enqueue(edit self, take footprint: Footprint) -> Ticket {
-  @find_conflicts(footprint.spans)
+  @find_conflicts(footprint.spans())
   @last_arrival += 1
   @add(footprint, @last_arrival, @found.size)
 }
 
 // Grants a request if it wouldn't have to wait, and otherwise changes nothing.
 pub fn LockTable.grant_if_free(edit self, take footprint: Footprint) -> Ticket? {
-  if footprint.spans.any(span => @trees.any_conflict(span, _ => true)) { return none }
+  if footprint.spans().any(span => @trees.any_conflict(span, _ => true)) { return none }
 
   @last_arrival += 1
   @add(footprint, @last_arrival, 0)
@@ -63,11 +63,11 @@ pub fn LockTable.remove(edit self, ticket: Ticket, on_grant: fn(Owner)) {
 
   removed = @requests[ticket.slot].take() else panic("`has` found the request")
   @vacant.push(ticket.slot)
-  @trees.remove(removed.footprint.spans, ticket.slot)
+  @trees.remove(removed.footprint.spans(), ticket.slot)
 
   if not removed.has_conflicted { return }
 
-  @find_conflicts(removed.footprint.spans)
+  @find_conflicts(removed.footprint.spans())
   for index in 0..@found.size {
     slot = @found[index]
     if @request(slot).arrival > removed.arrival { @unblock(slot, on_grant) }
@@ -90,7 +90,7 @@ pub fn LockTable.weaken(
   @trees.insert(change.added, ticket.slot)
 
   // Only a waiter that conflicted with the affected bytes can have stopped conflicting.
-  @find_conflicts(affected.spans)
+  @find_conflicts(affected.spans())
   for index in 0..@found.size {
     slot = @found[index]
     if slot == ticket.slot { continue }
@@ -104,7 +104,7 @@ pub fn LockTable.split_off(edit self, ticket: Ticket, range: Range) -> Ticket {
 
   // The part's waiters count it before the whole lets go, so none of them gets in between.
   moved = @held(ticket).within(range)
-  @find_conflicts(moved.spans)
+  @find_conflicts(moved.spans())
   for index in 0..@found.size {
     slot = @found[index]
     if slot != ticket.slot { @request(slot).blockers += 1 }
@@ -135,7 +135,7 @@ fn LockTable.add(edit self, take footprint: Footprint, arrival: Int, blockers: S
   }
 
   @last_serial += 1
-  @trees.insert(footprint.spans, slot)
+  @trees.insert(footprint.spans(), slot)
   @requests[slot] = Request { serial: @last_serial, arrival, footprint, blockers }
   Ticket { slot, serial: @last_serial }
 }

@@ -124,15 +124,15 @@ fn Pair.expect_agreement(self) {
     request = @table.request(ticket.slot)
     expect request.blockers == @model.blockers(index)
     expect @table.is_granted(ticket) == (@model.blockers(index) == 0)
-    expect byte_modes(request.footprint.spans) == @model.requests[index].bytes
-    expect is_tidy(request.footprint.spans)
+    expect byte_modes(request.footprint.spans()) == @model.requests[index].bytes
+    expect is_tidy(request.footprint.spans())
   }
 }
 
 // This looks only at what the table has granted, so it doesn't depend on the rule for queuing.
 fn Pair.expect_writers_are_alone(self) {
   holders = @tickets.filter(ticket => @table.is_granted(ticket))
-  held = holders.map(ticket => byte_modes(@table.request(ticket.slot).footprint.spans))
+  held = holders.map(ticket => byte_modes(@table.request(ticket.slot).footprint.spans()))
   for index, one in held { expect not held[..index].any(other => clash(one, other)) }
 }
 

@@ -150,7 +150,7 @@ internal fn BufferLocks.split_off(edit self, key: Key, range: Range) -> Key {
   Key { buffer: @id, ticket: @table.split_off(@ticket(key), range) }
 }
 
-internal fn BufferLocks.held(self, key: Key) -> List<Span> { @table.held(@ticket(key)).spans }
+internal fn BufferLocks.held(self, key: Key) -> List<Span> { @table.held(@ticket(key)).spans() }
 
 // Another buffer's ticket could name a request here, and release bytes that someone is writing.
 fn BufferLocks.ticket(self, key: Key) -> Ticket {
