@@ -1,92 +1,112 @@
 // An interval tree, laid out as a B+ tree so that a search reads a few wide nodes.
 //
 // The leaves hold the ranges, in order of start and then owner. An entry of an inner node sums up
-// one child, with its first key and its furthest end, so a search skips the children that end
-// before the range that it's given, and stops at the first that starts after it.
+// one child, with its first start and its furthest end, so a search enters only the children whose
+// summaries overlap the range that it's given.
 
-import ./spans { Range }
+import masks
+import ./spans { Offset, Range }
 
-const max_entries = 32
+const max_entries = 16
 const min_entries = max_entries / 4
 
 // The number by which the tree's user knows whose range it is.
-pub type Owner = u32
+pub type Owner = Int
 
-// `child` means nothing in a leaf.
-type Entry { start: Int, end: Int, owner: Owner, child: u32 }
+// `link` is the range's owner in a leaf, and the child's position in an inner node.
+type Entry { start: Offset, end: Offset, link: Int }
 type EntryCount = Int where 0 <= it <= max_entries
 
+// This fills a node's unused places. It overlaps nothing, so a search can test all of them at once.
+const blank = Entry { start: Int.max_value(), end: 0, link: 0 }
+
+// Each field of the entries has its own array, which vector instructions can read.
 type Node {
+  starts: [Offset; max_entries] = [blank.start; max_entries],
+  ends: [Offset; max_entries] = [blank.end; max_entries],
+  links: [Int; max_entries] = [blank.link; max_entries],
   size: EntryCount = 0,
-  entries: [Entry; max_entries] = [Entry { start: 0, end: 0, owner: 0, child: 0 }; max_entries],
 }
 
+// It has no nodes until a range is inserted.
 pub type IntervalTree {
-  nodes: List<Node>,
-  vacant: List<u32> = [],
-  root: u32 = 0,
+  size: Size = 0,
+  root: Int = 0,
   height: Size = 0,  // The number of levels above the leaves.
+  nodes: List<Node> = [],
+  vacant: List<Int> = [],
 }
 
-pub fn IntervalTree.new() -> IntervalTree { IntervalTree { nodes: [Node {}] } }
+pub fn IntervalTree.new() -> IntervalTree { IntervalTree {} }
 
-// Calls `test` with the owner of each range that shares a byte with `range`, until it returns true.
-pub fn IntervalTree.any_overlap(self, range: Range, test: fn(Owner) -> Bool) -> Bool {
-  not range.is_empty() and @search(@root, @height, range, test)
-}
-
-// Calls `visit` with the owner of each range that shares a byte with `range`.
-pub fn IntervalTree.each_overlap(self, range: Range, visit: fn(Owner)) {
-  _ = @any_overlap(range, owner => {
-    visit(owner)
-    false
-  })
+// Calls `test` with each range that shares a byte with `range`, until it returns true.
+pub fn IntervalTree.any_overlap(self, range: Range, test: fn(Range, Owner) -> Bool) -> Bool {
+  @size > 0 and not range.is_empty() and @search(@root, @height, range, test)
 }
 
 // allow(deep-input): the tree is balanced, so it has only a few levels.
-fn IntervalTree.search(self, at: u32, level: Size, range: Range, test: fn(Owner) -> Bool) -> Bool {
+simd fn IntervalTree.search(
+  self,
+  at: Int,
+  level: Size,
+  range: Range,
+  test: fn(Range, Owner) -> Bool,
+) -> Bool {
   decreases level
 
   node = @nodes[at]
-  for entry in node.entries[..node.size] {
-    if entry.start >= range.end { break }
-    if entry.end <= range.start { continue }
-
+  var overlaps =
+    u64(masks.bitmask_x16(k => (node.starts[k] < range.end) & (node.ends[k] > range.start)))
+  while overlaps != 0 {
+    Entry { start, end, link } = node.entry(masks.first_set_bit(overlaps))
     found = if level == 0 {
-      test(entry.owner)
+      test(Range { start, end }, link)
     } else {
-      @search(entry.child, level - 1, range, test)
+      @search(link, level - 1, range, test)
     }
 
     if found { return true }
+    overlaps = masks.clear_first_set_bit(overlaps)
   }
 
   false
+}
+
+// Returns the owner's range that starts there, if it has one.
+pub fn IntervalTree.find(self, start: Offset, owner: Owner) -> Range? {
+  if @size == 0 { return none }
+
+  var at = @root
+  for level in reverse 1..=@height { at = @nodes[at].links[@position(at, level, start, owner)] }
+  entry = @nodes[at].entry(@position(at, 0, start, owner))
+  if entry.start == start and entry.link == owner { Range { start, end: entry.end } } else { none }
 }
 
 // Adds a range. The owner mustn't have another with the same start.
 pub fn IntervalTree.insert(edit self, range: Range, owner: Owner) {
   require not range.is_empty()
 
-  // Full nodes are split on the way down, so a parent always has room for a new child.
+  if @nodes.is_empty() { @root = @new_node() }
   if @nodes[@root].size == max_entries { @add_level() }
 
-  added = Entry { start: range.start, end: range.end, owner, child: 0 }
+  // Room is made in full nodes on the way down, so a parent can always take a new child.
+  Range { start, end } = range
   var at = @root
-  for _ in 0..@height {
-    var index = @nodes[at].child_for(added)
-    if @nodes[@nodes[at].entries[index].child].size == max_entries {
-      @split_child(at, index)
-      index = @nodes[at].child_for(added)
+  for level in reverse 1..=@height {
+    var index = @position(at, level, start, owner)
+    if @child_size(at, index) == max_entries {
+      @make_room(at, index)
+      index = @position(at, level, start, owner)
     }
 
-    edit summary = @nodes[at].entries[index]
-    summary.include(added)
-    at = summary.child
+    edit node = @nodes[at]
+    node.starts[index] = min(node.starts[index], start)
+    node.ends[index] = max(node.ends[index], end)
+    at = node.links[index]
   }
 
-  edit leaf = @nodes[at]
-  leaf.insert(leaf.count_up_to(added), added)
+  @nodes[at].insert(@count_up_to(at, 0, start, owner), Entry { start, end, link: owner })
+  @size += 1
 }
 
 fn IntervalTree.add_level(edit self) {
@@ -96,121 +116,143 @@ fn IntervalTree.add_level(edit self) {
   @height += 1
 }
 
-fn IntervalTree.split_child(edit self, parent: u32, index: Int) {
-  left = @nodes[parent].entries[index].child
-  right = @new_node()
-  @nodes.edit_two(left, right, (a, b) => share_out(edit a, edit b, max_entries / 2))
-  @nodes[parent].entries[index] = @summary_of(left)
-  @nodes[parent].insert(index + 1, @summary_of(right))
+// A full child shares its entries with a neighbor if both would then have room, and otherwise with
+// a new node. Trying the neighbors first keeps the nodes fuller.
+fn IntervalTree.make_room(edit self, parent: Int, index: Int) {
+  if index > 0 and @child_size(parent, index - 1) < max_entries - 1 {
+    return @rebalance(parent, index - 1)
+  }
+
+  if index + 1 == @nodes[parent].size or @child_size(parent, index + 1) >= max_entries - 1 {
+    link = @new_node()
+    @nodes[parent].insert(index + 1, Entry { ..blank, link })
+  }
+
+  @rebalance(parent, index)
 }
 
 // Removes a range, which has to be one that was inserted for this owner.
 pub fn IntervalTree.remove(edit self, range: Range, owner: Owner) {
-  @remove_below(@root, @height, Entry { start: range.start, end: range.end, owner, child: 0 })
+  @remove_below(@root, @height, Entry { start: range.start, end: range.end, link: owner })
+  @size -= 1
   if @height > 0 and @nodes[@root].size == 1 {
     @vacant.push(@root)
-    @root = @nodes[@root].entries[0].child
+    @root = @nodes[@root].links[0]
     @height -= 1
   }
 }
 
 // allow(deep-input): the tree is balanced, so it has only a few levels.
-fn IntervalTree.remove_below(edit self, at: u32, level: Size, removed: Entry) {
+fn IntervalTree.remove_below(edit self, at: Int, level: Size, removed: Entry) {
   decreases level
 
-  index = @nodes[at].child_for(removed)
-  entry = @nodes[at].entries[index]
+  index = @position(at, level, removed.start, removed.link)
+  entry = @nodes[at].entry(index)
   if level == 0 {
     if entry != removed { panic("a range that's removed is in the tree") }
     @nodes[at].remove(index)
     return
   }
 
-  @remove_below(entry.child, level - 1, removed)
-  if @nodes[entry.child].size < min_entries {
+  @remove_below(entry.link, level - 1, removed)
+  if @nodes[entry.link].size < min_entries {
     @rebalance(at, max(index - 1, 0))
   } else if entry.start == removed.start or entry.end == removed.end {
-    @nodes[at].entries[index] = @summary_of(entry.child)
+    @nodes[at].set(index, @summary_of(entry.link))
   }
 }
 
 // Merges the children at `index` and `index + 1`, or evens them out if one node would be full.
-fn IntervalTree.rebalance(edit self, parent: u32, index: Int) {
-  left = @nodes[parent].entries[index].child
-  right = @nodes[parent].entries[index + 1].child
+fn IntervalTree.rebalance(edit self, parent: Int, index: Int) {
+  left = @nodes[parent].links[index]
+  right = @nodes[parent].links[index + 1]
   total = @nodes[left].size + @nodes[right].size
   left_size = if total < max_entries { total } else { total / 2 }
   @nodes.edit_two(left, right, (a, b) => share_out(edit a, edit b, left_size))
 
-  @nodes[parent].entries[index] = @summary_of(left)
+  @nodes[parent].set(index, @summary_of(left))
   if left_size == total {
     @nodes[parent].remove(index + 1)
     @vacant.push(right)
   } else {
-    @nodes[parent].entries[index + 1] = @summary_of(right)
+    @nodes[parent].set(index + 1, @summary_of(right))
   }
 }
 
-fn IntervalTree.new_node(edit self) -> u32 {
+fn IntervalTree.new_node(edit self) -> Int {
   if @vacant.pop() is some(at) {
-    @nodes[at].size = 0
+    @nodes[at] = Node {}
     return at
   }
 
   @nodes.push(Node {})
-  u32(@nodes.size - 1)
+  @nodes.size - 1
+}
+
+fn IntervalTree.child_size(self, parent: Int, index: Int) -> Int {
+  @nodes[@nodes[parent].links[index]].size
 }
 
 // The entry that stands for a node in its parent.
-fn IntervalTree.summary_of(self, child: u32) -> Entry {
+fn IntervalTree.summary_of(self, child: Int) -> Entry {
   node = @nodes[child]
-  var summary = Entry { ..node.entries[0], child }
-  for entry in node.entries[..node.size] { summary.end = max(summary.end, entry.end) }
-  summary
+  var end: Offset = 0
+  for each in node.ends { end = max(end, each) }
+  Entry { start: node.starts[0], end, link: child }
+}
+
+// The position of the entry that has this key, or of the child where it belongs.
+fn IntervalTree.position(self, at: Int, level: Size, start: Offset, owner: Owner) -> Int {
+  max(@count_up_to(at, level, start, owner) - 1, 0)
+}
+
+// The number of a node's entries whose keys aren't after this one.
+fn IntervalTree.count_up_to(self, at: Int, level: Size, start: Offset, owner: Owner) -> Int {
+  node = @nodes[at]
+  var before = 0, not_after = 0
+  for each in node.starts {
+    before += Int(each < start)
+    not_after += Int(each <= start)
+  }
+
+  ties = node.links[before..min(not_after, node.size)]
+  before + ties.partition_point(link => @first_owner(link, level) <= owner)
+}
+
+// An inner entry has no owner of its own, so a tie goes by that of the first range below it.
+fn IntervalTree.first_owner(self, link: Int, level: Size) -> Owner {
+  var first = link
+  for _ in 0..level { first = @nodes[first].links[0] }
+  first
 }
 
 // Moves entries between two neighbors, keeping their order, until the left one has `left_size`.
 fn share_out(edit left: Node, edit right: Node, left_size: Int) {
-  right_size = left.size + right.size - left_size
-  if left_size < left.size {
-    moved = left.size - left_size
-    right.entries.copy_items(0, moved, right.size)
-    right.entries[..moved].copy_from(left.entries[left_size..left.size])
-  } else {
-    moved = left_size - left.size
-    left.entries[left.size..left_size].copy_from(right.entries[..moved])
-    right.entries.copy_items(moved, 0, right_size)
+  before = [replace(edit left, Node {}), replace(edit right, Node {})]
+  for node in before {
+    for index in 0..node.size {
+      edit side = if left.size < left_size { left } else { right }
+      side.insert(side.size, node.entry(index))
+    }
   }
-
-  left.size = left_size
-  right.size = right_size
 }
 
-// The number of entries whose keys aren't after this one's.
-fn Node.count_up_to(self, key: Entry) -> Int {
-  @entries[..@size].find_where(entry => key.is_before(entry)) else @size
+fn Node.entry(self, index: Int) -> Entry {
+  Entry { start: @starts[index], end: @ends[index], link: @links[index] }
 }
 
-// The position of the entry that has this key, or of the child where it belongs.
-fn Node.child_for(self, key: Entry) -> Int { max(@count_up_to(key) - 1, 0) }
+fn Node.set(edit self, index: Int, entry: Entry) {
+  (@starts[index], @ends[index], @links[index]) = (entry.start, entry.end, entry.link)
+}
 
 fn Node.insert(edit self, index: Int, entry: Entry) {
-  @entries.copy_items(index, index + 1, @size - index)
-  @entries[index] = entry
+  for moved in reverse index..@size { @set(moved + 1, @entry(moved)) }
+  @set(index, entry)
   @size += 1
 }
 
 fn Node.remove(edit self, index: Int) {
+  for moved in index + 1..@size { @set(moved - 1, @entry(moved)) }
   @size -= 1
-  @entries.copy_items(index + 1, index, @size - index)
-}
-
-fn Entry.is_before(self, other: Entry) -> Bool {
-  @start < other.start or (@start == other.start and @owner < other.owner)
-}
-
-// Updates a child's summary for a range that's being added below it.
-fn Entry.include(edit self, added: Entry) {
-  if added.is_before(self) { (@start, @owner) = (added.start, added.owner) }
-  @end = max(@end, added.end)
+  @set(@size, blank)
 }

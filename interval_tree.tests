@@ -2,31 +2,43 @@ import random
 
 fn IntervalTree.owners_in(self, range: Range) -> List<Owner> {
   var owners = List<Owner>()
-  @each_overlap(range, owner => owners.push(owner))
+  _ = @any_overlap(range, (found, owner) => {
+    expect @find(found.start, owner) == found
+    owners.push(owner)
+    false
+  })
+
   owners.sorted()
 }
 
-// Checks the order, the sizes and the summaries below a node, and returns how many nodes it saw.
-// Searches would stay right with summaries that were too wide, but they'd get slow.
-fn IntervalTree.check_below(self, at: u32, level: Size) -> Int {
-  entries = @nodes[at].entries[..@nodes[at].size]
+// Checks the sizes and the summaries below a node, adds its ranges to `leaves`, and returns how
+// many nodes it saw. Searches would stay right with summaries that were too wide, but they'd get
+// slow.
+fn IntervalTree.check_below(self, at: Int, level: Size, edit leaves: List<Entry>) -> Int {
+  node = @nodes[at]
+  entries = List.filled_by(node.size, index => node.entry(index))
   expect at == @root or entries.size >= min_entries
-  expect entries.is_sorted_by(entry => (entry.start, entry.owner))
-  if level == 0 { return 1 }
+  for index in node.size..max_entries { expect node.entry(index) == blank }
+  if level == 0 {
+    leaves.extend(entries)
+    return 1
+  }
 
   var seen = 1
   for entry in entries {
-    below = @nodes[entry.child].entries[..@nodes[entry.child].size]
-    expect (entry.start, entry.owner) == (below[0].start, below[0].owner)
-    expect entry.end == below.map(each => each.end).max()
-    seen += @check_below(entry.child, level - 1)
+    first = leaves.size
+    seen += @check_below(entry.link, level - 1, edit leaves)
+    expect entry.start == leaves[first].start
+    expect entry.end == leaves[first..].map(each => each.end).max()
   }
 
   seen
 }
 
 fn IntervalTree.check(self) {
-  expect @check_below(@root, @height) + @vacant.size == @nodes.size
+  var leaves = List<Entry>()
+  expect @check_below(@root, @height, edit leaves) + @vacant.size == @nodes.size
+  expect leaves.size == @size and leaves.is_sorted_by(entry => (entry.start, entry.link))
 }
 
 test "ranges that only touch don't overlap, and nor does an empty one" {
@@ -40,8 +52,8 @@ test "ranges that only touch don't overlap, and nor does an empty one" {
 
 test "a search stops when its test is met" {
   var tree = IntervalTree(), calls = 0
-  for owner in 0..1000 { tree.insert(Range { start: 0, end: 1 }, u32(owner)) }
-  expect tree.any_overlap(Range { start: 0, end: 1 }, _ => {
+  for owner in 0..1000 { tree.insert(Range { start: 0, end: 1 }, owner) }
+  expect tree.any_overlap(Range { start: 0, end: 1 }, (_, _) => {
     calls += 1
     calls == 50
   })
@@ -63,12 +75,13 @@ test "it finds what a plain list does, as it grows to three levels and empties" 
   while step < 2400 or not plain.is_empty() {
     is_growing = step < 2400
     if plain.is_empty() or (rng.below(4) == 0) != is_growing {
-      added = (random_range(edit rng, starts), u32(step) *% 2_654_435_761)
+      added = (random_range(edit rng, starts), Int(u32(step) *% 2_654_435_761))
       tree.insert(added.0, added.1)
       plain.push(added)
     } else {
       (range, owner) = plain.swap_remove(rng.below(plain.size))
       tree.remove(range, owner)
+      expect tree.find(range.start, owner) is none
     }
 
     tallest = max(tallest, tree.height)

@@ -5,8 +5,9 @@
 // count never rises from 0, and whatever conflicts with a holder is a later request that waits.
 
 import ./footprint { Footprint, Weakening }
-import ./interval_tree { IntervalTree, Owner }
-import ./spans { Mode, Range, Span }
+import ./interval_tree { Owner }
+import ./span_trees { SpanTrees }
+import ./spans { Range, Span }
 
 // Names a request. Slots are reused, but serial numbers aren't.
 pub type Ticket { pub readonly slot: Owner, serial: Int }
@@ -20,11 +21,8 @@ type Request {
   last_search: Int = 0,  // Lets a search count a request once, however many of its spans it meets.
 }
 
-// Shared spans have a tree of their own, so that a reader never has to look at other readers.
-type Trees { shared: IntervalTree, exclusive: IntervalTree }
-
 pub type LockTable {
-  trees: Trees,
+  trees: SpanTrees,
   requests: List<Request?> = [],
   vacant: List<Owner> = [],
   last_serial: Int = 0,
@@ -33,9 +31,7 @@ pub type LockTable {
   found: List<Owner> = [],  // The latest search's answer. It's kept here to reuse its memory.
 }
 
-pub fn LockTable.new() -> LockTable {
-  LockTable { trees: Trees { shared: IntervalTree(), exclusive: IntervalTree() } }
-}
+pub fn LockTable.new() -> LockTable { LockTable { trees: SpanTrees() } }
 
 // Puts a request at the back of the line. It's granted at once if nothing conflicts with it.
 pub fn LockTable.enqueue(edit self, take footprint: Footprint) -> Ticket {
@@ -46,7 +42,7 @@ pub fn LockTable.enqueue(edit self, take footprint: Footprint) -> Ticket {
 
 // Grants a request if it wouldn't have to wait, and otherwise changes nothing.
 pub fn LockTable.grant_if_free(edit self, take footprint: Footprint) -> Ticket? {
-  if footprint.spans().any(span => @trees.any_conflict(span, _ => true)) { return none }
+  if footprint.spans().any(span => @trees.any_conflict(span, (_, _) => true)) { return none }
 
   @last_arrival += 1
   @add(footprint, @last_arrival, 0)
@@ -151,7 +147,7 @@ fn LockTable.find_conflicts(edit self, spans: [Span]) {
   @found.clear()
   @last_search += 1
   for span in spans {
-    _ = @trees.any_conflict(span, slot => {
+    _ = @trees.any_conflict(span, (_, slot) => {
       edit other = @requests[slot] else panic("a span in a tree belongs to a request")
       if other.last_search != @last_search {
         other.last_search = @last_search
@@ -162,25 +158,4 @@ fn LockTable.find_conflicts(edit self, spans: [Span]) {
       false
     })
   }
-}
-
-fn Trees.of_mode(self, mode: Mode) -> edit IntervalTree {
-  match mode {
-    :shared => @shared
-    :exclusive => @exclusive
-  }
-}
-
-fn Trees.insert(edit self, spans: [Span], owner: Owner) {
-  for span in spans { @of_mode(span.mode).insert(span.range, owner) }
-}
-
-fn Trees.remove(edit self, spans: [Span], owner: Owner) {
-  for span in spans { @of_mode(span.mode).remove(span.range, owner) }
-}
-
-// Calls `test` with the owner of each span that conflicts with this one, until it returns true.
-fn Trees.any_conflict(self, span: Span, test: fn(Owner) -> Bool) -> Bool {
-  @exclusive.any_overlap(span.range, test)
-    or (span.mode is :exclusive and @shared.any_overlap(span.range, test))
 }

@@ -138,7 +138,7 @@ fn Pair.expect_writers_are_alone(self) {
 
 fn Pair.end_all(edit self) {
   while not @tickets.is_empty() { @take_step(:end(0)) }
-  expect not @table.trees.any_conflict(writing(0, Int.max_value()), _ => true)
+  expect not @table.trees.any_conflict(writing(0, Int.max_value()), (_, _) => true)
   expect @table.vacant.size == @table.requests.size
 }
 
