@@ -3,7 +3,7 @@
 // Most locks are given up while their pieces are still here, so they never change a tree. That lets
 // every core keep the trees in its cache.
 
-import ./spans { Mode, Offset, Range, Span }
+import ./spans { Offset, Range, Span, no_bytes }
 import ./striping { RequestId, StripeSet }
 
 const capacity = 16
@@ -20,7 +20,6 @@ pub type Edit = release | downgrade | shrink
 
 type Count = Int where 0 <= it <= capacity
 
-pub const no_bytes = Span { range: Range { start: 0, end: 0 }, mode: :shared }
 const blank = Piece { id: 0, span: no_bytes, stripes: StripeSet(), role: :part }
 
 // A request's own pieces may overlap. One that has given up all of its bytes keeps an empty piece,

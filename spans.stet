@@ -10,6 +10,8 @@ pub type Mode = shared | exclusive
 // A range, and how it's locked.
 pub data Span { range: Range, mode: Mode }
 
+pub const no_bytes = Span { range: Range { start: 0, end: 0 }, mode: :shared }
+
 pub fn reading(start: Offset, end: Offset) -> Span {
   require start <= end
 

@@ -1,0 +1,17 @@
+// A fence stands in for all of the wide spans, which would otherwise need a mark in every stripe.
+// The arbiter moves it, and each stripe has a copy. Whatever conflicts with it goes to the arbiter.
+
+import ./spans { Range, Span, no_bytes }
+
+// Copies can reach a stripe out of order, so it keeps the one with the highest version.
+pub data Fence { span: Span = no_bytes, version: Int = 0 }
+
+// Returns the least span that conflicts with everything that either of these does.
+pub fn hull(one: Span, other: Span) -> Span {
+  if one.range.is_empty() { return other }
+  if other.range.is_empty() { return one }
+
+  start = min(one.range.start, other.range.start)
+  end = max(one.range.end, other.range.end)
+  Span { range: Range { start, end }, mode: if one.mode is :shared { other.mode } else { :exclusive } }
+}
