@@ -8,10 +8,10 @@ import ./footprint { Footprint, Weakening }
 import ./interval_tree { Owner }
 import ./lock_table { LockTable, Ticket }
 import ./spans { Range, Span, no_bytes }
-import ./striping { RequestId, arbiter, request_id }
+import ./striping { RequestId, central, request_id }
 
 // What the stripes said that a request holds, or none if it had ended.
-pub data Rival { id: RequestId, held: Footprint? }
+internal data Rival { id: RequestId, held: Footprint? }
 
 // A request that's still looking for its rivals. Any of them may end before it reports them.
 type Inquiry { id: RequestId, is_wide: Bool, fence: Fence, ended_since: List<RequestId> = [] }
@@ -90,7 +90,7 @@ pub fn Arbiter.admit(edit self, id: RequestId, held: Footprint) {
 // Ends a request at any stage, even one that hasn't been admitted yet. It's safe to repeat.
 pub fn Arbiter.end(edit self, id: RequestId, on_grant: fn(Owner)) {
   _ = @take_inquiry(id)
-  if striping.home_of(id) != arbiter {
+  if striping.home_of(id) != central {
     for edit inquiry in @inquiries { inquiry.ended_since.push(id) }
   }
 
@@ -133,5 +133,5 @@ fn Arbiter.take_inquiry(edit self, id: RequestId) -> Inquiry? {
 
 fn Arbiter.new_id(edit self) -> RequestId {
   @last_serial += 1
-  request_id(arbiter, @last_serial)
+  request_id(central, @last_serial)
 }

@@ -4,7 +4,7 @@
 import ./spans { Range, Span, no_bytes }
 
 // Copies can reach a stripe out of order, so it keeps the one with the highest version.
-pub data Fence { span: Span = no_bytes, version: Int = 0 }
+internal data Fence { span: Span = no_bytes, version: Int = 0 }
 
 // Returns the least span that conflicts with everything that either of these does.
 pub fn hull(one: Span, other: Span) -> Span {
@@ -13,5 +13,8 @@ pub fn hull(one: Span, other: Span) -> Span {
 
   start = min(one.range.start, other.range.start)
   end = max(one.range.end, other.range.end)
-  Span { range: Range { start, end }, mode: if one.mode is :shared { other.mode } else { :exclusive } }
+  Span {
+    range: Range { start, end },
+    mode: if one.mode is :shared { other.mode } else { :exclusive },
+  }
 }

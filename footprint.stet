@@ -5,7 +5,7 @@ import ./spans { Mode, Offset, Range, Span }
 // The spans are in order, none is empty, and no two overlap. Two that touch have different modes.
 //
 // They begin after `skipped` unused places, so that giving up the first doesn't move all the rest.
-pub type Footprint { places: List<Span>, skipped: Size = 0 } where skipped <= places.size
+internal type Footprint { places: List<Span>, skipped: Size = 0 } where skipped <= places.size
   claim is_ordered(@places[@skipped..])
 
 pub fn Footprint.spans(self) -> [Span] { @places[@skipped..] }
@@ -75,10 +75,10 @@ fn Footprint.conflicts_with_span(self, span: Span) -> Bool {
 }
 
 // The spans that a change took out of a footprint, and those that it put in their place.
-pub data Replacement { removed: List<Span>, added: List<Span> }
+internal data Replacement { removed: List<Span>, added: List<Span> }
 
 // What a holder gives up of some bytes: the bytes themselves, or just the right to write them.
-pub type Weakening = release | downgrade
+internal type Weakening = release | downgrade
 
 // Releases or downgrades the bytes of `range`.
 pub fn Footprint.weaken(edit self, range: Range, how: Weakening) -> Replacement {

@@ -10,10 +10,23 @@
 
 pub module
 
+part shard, steps
+
 import tasks
-import ./footprint { Footprint }
-import ./lock_table { LockTable, Ticket }
-import ./spans
+import ./arbiter { Arbiter, Rival }
+import ./fence { Fence, hull }
+import ./footprint { Footprint, Weakening }
+import ./recent { Edit, Role }
+import ./spans { no_bytes }
+import ./stripe { Refusal, Stripe }
+import ./striping {
+  RequestId, StripeNumber, StripeSet, central, each_piece, home_of, is_one_piece, is_wide,
+  stripe_count, stripe_of,
+}
+
+// Most locks are held for less time than a sleep takes, so a request tries this often before it
+// joins the line.
+const max_tries = 16
 
 pub type Offset = spans.Offset
 pub type Range = spans.Range
@@ -35,15 +48,16 @@ pub fn writing(start: Offset, end: Offset) -> Span {
 }
 
 // Provide this once, around the call that starts the threads.
-pub locked port Locks = BufferLocks
+pub locked port Locks = Shard
+
+// The state behind `Locks`.
+pub type BufferLocks = List<Shard>
 
 // Returns the locks of a buffer in which nothing is held.
-pub fn new() -> BufferLocks uses tasks {
-  BufferLocks { id: tasks.Notify.new(), table: LockTable() }
-}
+pub fn new() -> BufferLocks uses tasks { new_shards() }
 
 // What a request was granted. It's given up when it's dropped, however its block ends.
-pub unique type Lock { key: Key } cleanup Locks.remove(key)
+pub unique type Lock { key: Key } cleanup end_request(key)
 
 // Waits until no earlier request conflicts with any of the spans, and then holds them all.
 //
@@ -53,11 +67,16 @@ pub unique type Lock { key: Key } cleanup Locks.remove(key)
 // lock and ask for another can wait for each other forever. Ask for everything in one call.
 pub fn acquire(wanted: [Span], timeout: Duration = forever) -> Lock fails tasks.CancelReason
     uses Locks, tasks {
-  (key, signal) = Locks.enqueue(wanted)
+  for _ in 0..max_tries {
+    return claim_pieces(wanted) catch why {
+      if why is :busy { continue } else { break }
+    }
+  }
 
-  // This is built before the wait, so that its cleanup also withdraws a request that's abandoned.
-  lock = Lock { key }
-  if signal is some(granted) and not granted.wait_until(timeout, () => Locks.is_granted(key)) {
+  // The lock exists before the wait, so that its cleanup also withdraws a request that's abandoned.
+  (lock, decision) = arbitrate(wanted, true)
+  if decision is :queued(signal)
+      and not signal.wait_until(timeout, () => Locks.is_granted(central, lock.key)) {
     fail tasks.cancel_reason() else :timed_out
   }
 
@@ -67,7 +86,13 @@ pub fn acquire(wanted: [Span], timeout: Duration = forever) -> Lock fails tasks.
 // Holds all of the spans if that takes no waiting. It never passes a conflicting request that
 // waits.
 pub fn try_acquire(wanted: [Span]) -> Lock? uses Locks {
-  Lock { key: try Locks.grant_if_free(wanted) }
+  claim_pieces(wanted) catch _ {
+    if is_surely_blocked(wanted) { return none }
+
+    (lock, decision) = arbitrate(wanted, false)
+    if decision is :refused { return none }
+    lock
+  }
 }
 
 // Gives up everything that the lock holds, without waiting for the end of its block.
@@ -77,15 +102,14 @@ pub fn Lock.unlock(take self) uses Locks { _ = take self }
 pub fn Lock.release(edit self, start: Offset, end: Offset) uses Locks {
   require start <= end
 
-  Locks.release(@key, Range { start, end })
+  weaken(@key, Range { start, end }, :release)
 }
 
 // Gives up everything but the bytes from `start` up to `end`. It never gains any.
 pub fn Lock.shrink_to(edit self, start: Offset, end: Offset) uses Locks {
   require start <= end
 
-  @release(0, start)
-  @release(end, Int.max_value())
+  shrink(@key, Range { start, end })
 }
 
 // Turns the bytes from `start` up to `end` from exclusive to shared, with no moment in between at
@@ -93,7 +117,7 @@ pub fn Lock.shrink_to(edit self, start: Offset, end: Offset) uses Locks {
 pub fn Lock.downgrade(edit self, start: Offset, end: Offset) uses Locks {
   require start <= end
 
-  Locks.downgrade(@key, Range { start, end })
+  weaken(@key, Range { start, end }, :downgrade)
 }
 
 // Moves whatever is held from `start` up to `end` to a lock of its own, so that the two can be
@@ -101,59 +125,8 @@ pub fn Lock.downgrade(edit self, start: Offset, end: Offset) uses Locks {
 pub fn Lock.split_off(edit self, start: Offset, end: Offset) -> Lock uses Locks {
   require start <= end
 
-  Lock { key: Locks.split_off(@key, Range { start, end }) }
+  split(@key, Range { start, end })
 }
 
 // Returns what the lock holds, in order, with ranges that touch in the same mode joined.
-pub fn Lock.held(self) -> List<Span> uses Locks { Locks.held(@key) }
-
-// The state behind `Locks`. Its methods run one at a time, and none of them waits.
-pub port type BufferLocks {
-  id: tasks.Notify,  // Nothing waits on this. It's here because no two are equal.
-  table: LockTable,
-  // One for each slot, so that a grant wakes just its own thread.
-  signals: List<tasks.Notify> = [],
-}
-
-// Names a request and its buffer.
-pub type Key { buffer: tasks.Notify, ticket: Ticket }
-
-// If the request has to wait, this also returns what will be woken when it's granted.
-internal fn BufferLocks.enqueue(edit self, wanted: [Span]) -> (Key, tasks.Notify?) uses tasks {
-  ticket = @table.enqueue(Footprint(wanted))
-  key = Key { buffer: @id, ticket }
-  if @table.is_granted(ticket) { return (key, none) }
-
-  while @signals.size <= ticket.slot { @signals.push(tasks.Notify.new()) }
-  (key, @signals[ticket.slot])
-}
-
-internal fn BufferLocks.grant_if_free(edit self, wanted: [Span]) -> Key? {
-  Key { buffer: @id, ticket: try @table.grant_if_free(Footprint(wanted)) }
-}
-
-internal fn BufferLocks.is_granted(self, key: Key) -> Bool { @table.is_granted(@ticket(key)) }
-
-internal fn BufferLocks.remove(edit self, key: Key) uses tasks {
-  @table.remove(@ticket(key), slot => @signals[slot].wake_all())
-}
-
-internal fn BufferLocks.release(edit self, key: Key, range: Range) uses tasks {
-  @table.weaken(@ticket(key), range, :release, slot => @signals[slot].wake_all())
-}
-
-internal fn BufferLocks.downgrade(edit self, key: Key, range: Range) uses tasks {
-  @table.weaken(@ticket(key), range, :downgrade, slot => @signals[slot].wake_all())
-}
-
-internal fn BufferLocks.split_off(edit self, key: Key, range: Range) -> Key {
-  Key { buffer: @id, ticket: @table.split_off(@ticket(key), range) }
-}
-
-internal fn BufferLocks.held(self, key: Key) -> List<Span> { @table.held(@ticket(key)).spans() }
-
-// Another buffer's ticket could name a request here, and release bytes that someone is writing.
-fn BufferLocks.ticket(self, key: Key) -> Ticket {
-  if key.buffer != @id { panic("a Lock was used under the Locks of another buffer") }
-  key.ticket
-}
+pub fn Lock.held(self) -> List<Span> uses Locks { held_spans(@key) }

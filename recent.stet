@@ -3,6 +3,7 @@
 // Most locks are given up while their pieces are still here, so they never change a tree. That lets
 // every core keep the trees in its cache.
 
+import ./footprint { Weakening }
 import ./spans { Offset, Range, Span, no_bytes }
 import ./striping { RequestId, StripeSet }
 
@@ -10,13 +11,13 @@ const capacity = 16
 
 // A `sole` piece is the whole of its request, just as that was asked for. A `pending` one is the
 // first of a request that's still claiming the others.
-pub type Role = sole | pending | part
+internal type Role = sole | pending | part
 
 // `stripes` are all of those in which the request has pieces.
 pub data Piece { id: RequestId, span: Span, stripes: StripeSet, role: Role }
 
 // What a holder does to its bytes inside a range. `shrink` gives up those outside it.
-pub type Edit = release | downgrade | shrink
+internal type Edit = weaken(Weakening) | shrink
 
 type Count = Int where 0 <= it <= capacity
 
@@ -60,12 +61,14 @@ pub fn Recent.remove(edit self, id: RequestId) -> Bool { @remove_where(piece => 
 // Returns false, and leaves the request all of its bytes, if it isn't here or there's no room.
 pub fn Recent.apply(edit self, id: RequestId, range: Range, how: Edit) -> Bool {
   stripes = @divide(id, range) else return false
-  if how is :downgrade {
+  if how is :weaken(:downgrade) {
     for edit piece in @places[..@size] {
       if piece.id == id and piece.starts_in(range) { piece.span.mode = :shared }
     }
   } else {
-    _ = @remove_where(piece => piece.id == id and piece.starts_in(range) == (how is :release))
+    _ = @remove_where(
+      piece => piece.id == id and piece.starts_in(range) == (how is :weaken(:release))
+    )
     @keep_present(id, stripes)
   }
 

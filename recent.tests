@@ -21,8 +21,8 @@ test "an edit changes exactly its bytes, or is refused for lack of room" (
   range = cut.range()
   if recent.apply(0, range, how) {
     match how {
-      :release => model.release(0, range)
-      :downgrade => model.downgrade(0, range)
+      :weaken(:release) => model.release(0, range)
+      :weaken(:downgrade) => model.downgrade(0, range)
       :shrink => {
         model.split_off(0, range)
         model.requests.remove(0)
@@ -59,5 +59,5 @@ test "a split moves exactly its bytes, or is refused for lack of room" (
 test "nothing is done for a request that isn't here" {
   var recent = Recent()
   expect not recent.commit(0) and not recent.remove(0)
-  expect not recent.apply(0, no_bytes.range, :release) and not recent.has(0)
+  expect not recent.apply(0, no_bytes.range, :weaken(:release)) and not recent.has(0)
 }

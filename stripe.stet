@@ -17,7 +17,7 @@ const crowded_size = 8
 const settling_period = 256
 
 // A `busy` claim may succeed a moment later. An `unsuited` one needs the arbiter.
-pub type Refusal = busy | unsuited
+internal type Refusal = busy | unsuited
 
 // A `frozen` request can change only through the arbiter. One that has `ended` holds nothing, and
 // its marks are about to be removed.

@@ -19,7 +19,7 @@ test "a rival is frozen, and keeps its marks until the arbiter has been told of 
   var stripe = Stripe(0)
   writer = stripe.hold(writing(10, 20))
   expect stripe.freeze_rivals([reading(0, 11)]) == [writer]
-  expect not stripe.try_edit(writer, Range { start: 0, end: 15 }, :release)
+  expect not stripe.try_edit(writer, Range { start: 0, end: 15 }, :weaken(:release))
   expect stripe.try_split_off(writer, Range { start: 0, end: 15 }) is none
   expect stripe.marks_of(writer) == [writing(10, 20)]
 
@@ -42,7 +42,7 @@ test "a request that's met while it's pending holds nothing, and can't go on" {
 
 test "marks follow the arbiter's releases and splits" {
   var stripe = Stripe(0)
-  (whole, part) = (request_id(striping.arbiter, 1), request_id(striping.arbiter, 2))
+  (whole, part) = (request_id(striping.central, 1), request_id(striping.central, 2))
   stripe.mark(whole, Footprint([writing(0, 30)]))
   stripe.weaken_marks(whole, Range { start: 10, end: 20 }, :release)
   stripe.split_marks(whole, Range { start: 5, end: 25 }, part)

@@ -12,7 +12,7 @@ pub const stripe_count = 64
 // A span that's longer than this is *wide*, and isn't cut into pieces, as there could be billions.
 pub const max_narrow_size = 16 * block_size
 
-pub type StripeNumber = Int where 0 <= it < stripe_count
+internal type StripeNumber = Int where 0 <= it < stripe_count
 
 pub fn is_wide(span: Span) -> Bool { span.range.end - span.range.start > max_narrow_size }
 
@@ -35,7 +35,7 @@ pub fn each_piece<E>(span: Span, visit: fn(Span) fails E) fails E {
   }
 }
 
-pub type StripeSet { bits: u64 }
+internal type StripeSet { bits: u64 }
 
 pub fn StripeSet.new() -> StripeSet { StripeSet { bits: 0 } }
 
@@ -65,7 +65,11 @@ pub fn StripeSet.single(self) -> StripeNumber? {
   if @bits.is_power_of_two() { masks.first_set_bit(@bits) } else { none }
 }
 
-pub StripeSet is Iterator {
+pub fn StripeSet.numbers(self) -> StripeNumbers { StripeNumbers { bits: @bits } }
+
+internal type StripeNumbers { bits: u64 }
+
+pub StripeNumbers is Iterator {
   fn next(edit self) -> StripeNumber? {
     stripe = try StripeNumber.of(masks.first_set_bit(@bits))
     @bits = masks.clear_first_set_bit(@bits)
@@ -74,10 +78,10 @@ pub StripeSet is Iterator {
 }
 
 // The arbiter has an internal lock too, which is numbered after the stripes'.
-pub const arbiter = stripe_count
+pub const central = stripe_count
 
 // A request's *home* is the stripe where it began, or else the arbiter.
-pub type Home = Int where 0 <= it <= arbiter
+pub type Home = Int where 0 <= it <= central
 
 // Names a request, and says where its home is. No two of a buffer's requests have the same one.
 pub type RequestId = Int

@@ -28,7 +28,7 @@ test "pieces add up to their span, and are in its stripes" (end: Offset, size: N
   }
 
   expect reached == end and is_one_piece(span.range) == (pieces.size == 1)
-  expect Set.of(StripeSet.covering(span.range).list())
+  expect Set.of(StripeSet.covering(span.range).numbers().list())
     == Set.of(pieces.map(piece => stripe_of(piece.range.end - 1)))
 }
 

@@ -1,0 +1,161 @@
+// The state behind `Locks`. It's a list of shards, and an operation's first argument picks one.
+// Each shard's methods run one at a time, and none of them waits.
+
+part of rangelock
+
+// The last shard uses only its arbiter and signals, and each of the others only its stripe.
+pub port type Shard {
+  stripe: Stripe,
+  buffer: tasks.Notify,  // Nothing waits on this. It's here because no two buffers' are equal.
+  arbiter: Arbiter,
+  // One for each slot of the arbiter's table, so that a grant wakes just its own thread.
+  signals: List<tasks.Notify> = [],
+}
+
+// Names a request and its buffer. It has marks only in `stripes`, and a sole piece is at `start`.
+pub type Key { buffer: tasks.Notify, id: RequestId, stripes: StripeSet, start: Offset = 0 }
+
+fn new_shards() -> List<Shard> {
+  buffer = tasks.Notify.new()
+  List.filled_by(stripe_count + 1, at => Shard {
+    stripe: Stripe(at % stripe_count),
+    buffer,
+    arbiter: Arbiter(),
+  })
+}
+
+// Another buffer's id could name a request here, and release bytes that someone is writing.
+fn Shard.id_of(self, key: Key) -> RequestId {
+  if key.buffer != @buffer { panic("a Lock was used under the Locks of another buffer") }
+  key.id
+}
+
+// A stripe's operations, which stripe.stet describes.
+
+internal fn Shard.claim_first(
+  edit self,
+  _at: Int,
+  piece: Span,
+  stripes: StripeSet,
+  role: Role,
+) -> Key fails Refusal {
+  id = @stripe.claim_first(piece, stripes, role)
+  Key { buffer: @buffer, id, stripes, start: piece.range.start }
+}
+
+internal fn Shard.claim_next(edit self, _at: Int, key: Key, piece: Span, is_repeat: Bool)
+    fails Refusal {
+  @stripe.claim_next(key.id, piece, key.stripes, is_repeat)
+}
+
+internal fn Shard.commit(edit self, _at: Int, key: Key) fails Refusal { @stripe.commit(key.id) }
+
+internal fn Shard.try_edit(edit self, _at: Int, key: Key, range: Range, how: Edit) -> Bool {
+  @stripe.try_edit(@id_of(key), range, how)
+}
+
+internal fn Shard.try_split_off(edit self, _at: Int, key: Key, range: Range) -> RequestId? {
+  @stripe.try_split_off(@id_of(key), range)
+}
+
+internal fn Shard.try_held(self, _at: Int, key: Key) -> List<Span>? {
+  @stripe.try_held(@id_of(key), key.start)
+}
+
+internal fn Shard.try_end(edit self, _at: Int, key: Key) -> Bool {
+  @stripe.try_end(@id_of(key), key.start)
+}
+
+internal fn Shard.has_holder_in_way(self, _at: Int, span: Span) -> Bool {
+  @stripe.has_holder_in_way(span)
+}
+
+// Returns the request's rivals in this stripe.
+internal fn Shard.mark(
+  edit self,
+  _at: Int,
+  key: Key,
+  pieces: [Span],
+  fence: Fence,
+) -> List<RequestId> {
+  @stripe.move_fence(fence)
+  @stripe.mark(key.id, Footprint(pieces))
+  @stripe.freeze_rivals(pieces)
+}
+
+// Returns the fence's rivals in this stripe.
+internal fn Shard.raise_fence(edit self, _at: Int, fence: Fence) -> List<RequestId> {
+  @stripe.move_fence(fence)
+  @stripe.freeze_rivals([fence.span])
+}
+
+// Also returns the request's marks in this stripe.
+internal fn Shard.freeze(
+  edit self,
+  _at: Int,
+  id: RequestId,
+  start: Offset?,
+) -> (StripeSet, List<Span>)? {
+  (try @stripe.freeze(id, start), @stripe.marks_of(id))
+}
+
+internal fn Shard.note_known(edit self, _at: Int, id: RequestId) { @stripe.note_known(id) }
+
+internal fn Shard.weaken_marks(edit self, _at: Int, key: Key, range: Range, how: Weakening) {
+  @stripe.weaken_marks(key.id, range, how)
+}
+
+internal fn Shard.split_marks(edit self, _at: Int, key: Key, range: Range, part: RequestId) {
+  @stripe.split_marks(key.id, range, part)
+}
+
+internal fn Shard.unmark(edit self, _at: Int, key: Key) { @stripe.unmark(key.id, key.start) }
+
+// The arbiter's operations, which arbiter.stet describes.
+
+// Also returns the fence, and whether it's up.
+internal fn Shard.begin(edit self, _at: Int, stripes: StripeSet, wide: Span) -> (Key, Fence, Bool) {
+  key = Key { buffer: @buffer, id: @arbiter.begin(wide), stripes }
+  (key, @arbiter.fence, @arbiter.is_fence_up)
+}
+
+// A request that's `queued` waits on its signal.
+internal type Decision = granted | queued(tasks.Notify) | refused
+
+internal fn Shard.decide(
+  edit self,
+  _at: Int,
+  key: Key,
+  take footprint: Footprint,
+  rivals: [Rival],
+  may_wait: Bool,
+) -> Decision uses tasks {
+  ticket = @arbiter.decide(key.id, footprint, rivals, may_wait, slot => @signals[slot].wake_all())
+    else return :refused
+  if @arbiter.is_granted(key.id) { return :granted }
+
+  while @signals.size <= ticket.slot { @signals.push(tasks.Notify.new()) }
+  :queued(@signals[ticket.slot])
+}
+
+internal fn Shard.is_granted(self, _at: Int, key: Key) -> Bool { @arbiter.is_granted(key.id) }
+
+internal fn Shard.knows(self, _at: Int, key: Key) -> Bool { @arbiter.knows(@id_of(key)) }
+
+internal fn Shard.admit(edit self, _at: Int, key: Key, held: Footprint) {
+  @arbiter.admit(key.id, held)
+}
+
+internal fn Shard.weaken(edit self, _at: Int, key: Key, range: Range, how: Weakening) uses tasks {
+  @arbiter.weaken(@id_of(key), range, how, slot => @signals[slot].wake_all())
+}
+
+internal fn Shard.split_off(edit self, _at: Int, key: Key, range: Range) -> RequestId {
+  @arbiter.split_off(@id_of(key), range)
+}
+
+internal fn Shard.held(self, _at: Int, key: Key) -> List<Span> { @arbiter.held(@id_of(key)) }
+
+internal fn Shard.end(edit self, _at: Int, key: Key) uses tasks {
+  @arbiter.end(@id_of(key), slot => @signals[slot].wake_all())
+}

@@ -1,0 +1,176 @@
+// The steps of each call. It tries the stripes of its own bytes first, and then the arbiter.
+//
+// A step holds one internal lock, and never waits for another thread's next step. An `atomic` block
+// would be slower, and would keep callers from using a Lock in a shared type or a block of their
+// own.
+//
+// Marks go on before a request is granted or queued, and come off after it has let go, so they
+// always cover it. A call takes effect at a single step, in its request's home or in the arbiter.
+
+part of rangelock
+
+// A request with more spans than this goes straight to the arbiter.
+const max_claimed_spans = 32
+
+// Claims a request's pieces one at a time. If one is refused, dropping the Lock gives back the
+// rest.
+fn claim_pieces(wanted: [Span]) -> Lock fails Refusal {
+  if wanted is [span] and is_one_piece(span.range) {
+    at = stripe_of(span.range.start)
+    return Lock { key: Locks.claim_first(at, span, StripeSet.only(at), :sole) }
+  }
+
+  if wanted.size > max_claimed_spans or wanted.any(is_wide) { fail :unsuited }
+
+  var stripes = StripeSet(), first = no_bytes
+  for span in wanted {
+    each_piece(span, piece => {
+      if first.range.is_empty() { first = piece }
+      stripes.add(stripe_of(piece.range.start))
+    })
+  }
+
+  home = stripe_of(first.range.start)
+  stripes.add(home)  // Even a request for no bytes has a home.
+  lock = Lock { key: Locks.claim_first(home, first, stripes, :pending) }
+  var claimed = StripeSet()
+  for span in wanted {
+    each_piece(span, piece => {
+      at = stripe_of(piece.range.start)
+      if claimed.includes(home) { Locks.claim_next(at, lock.key, piece, claimed.includes(at)) }
+      claimed.add(at)
+    })
+  }
+
+  Locks.commit(home, lock.key)
+  lock
+}
+
+// Marks a request's pieces, and has the arbiter decide it along with the holders that they met.
+fn arbitrate(wanted: [Span], may_wait: Bool) -> (Lock, Decision) {
+  footprint = Footprint(wanted)
+  var pieces = List<Span>(), stripes = StripeSet(), wide = no_bytes
+  for span in footprint.spans() {
+    if is_wide(span) {
+      wide = hull(wide, span)
+    } else {
+      each_piece(span, piece => pieces.push(piece))
+    }
+  }
+
+  pieces.sort_by_int(piece => stripe_of(piece.range.start))
+  for piece in pieces { stripes.add(stripe_of(piece.range.start)) }
+
+  (key, fence, is_fence_up) = Locks.begin(central, stripes, wide)
+  lock = Lock { key }
+
+  var met = List<(RequestId, StripeNumber)>(), done = 0
+  for at in stripes.numbers() {
+    past = pieces.partition_point(piece => stripe_of(piece.range.start) <= at)
+    for id in Locks.mark(at, key, pieces[done..past], fence) { met.push((id, at)) }
+    done = past
+  }
+
+  if not wide.range.is_empty() and not is_fence_up {
+    for at in StripeSet.full().numbers() {
+      for id in Locks.raise_fence(at, fence) { met.push((id, at)) }
+    }
+  }
+
+  met.sort()
+  met.dedup()
+  rivals =
+    met.chunks_by(((id, _)) => id).map(same => Rival { id: same[0].0, held: freeze(same[0].0) })
+  decision = Locks.decide(central, key, footprint, rivals, may_wait)
+  for (id, at) in met { Locks.note_known(at, id) }
+  (lock, decision)
+}
+
+// Freezes a request in all of its stripes, and returns what it holds, or none if it has ended.
+fn freeze(id: RequestId, start: Offset? = none) -> Footprint? {
+  (stripes, at_home) = try Locks.freeze(home_of(id), id, start)
+  var held = at_home
+  for at in stripes.numbers() {
+    if at != home_of(id) { held.extend((try Locks.freeze(at, id, none)).1) }
+  }
+
+  Footprint(held)
+}
+
+// Whether a request would certainly have to wait. If this can't tell, the arbiter can.
+fn is_surely_blocked(wanted: [Span]) -> Bool {
+  wanted.any(
+    span => StripeSet.covering(span.range).numbers().any(at => Locks.has_holder_in_way(at, span))
+  )
+}
+
+fn end_request(key: Key) {
+  home = home_of(key.id)
+  is_done_at_home = home != central and Locks.try_end(home, key)
+  if not is_done_at_home { Locks.end(central, key) }
+
+  for at in key.stripes.numbers() {
+    if not (is_done_at_home and at == home) { Locks.unmark(at, key) }
+  }
+}
+
+fn weaken(key: Key, range: Range, how: Weakening) {
+  touched = key.stripes.intersection(StripeSet.covering(range))
+  if was_claimed(key)
+      and touched.single() is some(at)
+      and Locks.try_edit(at, key, range, :weaken(how)) {
+    return
+  }
+
+  hand_over(key)
+  Locks.weaken(central, key, range, how)
+  for at in touched.numbers() { Locks.weaken_marks(at, key, range, how) }
+}
+
+// Unlike the other calls, this is a series of releases.
+fn shrink(key: Key, range: Range) {
+  if was_claimed(key) and key.stripes.numbers().all(at => Locks.try_edit(at, key, range, :shrink)) {
+    return
+  }
+
+  weaken(key, Range { start: 0, end: range.start }, :release)
+  weaken(key, Range { start: range.end, end: Int.max_value() }, :release)
+}
+
+fn split(key: Key, range: Range) -> Lock {
+  stripes = key.stripes.intersection(StripeSet.covering(range))
+  if was_claimed(key)
+      and stripes.single() is some(at)
+      and Locks.try_split_off(at, key, range) is some(id) {
+    return Lock { key: Key { ..key, id, stripes } }
+  }
+
+  hand_over(key)
+  part = Lock { key: Key { ..key, id: Locks.split_off(central, key, range), stripes } }
+  for at in stripes.numbers() { Locks.split_marks(at, key, range, part.key.id) }
+  part
+}
+
+fn held_spans(key: Key) -> List<Span> {
+  if was_claimed(key) and claimed_pieces(key) is some(pieces) { return Footprint(pieces).spans() }
+
+  hand_over(key)
+  Locks.held(central, key)
+}
+
+// Returns none if any of them is frozen.
+fn claimed_pieces(key: Key) -> List<Span>? {
+  var pieces = List<Span>()
+  for at in key.stripes.numbers() { pieces.extend(try Locks.try_held(at, key)) }
+  pieces
+}
+
+fn was_claimed(key: Key) -> Bool { home_of(key.id) != central }
+
+// Makes sure that the caller's own request has been admitted to the arbiter.
+fn hand_over(key: Key) {
+  if not was_claimed(key) or Locks.knows(central, key) { return }
+
+  held = freeze(key.id, key.start) else panic("a request that has a Lock hasn't ended")
+  Locks.admit(central, key, held)
+}
