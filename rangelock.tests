@@ -199,6 +199,26 @@ test "the parts of a split lock are given up separately, and both stay ahead of 
   expect granted_at == [2, 3, 3]
 }
 
+type Session { locks: List<Lock> = [] }
+
+shared port Sessions = Session { open, close }
+
+fn Session.open(edit self) {
+  var lock = try_acquire([writing(0, 10), writing(1 << 20, 1 << 30)]) else return
+  lock.release(5, 1 << 29)
+  @locks.push(lock)
+}
+
+fn Session.close(edit self) { @locks.clear() }
+
+// Neither would compile if the package used an `atomic` block.
+test "a lock can be used in a shared type, and in an atomic block" with Sessions = Session {} {
+  Sessions.open()
+  expect atomic Locks { is_free([writing(5, 10)]) and not is_free([writing(0, 5)]) }
+  Sessions.close()
+  expect is_all_free()
+}
+
 // Keeps its own record of who is using which bytes.
 type Referee { users: Map<Int, List<Mode?>> = Map() }
 

@@ -1,5 +1,8 @@
 // Real threads take random locks among thousands of others, and mark the bytes that they hold on a
 // board that knows nothing of the package. A lost wake shows as a timeout.
+//
+// Each of the board's bytes stands for `unit` real ones. The units put the ranges in one stripe, in
+// many, and past the size at which they're wide.
 
 import cores
 import random
@@ -14,9 +17,9 @@ locked port Marks = Board { mark }
 type Board { readers: [Int; buffer_size], writers: [Int; buffer_size] }
 
 // `change` is 1 as a thread starts to use the bytes, and -1 as it stops.
-fn Board.mark(edit self, spans: [Span], change: Int) {
+fn Board.mark(edit self, spans: [Span], unit: Int, change: Int) {
   for span in spans {
-    for byte in span.range.start..span.range.end {
+    for byte in span.range.start / unit..span.range.end / unit {
       if span.mode is :exclusive { @writers[byte] += change } else { @readers[byte] += change }
       if @writers[byte] > 0 and @writers[byte] + @readers[byte] > 1 {
         panic("a byte has a writer and another holder")
@@ -25,14 +28,14 @@ fn Board.mark(edit self, spans: [Span], change: Int) {
   }
 }
 
-fn random_range(edit rng: random.Rng) -> (Int, Int) {
+fn random_range(edit rng: random.Rng, unit: Int) -> (Int, Int) {
   start = rng.below(buffer_size)
-  (start, min(start + rng.below(64), buffer_size))
+  (start * unit, min(start + rng.below(64), buffer_size) * unit)
 }
 
-fn take_turn(edit rng: random.Rng) {
+fn take_turn(edit rng: random.Rng, unit: Int) {
   wanted = List.filled_by(1 + rng.below(3), _ => {
-    (start, end) = random_range(edit rng)
+    (start, end) = random_range(edit rng, unit)
     if rng.below(2) == 0 { writing(start, end) } else { reading(start, end) }
   })
 
@@ -44,9 +47,9 @@ fn take_turn(edit rng: random.Rng) {
 
   for _ in 0..3 {
     held = lock.held()
-    Marks.mark(held, 1)
-    Marks.mark(held, -1)
-    (start, end) = random_range(edit rng)
+    Marks.mark(held, unit, 1)
+    Marks.mark(held, unit, -1)
+    (start, end) = random_range(edit rng, unit)
     match rng.below(4) {
       0 => lock.release(start, end)
       1 => lock.downgrade(start, end)
@@ -56,15 +59,22 @@ fn take_turn(edit rng: random.Rng) {
   }
 }
 
-fn main() {
+fn run(unit: Int) {
   board = Board { readers: [0; buffer_size], writers: [0; buffer_size] }
   with Marks = board, Locks = rangelock.new() {
-    _bystanders = List.filled_by(5000, n => rangelock.acquire([writing(1000 + n, 1001 + n)]))
+    _bystanders =
+      List.filled_by(5000, n => rangelock.acquire([writing((1000 + n) * unit, (1001 + n) * unit)]))
     cores.each(thread_count, thread => {
       var rng = random.new(thread)
-      for _ in 0..rounds { take_turn(edit rng) }
+      for _ in 0..rounds { take_turn(edit rng, unit) }
     })
 
-    if rangelock.try_acquire([writing(0, buffer_size)]) is none { panic("a lock was left behind") }
+    if rangelock.try_acquire([writing(0, buffer_size * unit)]) is none {
+      panic("a lock was left behind")
+    }
   }
+}
+
+fn main() {
+  for unit in [1, 5000, 35_000] { run(unit) }
 }
