@@ -26,7 +26,7 @@ import ./striping {
 
 // Most locks are held for less time than a sleep takes, so a request tries this often before it
 // joins the line.
-const max_tries = 16
+const max_tries = 3
 
 pub type Offset = spans.Offset
 pub type Range = spans.Range

@@ -3,7 +3,11 @@
 
 part of rangelock
 
-// The last shard uses only its arbiter and signals, and each of the others only its stripe.
+// A wake is a system call, after which the thread may lose its core, so it mustn't hold a lock that
+// others need. This shard is never edited, so any number of threads can be in it.
+const waker = central + 1
+
+// The central shard uses only its arbiter and signals, and each one before it only its stripe.
 pub port type Shard {
   stripe: Stripe,
   buffer: tasks.Notify,  // Nothing waits on this. It's here because no two buffers' are equal.
@@ -17,7 +21,7 @@ pub type Key { buffer: tasks.Notify, id: RequestId, stripes: StripeSet, start: O
 
 fn new_shards() -> List<Shard> {
   buffer = tasks.Notify.new()
-  List.filled_by(stripe_count + 1, at => Shard {
+  List.filled_by(waker + 1, at => Shard {
     stripe: Stripe(at % stripe_count),
     buffer,
     arbiter: Arbiter(),
@@ -146,8 +150,16 @@ internal fn Shard.admit(edit self, _at: Int, key: Key, held: Footprint) {
   @arbiter.admit(key.id, held)
 }
 
-internal fn Shard.weaken(edit self, _at: Int, key: Key, range: Range, how: Weakening) uses tasks {
-  @arbiter.weaken(@id_of(key), range, how, slot => @signals[slot].wake_all())
+internal fn Shard.weaken(
+  edit self,
+  _at: Int,
+  key: Key,
+  range: Range,
+  how: Weakening,
+) -> List<tasks.Notify> {
+  var granted = List<tasks.Notify>()
+  @arbiter.weaken(@id_of(key), range, how, slot => granted.push(@signals[slot]))
+  granted
 }
 
 internal fn Shard.split_off(edit self, _at: Int, key: Key, range: Range) -> RequestId {
@@ -156,6 +168,12 @@ internal fn Shard.split_off(edit self, _at: Int, key: Key, range: Range) -> Requ
 
 internal fn Shard.held(self, _at: Int, key: Key) -> List<Span> { @arbiter.held(@id_of(key)) }
 
-internal fn Shard.end(edit self, _at: Int, key: Key) uses tasks {
-  @arbiter.end(@id_of(key), slot => @signals[slot].wake_all())
+internal fn Shard.end(edit self, _at: Int, key: Key) -> List<tasks.Notify> {
+  var granted = List<tasks.Notify>()
+  @arbiter.end(@id_of(key), slot => granted.push(@signals[slot]))
+  granted
+}
+
+internal fn Shard.wake(self, _at: Int, signals: [tasks.Notify]) uses tasks {
+  for signal in signals { signal.wake_all() }
 }

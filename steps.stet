@@ -104,13 +104,16 @@ fn is_surely_blocked(wanted: [Span]) -> Bool {
   )
 }
 
+// Wakes threads when it's dropped, even if its own is stopped first.
+unique type Wakes { signals: List<tasks.Notify> } cleanup Locks.wake(waker, signals)
+
 fn end_request(key: Key) {
   home = home_of(key.id)
-  is_done_at_home = home != central and Locks.try_end(home, key)
-  if not is_done_at_home { Locks.end(central, key) }
-
-  for at in key.stripes.numbers() {
-    if not (is_done_at_home and at == home) { Locks.unmark(at, key) }
+  if home != central and Locks.try_end(home, key) {
+    for at in key.stripes.without(home).numbers() { Locks.unmark(at, key) }
+  } else {
+    _wakes = Wakes { signals: Locks.end(central, key) }
+    for at in key.stripes.numbers() { Locks.unmark(at, key) }
   }
 }
 
@@ -123,7 +126,7 @@ fn weaken(key: Key, range: Range, how: Weakening) {
   }
 
   hand_over(key)
-  Locks.weaken(central, key, range, how)
+  _wakes = Wakes { signals: Locks.weaken(central, key, range, how) }
   for at in touched.numbers() { Locks.weaken_marks(at, key, range, how) }
 }
 

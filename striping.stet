@@ -56,6 +56,10 @@ pub fn StripeSet.add(edit self, stripe: StripeNumber) { @bits |= u64(1) << strip
 
 pub fn StripeSet.includes(self, stripe: StripeNumber) -> Bool { (@bits >> stripe) & 1 == 1 }
 
+pub fn StripeSet.without(self, stripe: StripeNumber) -> StripeSet {
+  StripeSet { bits: @bits & ~(u64(1) << stripe) }
+}
+
 pub fn StripeSet.intersection(self, other: StripeSet) -> StripeSet {
   StripeSet { bits: @bits & other.bits }
 }
