@@ -16,7 +16,7 @@ import tasks
 import ./arbiter { Arbiter, Rival }
 import ./fence { Fence, hull }
 import ./footprint { Footprint, Weakening }
-import ./recent { Edit, Role }
+import ./recent { Edit, State }
 import ./spans { no_bytes }
 import ./stripe { Refusal, Stripe }
 import ./striping {

@@ -1,58 +1,84 @@
-// The pieces that were claimed most recently in one stripe, in a short array.
+// The pieces that were added most recently to one stripe, in a short array.
 //
 // Most locks are given up while their pieces are still here, so they never change a tree. That lets
 // every core keep the trees in its cache.
 
 import ./footprint { Weakening }
-import ./spans { Offset, Range, Span, no_bytes }
+import ./spans { Mode, Offset, Range, Span }
 import ./striping { RequestId, StripeSet }
 
-const capacity = 16
+const capacity = 32
 
-// A `sole` piece is the whole of its request, just as that was asked for. A `pending` one is the
-// first of a request that's still claiming the others.
-internal type Role = sole | pending | part
+// A request has the same state in all of its pieces in one stripe.
+internal type State =
+  | pending  // It's still claiming pieces. Only its home says this.
+  | granted
+  | sole    // It's granted, and is a single piece that has never been edited.
+  | frozen  // It can change only through the arbiter.
+  | known   // It's frozen, and the arbiter needn't be told of it.
+  | ended   // It holds nothing, and is about to be removed. Only its home says this.
 
-// `stripes` are all of those in which the request has pieces.
-pub data Piece { id: RequestId, span: Span, stripes: StripeSet, role: Role }
+// `stripes` are all of those in which the request has pieces. This is kept small, as it has to
+// travel from one core's cache to another's.
+pub data Piece {
+  id: RequestId,
+  stripes: StripeSet,
+  start: Offset,
+  size: u32,
+  mode: Mode,
+  state: State,
+}
+
+pub fn Piece.new(id: RequestId, span: Span, stripes: StripeSet, state: State) -> Piece {
+  Range { start, end } = span.range
+  Piece { id, stripes, start, size: u32(end - start), mode: span.mode, state }
+}
+
+pub fn Piece.span(self) -> Span {
+  Span { range: Range { start: @start, end: @start + @size }, mode: @mode }
+}
+
+fn Piece.starts_in(self, range: Range) -> Bool { range.start <= @start < range.end }
 
 // What a holder does to its bytes inside a range. `shrink` gives up those outside it.
 internal type Edit = weaken(Weakening) | shrink
 
 type Count = Int where 0 <= it <= capacity
 
-const blank = Piece { id: 0, span: no_bytes, stripes: StripeSet(), role: :part }
+const blank = Piece(0, spans.no_bytes, StripeSet(), :ended)
 
 // A request's own pieces may overlap. One that has given up all of its bytes keeps an empty piece,
-// which shows that it's still here.
+// which holds its state.
 pub type Recent { size: Count = 0, places: [Piece; capacity] = [blank; capacity] }
 
 pub fn Recent.new() -> Recent { Recent {} }
 
 pub fn Recent.pieces(self) -> [Piece] { @places[..@size] }
 
-pub fn Recent.is_full(self) -> Bool { @size == capacity }
+pub fn Recent.room(self) -> Int { capacity - @size }
 
 pub fn Recent.push(edit self, piece: Piece) {
-  require not @is_full()
+  require @room() > 0
 
   @places[@size] = piece
   @size += 1
 }
 
-pub fn Recent.has(self, id: RequestId) -> Bool { @pieces().any(piece => piece.id == id) }
-
-pub fn Recent.spans_of(self, id: RequestId) -> List<Span> {
-  @pieces().filter_map(piece => if piece.id == id { piece.span } else { none })
+// Returns one of the request's pieces.
+pub fn Recent.find(self, id: RequestId) -> read Piece? {
+  @pieces().last_where(piece => piece.id == id)
 }
 
-// Ends a request's claiming. Returns false if it isn't here.
-pub fn Recent.commit(edit self, id: RequestId) -> Bool {
-  edit first = @places[..@size].first_where(piece => piece.id == id and piece.role is :pending)
-    else return false
+pub fn Recent.has(self, id: RequestId) -> Bool { @find(id) is not none }
 
-  first.role = :part
-  true
+pub fn Recent.spans_of(self, id: RequestId) -> List<Span> {
+  @pieces().filter_map(piece => if piece.id == id { piece.span() } else { none })
+}
+
+pub fn Recent.set_state(edit self, id: RequestId, state: State) {
+  for edit piece in @places[..@size] {
+    if piece.id == id { piece.state = state }
+  }
 }
 
 // Returns whether the request was here.
@@ -60,16 +86,14 @@ pub fn Recent.remove(edit self, id: RequestId) -> Bool { @remove_where(piece => 
 
 // Returns false, and leaves the request all of its bytes, if it isn't here or there's no room.
 pub fn Recent.apply(edit self, id: RequestId, range: Range, how: Edit) -> Bool {
-  stripes = @divide(id, range) else return false
+  empty = @divide(id, range) else return false
   if how is :weaken(:downgrade) {
     for edit piece in @places[..@size] {
-      if piece.id == id and piece.starts_in(range) { piece.span.mode = :shared }
+      if piece.id == id and piece.starts_in(range) { piece.mode = :shared }
     }
   } else {
-    _ = @remove_where(
-      piece => piece.id == id and piece.starts_in(range) == (how is :weaken(:release))
-    )
-    @keep_present(id, stripes)
+    _ = @remove_where(piece => piece.id == id and piece.starts_in(range) != (how is :shrink))
+    if not @has(id) { @push(empty) }
   }
 
   true
@@ -81,54 +105,52 @@ pub fn Recent.split_off(
   id: RequestId,
   range: Range,
   part: RequestId,
-  part_stripes: StripeSet,
+  stripes: StripeSet,
 ) -> Bool {
-  stripes = @divide(id, range) else return false
-  if @is_full() { return false }
+  empty = @divide(id, range) else return false
+  if @room() == 0 { return false }
 
   for edit piece in @places[..@size] {
-    if piece.id == id and piece.starts_in(range) {
-      (piece.id, piece.stripes) = (part, part_stripes)
-    }
+    if piece.id == id and piece.starts_in(range) { (piece.id, piece.stripes) = (part, stripes) }
   }
 
-  // Only one of the two can have been left with nothing.
-  @keep_present(id, stripes)
-  @keep_present(part, part_stripes)
+  if not @has(id) {
+    @push(empty)
+  } else if not @has(part) {
+    @push(Piece { ..empty, id: part, stripes })
+  }
+
   true
 }
 
-// Cuts a request's pieces until each is wholly inside `range` or wholly outside it, and returns the
-// request's stripes. Returns none if it isn't here, or there's no room.
-fn Recent.divide(edit self, id: RequestId, range: Range) -> StripeSet? {
-  var stripes: StripeSet? = none, index = 0
+// Cuts a request's pieces until each is wholly inside `range` or wholly outside it, and returns an
+// empty piece like them. Returns none if the request isn't here, or there's no room.
+fn Recent.divide(edit self, id: RequestId, range: Range) -> Piece? {
+  var empty: Piece? = none, index = 0
   while index < @size {
-    if @places[index].id == id {
-      stripes = @places[index].stripes
-      @places[index].role = :part
+    edit piece = @places[index]
+    if piece.id == id {
+      if piece.state is :sole { piece.state = :granted }
+      empty = Piece { ..piece, size: 0 }
       if not (@cut(index, range.start) and @cut(index, range.end)) { return none }
     }
 
     index += 1
   }
 
-  stripes
+  empty
 }
 
 // Cuts a piece in two if it has bytes on both sides of `edge`. Returns false if there's no room.
 fn Recent.cut(edit self, index: Int, edge: Offset) -> Bool {
-  Range { start, end } = @places[index].span.range
-  if not (start < edge < end) { return true }
-  if @is_full() { return false }
+  piece = @places[index]
+  if not (0 < edge - piece.start < piece.size) { return true }
+  if @room() == 0 { return false }
 
-  @push(@places[index])
-  @places[index].span.range = Range { start, end: edge }
-  @places[@size - 1].span.range = Range { start: edge, end }
+  left_size = u32(edge - piece.start)
+  @push(Piece { ..piece, start: edge, size: piece.size - left_size })
+  @places[index].size = left_size
   true
-}
-
-fn Recent.keep_present(edit self, id: RequestId, stripes: StripeSet) {
-  if not @has(id) { @push(Piece { ..blank, id, stripes }) }
 }
 
 fn Recent.remove_where(edit self, test: fn(Piece) -> Bool) -> Bool {
@@ -136,11 +158,9 @@ fn Recent.remove_where(edit self, test: fn(Piece) -> Bool) -> Bool {
   for index in reverse 0..before {
     if test(@places[index]) {
       @size -= 1
-      @places[index] = @places[@size]
+      if index < @size { @places[index] = @places[@size] }
     }
   }
 
   @size < before
 }
-
-fn Piece.starts_in(self, range: Range) -> Bool { range.start <= @span.range.start < range.end }

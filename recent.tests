@@ -6,8 +6,8 @@ type FewSpans = List<SmallSpan> where 1 <= it.size <= capacity - 1
 // Request 0 has the spans, and request 2 is a bystander.
 fn recent_with(small: FewSpans) -> Recent {
   var recent = Recent()
-  recent.push(Piece { ..blank, id: 2, span: spans.reading(0, buffer_size) })
-  for each in small { recent.push(Piece { ..blank, span: each.span() }) }
+  recent.push(Piece(2, spans.reading(0, buffer_size), StripeSet(), :sole))
+  for each in small { recent.push(Piece(0, each.span(), StripeSet(), :granted)) }
   recent
 }
 
@@ -29,7 +29,7 @@ test "an edit changes exactly its bytes, or is refused for lack of room" (
       }
     }
   } else {
-    expect recent.is_full()
+    expect recent.room() == 0
   }
 
   expect recent.has(0) and byte_modes(recent.spans_of(0)) == model.requests[0].bytes
@@ -45,7 +45,7 @@ test "a split moves exactly its bytes, or is refused for lack of room" (
   if recent.split_off(0, cut.range(), 1, StripeSet()) {
     model.split_off(0, cut.range())
   } else {
-    expect recent.is_full() and not recent.has(1)
+    expect recent.room() == 0 and not recent.has(1)
   }
 
   for id, request in model.requests {
@@ -58,6 +58,6 @@ test "a split moves exactly its bytes, or is refused for lack of room" (
 
 test "nothing is done for a request that isn't here" {
   var recent = Recent()
-  expect not recent.commit(0) and not recent.remove(0)
-  expect not recent.apply(0, no_bytes.range, :weaken(:release)) and not recent.has(0)
+  expect not recent.remove(0)
+  expect not recent.apply(0, spans.no_bytes.range, :weaken(:release)) and not recent.has(0)
 }

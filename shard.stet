@@ -41,9 +41,9 @@ internal fn Shard.claim_first(
   _at: Int,
   piece: Span,
   stripes: StripeSet,
-  role: Role,
+  state: State,
 ) -> Key fails Refusal {
-  id = @stripe.claim_first(piece, stripes, role)
+  id = @stripe.claim_first(piece, stripes, state)
   Key { buffer: @buffer, id, stripes, start: piece.range.start }
 }
 
@@ -83,7 +83,7 @@ internal fn Shard.mark(
   fence: Fence,
 ) -> List<RequestId> {
   @stripe.move_fence(fence)
-  @stripe.mark(key.id, Footprint(pieces))
+  @stripe.mark(key.id, pieces)
   @stripe.freeze_rivals(pieces)
 }
 

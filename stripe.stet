@@ -5,49 +5,47 @@
 
 import ./fence { Fence }
 import ./footprint { Footprint, Weakening }
-import ./recent { Edit, Piece, Recent, Role }
+import ./recent { Edit, Piece, Recent, State }
 import ./span_trees { SpanTrees }
 import ./spans { Offset, Range, Span }
 import ./striping { RequestId, StripeNumber, StripeSet, home_of, request_id }
 
-// Recent pieces move to the trees when there are this many, which leaves room to edit them.
-const crowded_size = 8
+// Recent pieces move to the trees when there's only this much room left for editing them.
+const spare_room = 8
 
 // They also move after this many requests, so that a few old ones aren't read by every claim.
-const settling_period = 256
+const settling_period = 1024
 
 // A `busy` claim may succeed a moment later. An `unsuited` one needs the arbiter.
 internal type Refusal = busy | unsuited
 
-// A `frozen` request can change only through the arbiter. One that has `ended` holds nothing, and
-// its marks are about to be removed.
-type State = granted | frozen | ended
+// A request's marks in the trees.
+type Record { footprint: Footprint, stripes: StripeSet, state: State }
 
-// A request's marks in the trees. `is_known` says that the arbiter needn't be told of them.
-type Record { footprint: Footprint, stripes: StripeSet, state: State, is_known: Bool = false }
-
-// A request's marks are either all recent or all in the trees. A sole piece is given a record only
-// when it needs one, since its holder knows where it starts.
+// A request's marks are either all recent or all in the trees. A sole piece has no record, since
+// its holder knows where it starts.
 pub type Stripe {
   last_serial: Int = 0,
   recent: Recent,
   number: StripeNumber,
   fence: Fence = Fence {},
-  unknown: SpanTrees,
+  // The known requests are kept apart, so that a search for rivals needn't pass a line of waiters.
   known: SpanTrees,
+  others: SpanTrees,
   records: Map<RequestId, Record> = Map(),
 }
 
 pub fn Stripe.new(number: StripeNumber) -> Stripe {
-  Stripe { number, recent: Recent(), unknown: SpanTrees(), known: SpanTrees() }
+  Stripe { number, recent: Recent(), known: SpanTrees(), others: SpanTrees() }
 }
 
 // Claims the first piece of a new request, whose home is then this stripe.
-pub fn Stripe.claim_first(edit self, span: Span, stripes: StripeSet, role: Role) -> RequestId {
+pub fn Stripe.claim_first(edit self, span: Span, stripes: StripeSet, state: State) -> RequestId {
   id = @new_id()
-  if @recent.pieces().size >= crowded_size or @last_serial % settling_period == 0 { @settle() }
+  if @recent.room() <= spare_room or @last_serial % settling_period == 0 { @settle() }
 
-  @claim(Piece { id, span, stripes, role })
+  @check_free(id, span)
+  @recent.push(Piece(id, span, stripes, state))
   id
 }
 
@@ -59,55 +57,56 @@ pub fn Stripe.claim_next(
   stripes: StripeSet,
   is_repeat: Bool,
 ) {
-  if is_repeat and not @recent.has(id) { fail Refusal.busy }
-  if @recent.is_full() { fail Refusal.unsuited }
+  state = if is_repeat { @recent.find(id)?.state else fail Refusal.busy } else { :granted }
+  if state is not (:pending | :granted) { fail Refusal.busy }
+  if @recent.room() == 0 { fail Refusal.unsuited }
 
-  @claim(Piece { id, span, stripes, role: :part })
+  @check_free(id, span)
+  @recent.push(Piece(id, span, stripes, state))
 }
 
-fn Stripe.claim(edit self, piece: Piece) {
-  span = piece.span
+inline fn Stripe.check_free(self, id: RequestId, span: Span) {
   if @fence.span.conflicts_with(span) { fail Refusal.unsuited }
 
-  is_busy = @recent.pieces().any(other => other.span.conflicts_with(span) and other.id != piece.id)
-    or @unknown.any_conflict(span, (_, _) => true)
+  is_busy = @recent.pieces().any(piece => piece.span().conflicts_with(span) and piece.id != id)
     or @known.any_conflict(span, (_, _) => true)
+    or @others.any_conflict(span, (_, _) => true)
   if is_busy { fail Refusal.busy }
-
-  @recent.push(piece)
 }
 
 // Grants a request that has claimed all of its pieces, unless it has been ended meanwhile.
 pub fn Stripe.commit(edit self, id: RequestId) {
-  if not @recent.commit(id) { fail Refusal.busy }
+  if @state(id) != :pending { fail Refusal.busy }
+  @set_state(id, :granted)
 }
 
 // Returns false if the edit has to go through the arbiter.
 pub fn Stripe.try_edit(edit self, id: RequestId, range: Range, how: Edit) -> Bool {
-  @recent.apply(id, range, how)
+  @state(id) is (:granted | :sole) and @recent.apply(id, range, how)
 }
 
 // Returns the new part's id, or none if the split has to go through the arbiter.
 pub fn Stripe.try_split_off(edit self, id: RequestId, range: Range) -> RequestId? {
+  if @state(id) is not (:granted | :sole) { return none }
+
   part = @new_id()
   if @recent.split_off(id, range, part, StripeSet.only(@number)) { part } else { none }
 }
 
 // Returns what a request holds here, or none if only the arbiter can say.
 pub fn Stripe.try_held(self, id: RequestId, start: Offset) -> List<Span>? {
-  if @recent.has(id) { return @recent.spans_of(id) }
-
-  record = @records.get(id) else return [try @unknown.find(start, id)]
-  if record.state is :granted { copy record.footprint.spans() } else { none }
+  match @state(id) {
+    none => [try @others.find(start, id)]
+    :granted | :sole => @marks_of(id)
+    else => none
+  }
 }
 
 // Ends a request whose home this is. Returns false, and leaves its marks, if the arbiter may have
 // heard of it.
 pub fn Stripe.try_end(edit self, id: RequestId, start: Offset) -> Bool {
-  if @recent.remove(id) { return true }
-
-  if edit @records.get(id) is some(record) and record.state is not :granted {
-    record.state = :ended
+  if @state(id) is (:frozen | :known | :ended) {
+    @set_state(id, :ended)
     return false
   }
 
@@ -117,19 +116,15 @@ pub fn Stripe.try_end(edit self, id: RequestId, start: Offset) -> Bool {
 
 // Whether the span conflicts with something that's certainly held. A mark alone doesn't show that.
 pub fn Stripe.has_holder_in_way(self, span: Span) -> Bool {
-  @recent.pieces().any(piece => piece.role is :sole and piece.span.conflicts_with(span))
-    or @unknown.any_conflict(span, (_, id) => {
-      home_of(id) == @number and (@records.get(id)?.state else :granted) is :granted
-    })
+  @any_rival(span, (_, id) => home_of(id) == @number and @state(id) is (none | :granted | :sole))
 }
 
 // Freezes the requests that conflict with the spans, and that the arbiter may not have heard of.
 // Returns their ids, some perhaps more than once.
 pub fn Stripe.freeze_rivals(edit self, spans: [Span]) -> List<RequestId> {
-  @settle()
   var rivals = List<(RequestId, Offset)>()
   for span in spans {
-    _ = @unknown.any_conflict(span, (mark, id) => {
+    _ = @any_rival(span, (mark, id) => {
       rivals.push((id, mark.range.start))
       false
     })
@@ -139,65 +134,87 @@ pub fn Stripe.freeze_rivals(edit self, spans: [Span]) -> List<RequestId> {
   rivals.map(((id, _)) => id)
 }
 
+// Calls `test` with each conflicting mark that isn't known, until it returns true.
+fn Stripe.any_rival(self, span: Span, test: fn(Span, RequestId) -> Bool) -> Bool {
+  for piece in @recent.pieces() {
+    if piece.state is :known or not piece.span().conflicts_with(span) { continue }
+    if test(piece.span(), piece.id) { return true }
+  }
+
+  @others.any_conflict(span, test)
+}
+
 // Stops a request from changing here without the arbiter, and returns its stripes. Returns none if
 // it has ended, which this makes it do if it was still pending.
 pub fn Stripe.freeze(edit self, id: RequestId, start: Offset?) -> StripeSet? {
-  @settle()
-  if start is some(at) and not @records.has(id) and @unknown.find(at, id) is some(sole) {
-    stripes = StripeSet.only(@number)
-    @records[id] = Record { footprint: Footprint([sole]), stripes, state: :granted }
+  match @state(id) {
+    none => {
+      footprint = Footprint([try @others.find(try start, id)])
+      @records[id] = Record { footprint, stripes: StripeSet.only(@number), state: :frozen }
+    }
+    :pending | :ended => {
+      @set_state(id, :ended)
+      return none
+    }
+    :granted | :sole => @set_state(id, :frozen)
+    :frozen | :known => {}
   }
 
-  edit record = @records.get(id) else return none
-  if record.state is :ended { return none }
-
-  record.state = :frozen
-  record.stripes
+  @recent.find(id)?.stripes else @record(id).stripes
 }
 
-// Returns the marks of a request that's frozen.
+// Returns nothing for a sole piece in the trees.
 pub fn Stripe.marks_of(self, id: RequestId) -> List<Span> {
-  record = @records.get(id) else return []
+  record = @records.get(id) else return @recent.spans_of(id)
   record.footprint.spans()
 }
 
 // Adds the marks of a request whose home is the arbiter, whatever they conflict with.
-pub fn Stripe.mark(edit self, id: RequestId, take footprint: Footprint) {
-  @known.insert(footprint.spans(), id)
-  @records[id] = Record { footprint, stripes: StripeSet(), state: :frozen, is_known: true }
+pub fn Stripe.mark(edit self, id: RequestId, pieces: [Span]) {
+  require not pieces.is_empty()
+
+  if pieces.size > @recent.room() - spare_room {
+    @add_record(id, Footprint(pieces), StripeSet(), :known)
+  } else {
+    for span in pieces { @recent.push(Piece(id, span, StripeSet(), :known)) }
+  }
 }
 
 // Removes whatever marks a request has here.
 pub fn Stripe.unmark(edit self, id: RequestId, start: Offset) {
-  if @recent.remove(id) { return }
+  if not @recent.remove(id) { @remove_from_trees(id, start) }
+}
 
+fn Stripe.remove_from_trees(edit self, id: RequestId, start: Offset) {
   if @records.swap_remove(id) is some(record) {
-    @trees(record.is_known).remove(record.footprint.spans(), id)
-  } else if @unknown.find(start, id) is some(sole) {
-    @unknown.remove([sole], id)
+    @trees(record.state).remove(record.footprint.spans(), id)
+  } else if @others.find(start, id) is some(sole) {
+    @others.remove([sole], id)
   }
 }
 
 // Notes that the arbiter has heard of a request, so that it isn't listed as a rival again.
 pub fn Stripe.note_known(edit self, id: RequestId) {
-  if edit @records.get(id) is some(record) and not record.is_known {
-    @unknown.remove(record.footprint.spans(), id)
-    @known.insert(record.footprint.spans(), id)
-    record.is_known = true
-  }
+  if @state(id) == :frozen { @set_state(id, :known) }
 }
 
 // Follows a release or a downgrade that the arbiter has made.
 pub fn Stripe.weaken_marks(edit self, id: RequestId, range: Range, how: Weakening) {
-  change = @record(id).footprint.weaken(range, how)
-  edit trees = @trees(@record(id).is_known)
-  trees.remove(change.removed, id)
-  trees.insert(change.added, id)
+  if @recent.apply(id, range, :weaken(how)) { return }
+  if @recent.has(id) { @settle() }
+
+  edit record = @record(id)
+  (change, state) = (record.footprint.weaken(range, how), record.state)
+  @trees(state).remove(change.removed, id)
+  @trees(state).insert(change.added, id)
 }
 
 // Follows a split that the arbiter has made.
 pub fn Stripe.split_marks(edit self, id: RequestId, range: Range, part: RequestId) {
-  @mark(part, @record(id).footprint.within(range))
+  if @recent.split_off(id, range, part, StripeSet()) { return @recent.set_state(part, :known) }
+  if @recent.has(id) { @settle() }
+
+  @add_record(part, @record(id).footprint.within(range), StripeSet(), :known)
   @weaken_marks(id, range, :release)
 }
 
@@ -205,35 +222,56 @@ pub fn Stripe.move_fence(edit self, fence: Fence) {
   if fence.version > @fence.version { @fence = fence }
 }
 
-// Moves the recent pieces to the trees. A request that's pending is ended, and has to ask again.
+// Moves the recent pieces to the trees.
 fn Stripe.settle(edit self) {
-  while @recent.pieces().first() is some(Piece { id, span, stripes, role }) {
-    if role is :sole {
-      @unknown.insert([span], id)
+  while @recent.pieces().last() is some(piece) {
+    Piece { id, stripes, state, .. } = piece
+    if state is :sole {
+      @others.insert([piece.span()], id)
     } else {
-      footprint = Footprint(@recent.spans_of(id))
-      is_pending = @recent.pieces().any(piece => piece.id == id and piece.role is :pending)
-      @unknown.insert(footprint.spans(), id)
-      @records[id] = Record {
-        footprint,
-        stripes,
-        state: if is_pending { :ended } else { :granted },
-      }
+      @add_record(id, Footprint(@recent.spans_of(id)), stripes, state)
     }
 
     _ = @recent.remove(id)
   }
 }
 
-fn Stripe.new_id(edit self) -> RequestId {
-  @last_serial += 1
-  request_id(@number, @last_serial)
+// Returns none for a sole piece in the trees, as well as for a request that isn't here.
+inline fn Stripe.state(self, id: RequestId) -> State? {
+  @recent.find(id)?.state else @records.get(id)?.state
+}
+
+fn Stripe.set_state(edit self, id: RequestId, state: State) {
+  if @recent.has(id) { return @recent.set_state(id, state) }
+
+  before = replace(edit @record(id).state, state)
+  if (before is :known) != (state is :known) {
+    marks = @marks_of(id)
+    @trees(before).remove(marks, id)
+    @trees(state).insert(marks, id)
+  }
+}
+
+fn Stripe.add_record(
+  edit self,
+  id: RequestId,
+  take footprint: Footprint,
+  stripes: StripeSet,
+  state: State,
+) {
+  @trees(state).insert(footprint.spans(), id)
+  @records[id] = Record { footprint, stripes, state }
 }
 
 fn Stripe.record(self, id: RequestId) -> edit Record {
-  @records.get(id) else panic("a request that the arbiter has granted has a record in its stripes")
+  @records.get(id) else panic("a request that isn't recent or sole has a record")
 }
 
-fn Stripe.trees(self, is_known: Bool) -> edit SpanTrees {
-  if is_known { @known } else { @unknown }
+fn Stripe.trees(self, state: State) -> edit SpanTrees {
+  if state is :known { @known } else { @others }
+}
+
+fn Stripe.new_id(edit self) -> RequestId {
+  @last_serial += 1
+  request_id(@number, @last_serial)
 }

@@ -43,7 +43,7 @@ test "a request that's met while it's pending holds nothing, and can't go on" {
 test "marks follow the arbiter's releases and splits" {
   var stripe = Stripe(0)
   (whole, part) = (request_id(striping.central, 1), request_id(striping.central, 2))
-  stripe.mark(whole, Footprint([writing(0, 30)]))
+  stripe.mark(whole, [writing(0, 30)])
   stripe.weaken_marks(whole, Range { start: 10, end: 20 }, :release)
   stripe.split_marks(whole, Range { start: 5, end: 25 }, part)
   expect stripe.marks_of(whole) == [writing(0, 5), writing(25, 30)]
