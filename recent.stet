@@ -18,8 +18,8 @@ internal type State =
   | known   // It's frozen, and the arbiter needn't be told of it.
   | ended   // It holds nothing, and is about to be removed. Only its home says this.
 
-// `stripes` are all of those in which the request has pieces. This is kept small, as it has to
-// travel from one core's cache to another's.
+// In a request's home, `stripes` are all of those in which it has pieces. This is kept small, as it
+// has to travel from one core's cache to another's.
 pub data Piece {
   id: RequestId,
   stripes: StripeSet,
@@ -79,6 +79,23 @@ pub fn Recent.set_state(edit self, id: RequestId, state: State) {
   for edit piece in @places[..@size] {
     if piece.id == id { piece.state = state }
   }
+}
+
+// Grants a request that's pending. Returns false if there's no such request here.
+pub fn Recent.commit(edit self, id: RequestId, stripes: StripeSet) -> Bool {
+  var was_pending = false
+  for edit piece in @places[..@size] {
+    if piece.id == id and piece.state is :pending {
+      (piece.state, piece.stripes, was_pending) = (:granted, stripes, true)
+    }
+  }
+
+  was_pending
+}
+
+// Returns false, and changes nothing, unless the request is here, and is granted or sole.
+pub fn Recent.remove_if_granted(edit self, id: RequestId) -> Bool {
+  @remove_where(piece => piece.id == id and piece.state is (:granted | :sole))
 }
 
 // Returns whether the request was here.

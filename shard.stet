@@ -36,23 +36,19 @@ fn Shard.id_of(self, key: Key) -> RequestId {
 
 // A stripe's operations, which stripe.stet describes.
 
-internal fn Shard.claim_first(
-  edit self,
-  _at: Int,
-  piece: Span,
-  stripes: StripeSet,
-  state: State,
-) -> Key fails Refusal {
-  id = @stripe.claim_first(piece, stripes, state)
-  Key { buffer: @buffer, id, stripes, start: piece.range.start }
+internal fn Shard.claim_first(edit self, at: Int, piece: Span, state: State) -> Key fails Refusal {
+  id = @stripe.claim_first(piece, state)
+  Key { buffer: @buffer, id, stripes: StripeSet.only(at), start: piece.range.start }
 }
 
-internal fn Shard.claim_next(edit self, _at: Int, key: Key, piece: Span, is_repeat: Bool)
+internal fn Shard.claim_next(edit self, _at: Int, id: RequestId, piece: Span, is_repeat: Bool)
     fails Refusal {
-  @stripe.claim_next(key.id, piece, key.stripes, is_repeat)
+  @stripe.claim_next(id, piece, is_repeat)
 }
 
-internal fn Shard.commit(edit self, _at: Int, key: Key) fails Refusal { @stripe.commit(key.id) }
+internal fn Shard.commit(edit self, _at: Int, id: RequestId, stripes: StripeSet) fails Refusal {
+  @stripe.commit(id, stripes)
+}
 
 internal fn Shard.try_edit(edit self, _at: Int, key: Key, range: Range, how: Edit) -> Bool {
   @stripe.try_edit(@id_of(key), range, how)

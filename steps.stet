@@ -12,38 +12,48 @@ part of rangelock
 // A request with more spans than this goes straight to the arbiter.
 const max_claimed_spans = 32
 
-// Claims a request's pieces one at a time. If one is refused, dropping the Lock gives back the
-// rest.
-fn claim_pieces(wanted: [Span]) -> Lock fails Refusal {
+// Stands in for a Lock while its pieces are being claimed, in case the thread is stopped.
+unique type Attempt { key: Key } cleanup end_request(key)
+
+// Grants a request if no mark is in its way.
+inline fn claim_pieces(wanted: [Span]) -> Lock fails Refusal {
   if wanted is [span] and is_one_piece(span.range) {
-    at = stripe_of(span.range.start)
-    return Lock { key: Locks.claim_first(at, span, StripeSet.only(at), :sole) }
+    return Lock { key: Locks.claim_first(stripe_of(span.range.start), span, :sole) }
   }
 
-  if wanted.size > max_claimed_spans or wanted.any(is_wide) { fail :unsuited }
+  claim_one_by_one(wanted)
+}
 
-  var stripes = StripeSet(), first = no_bytes
-  for span in wanted {
-    each_piece(span, piece => {
-      if first.range.is_empty() { first = piece }
-      stripes.add(stripe_of(piece.range.start))
-    })
-  }
+fn claim_one_by_one(wanted: [Span]) -> Lock fails Refusal {
+  leading = wanted.first() else no_bytes
+  if wanted.size > max_claimed_spans or is_wide(leading) { fail :unsuited }
 
-  home = stripe_of(first.range.start)
-  stripes.add(home)  // Even a request for no bytes has a home.
-  lock = Lock { key: Locks.claim_first(home, first, stripes, :pending) }
-  var claimed = StripeSet()
-  for span in wanted {
-    each_piece(span, piece => {
-      at = stripe_of(piece.range.start)
-      if claimed.includes(home) { Locks.claim_next(at, lock.key, piece, claimed.includes(at)) }
-      claimed.add(at)
-    })
-  }
+  home = stripe_of(leading.range.start)
+  key = Locks.claim_first(home, first_piece(leading), :pending)
+  attempt = Attempt { key: Key { ..key, stripes: StripeSet.full() } }
+  var stripes = key.stripes, refusal: Refusal? = none
+  claim_rest(key, wanted, edit stripes) catch why { refusal = why }
 
-  Locks.commit(home, lock.key)
+  // After a refusal, dropping this gives back the pieces that were claimed.
+  lock = Lock { key: Key { ..key, stripes } }
+  attempt.cancel_cleanup()
+  if refusal is some(why) { fail why }
+
+  Locks.commit(home, key.id, stripes)
   lock
+}
+
+// Claims every piece but the first, and adds their stripes to `stripes`.
+fn claim_rest(key: Key, wanted: [Span], edit stripes: StripeSet) fails Refusal {
+  for index, span in wanted {
+    if is_wide(span) { fail :unsuited }
+
+    each_piece(span, piece => if index > 0 or piece.range.start > key.start {
+      at = stripe_of(piece.range.start)
+      Locks.claim_next(at, key.id, piece, stripes.includes(at))
+      stripes.add(at)
+    })
+  }
 }
 
 // Marks a request's pieces, and has the arbiter decide it along with the holders that they met.

@@ -40,44 +40,44 @@ pub fn Stripe.new(number: StripeNumber) -> Stripe {
 }
 
 // Claims the first piece of a new request, whose home is then this stripe.
-pub fn Stripe.claim_first(edit self, span: Span, stripes: StripeSet, state: State) -> RequestId {
+pub fn Stripe.claim_first(edit self, span: Span, state: State) -> RequestId {
   id = @new_id()
   if @recent.room() <= spare_room or @last_serial % settling_period == 0 { @settle() }
 
-  @check_free(id, span)
-  @recent.push(Piece(id, span, stripes, state))
+  @claim(id, span, state)
   id
 }
 
 // `is_repeat` says that the request has already claimed a piece in this stripe.
-pub fn Stripe.claim_next(
-  edit self,
-  id: RequestId,
-  span: Span,
-  stripes: StripeSet,
-  is_repeat: Bool,
-) {
+pub fn Stripe.claim_next(edit self, id: RequestId, span: Span, is_repeat: Bool) {
   state = if is_repeat { @recent.find(id)?.state else fail Refusal.busy } else { :granted }
   if state is not (:pending | :granted) { fail Refusal.busy }
   if @recent.room() == 0 { fail Refusal.unsuited }
 
-  @check_free(id, span)
-  @recent.push(Piece(id, span, stripes, state))
+  @claim(id, span, state)
 }
 
-inline fn Stripe.check_free(self, id: RequestId, span: Span) {
-  if @fence.span.conflicts_with(span) { fail Refusal.unsuited }
+// A mark is seldom gone a moment later if it's old, or if it's known and so its thread may be
+// asleep.
+inline fn Stripe.claim(edit self, id: RequestId, span: Span, state: State) {
+  for piece in @recent.pieces() {
+    if piece.span().conflicts_with(span) and piece.id != id {
+      fail if piece.state is :known { Refusal.unsuited } else { Refusal.busy }
+    }
+  }
 
-  is_busy = @recent.pieces().any(piece => piece.span().conflicts_with(span) and piece.id != id)
-    or @known.any_conflict(span, (_, _) => true)
-    or @others.any_conflict(span, (_, _) => true)
-  if is_busy { fail Refusal.busy }
+  if @others.any_conflict(span, (_, _) => true)
+      or @known.any_conflict(span, (_, _) => true)
+      or @fence.span.conflicts_with(span) {
+    fail Refusal.unsuited
+  }
+
+  @recent.push(Piece(id, span, StripeSet.only(@number), state))
 }
 
-// Grants a request that has claimed all of its pieces, unless it has been ended meanwhile.
-pub fn Stripe.commit(edit self, id: RequestId) {
-  if @state(id) != :pending { fail Refusal.busy }
-  @set_state(id, :granted)
+// Grants a request that has claimed all of its pieces, unless it was ended or moved meanwhile.
+pub fn Stripe.commit(edit self, id: RequestId, stripes: StripeSet) {
+  if not @recent.commit(id, stripes) { fail Refusal.busy }
 }
 
 // Returns false if the edit has to go through the arbiter.
@@ -105,6 +105,8 @@ pub fn Stripe.try_held(self, id: RequestId, start: Offset) -> List<Span>? {
 // Ends a request whose home this is. Returns false, and leaves its marks, if the arbiter may have
 // heard of it.
 pub fn Stripe.try_end(edit self, id: RequestId, start: Offset) -> Bool {
+  if @recent.remove_if_granted(id) { return true }
+
   if @state(id) is (:frozen | :known | :ended) {
     @set_state(id, :ended)
     return false
@@ -188,7 +190,7 @@ pub fn Stripe.unmark(edit self, id: RequestId, start: Offset) {
 fn Stripe.remove_from_trees(edit self, id: RequestId, start: Offset) {
   if @records.swap_remove(id) is some(record) {
     @trees(record.state).remove(record.footprint.spans(), id)
-  } else if @others.find(start, id) is some(sole) {
+  } else if home_of(id) == @number and @others.find(start, id) is some(sole) {
     @others.remove([sole], id)
   }
 }

@@ -2,13 +2,17 @@ import ./spans { reading, writing }
 
 const here = StripeSet.only(0)
 
-fn Stripe.hold(edit self, span: Span) -> RequestId { @claim_first(span, here, :sole) }
+fn Stripe.hold(edit self, span: Span) -> RequestId { @claim_first(span, :sole) }
 
 test "a piece blocks the claims that conflict with it, whether it's recent or settled" {
   var stripe = Stripe(0)
   reader = stripe.hold(reading(10, 20))
-  if each(true, false) { stripe.settle() }
   expect stripe.hold(writing(19, 30)) fails :busy
+  if each(true, false) {
+    stripe.settle()
+    expect stripe.hold(writing(19, 30)) fails :unsuited
+  }
+
   expect stripe.has_holder_in_way(writing(19, 30)) and not stripe.has_holder_in_way(reading(0, 30))
   expect stripe.try_held(reader, 10) == [reading(10, 20)] and stripe.records.is_empty()
   expect stripe.try_end(reader, 10)
@@ -33,11 +37,11 @@ test "a rival is frozen, and keeps its marks until the arbiter has been told of 
 
 test "a request that's met while it's pending holds nothing, and can't go on" {
   var stripe = Stripe(0)
-  pending = stripe.claim_first(writing(0, 10), here, :pending)
+  pending = stripe.claim_first(writing(0, 10), :pending)
   expect not stripe.has_holder_in_way(writing(0, 10))
   expect stripe.freeze(pending, none) is none
-  expect stripe.claim_next(pending, writing(20, 30), here, true) fails :busy
-  expect stripe.commit(pending) fails :busy
+  expect stripe.claim_next(pending, writing(20, 30), true) fails :busy
+  expect stripe.commit(pending, here) fails :busy
 }
 
 test "marks follow the arbiter's releases and splits" {
@@ -50,7 +54,7 @@ test "marks follow the arbiter's releases and splits" {
   stripe.unmark(whole, 0)
   expect stripe.hold(writing(10, 20)) succeeds
   expect stripe.hold(writing(0, 5)) succeeds
-  expect stripe.hold(reading(24, 25)) fails :busy
+  expect stripe.hold(reading(24, 25)) fails :unsuited
 }
 
 test "the newest fence turns away the claims that conflict with it" {

@@ -25,13 +25,20 @@ pub fn stripe_of(byte: Offset) -> StripeNumber {
   Int((u64(byte / block_size) *% 0x9e37_79b9_7f4a_7c15) >> 58)
 }
 
+// It's empty if the span is.
+pub fn first_piece(span: Span) -> Span {
+  Range { start, end } = span.range
+  size = min(end - start, block_size - start % block_size)
+  Span { ..span, range: Range { start, end: start + size } }
+}
+
 // Calls `visit` with each of a span's pieces, in order.
-pub fn each_piece<E>(span: Span, visit: fn(Span) fails E) fails E {
-  var start = span.range.start
-  while start < span.range.end {
-    end = start + min(span.range.end - start, block_size - start % block_size)
-    visit(Span { range: Range { start, end }, mode: span.mode })
-    start = end
+pub inline fn each_piece<E>(span: Span, visit: fn(Span) fails E) fails E {
+  var rest = span
+  while not rest.range.is_empty() {
+    piece = first_piece(rest)
+    visit(piece)
+    rest.range.start = piece.range.end
   }
 }
 
