@@ -136,14 +136,22 @@ fn Footprint.replace(edit self, first: Size, past: Size, added: [Span]) {
 // The positions of the spans that overlap `range` or touch it. One that touches may be joined to a
 // span that's downgraded.
 fn Footprint.window(self, range: Range) -> (Int, Int) {
-  claim 0 <= result.0 <= result.1 <= @spans().size
-  claim every index, span in @spans() {
+  tested claim 0 <= result.0 <= result.1 <= @spans().size
+  tested claim every index, span in @spans() {
     (index < result.0) == (span.range.end < range.start)
       and (index < result.1) == (span.range.start <= range.end)
   }
 
-  first = @spans().partition_point(span => span.range.end < range.start)
-  (first, @spans().partition_point(span => span.range.start <= range.end))
+  // A holder often works through its spans from the front, one at a time, which needs no search.
+  spans = @spans()
+  if spans.size >= 2
+      and spans[0].range.start <= range.end < spans[1].range.start
+      and range.start <= spans[0].range.end {
+    return (0, 1)
+  }
+
+  first = spans.partition_point(span => span.range.end < range.start)
+  (first, spans.partition_point(span => span.range.start <= range.end))
 }
 
 // Sweeps over spans that are sorted by their starts. From one start to the next, the bytes are

@@ -7,7 +7,10 @@
 import masks
 import ./spans { Offset, Range }
 
-const max_entries = 16
+// A search tests this many places. Using one fewer leaves room for `size` in a node of six cache
+// lines.
+const lanes = 16
+const max_entries = lanes - 1
 const min_entries = max_entries / 4
 
 // The number by which the tree's user knows whose range it is.
@@ -22,8 +25,8 @@ const blank = Entry { start: Int.max_value(), end: 0, link: 0 }
 
 // Each field of the entries has its own array, which vector instructions can read.
 type Node {
-  starts: [Offset; max_entries] = [blank.start; max_entries],
-  ends: [Offset; max_entries] = [blank.end; max_entries],
+  starts: [Offset; lanes] = [blank.start; lanes],
+  ends: [Offset; lanes] = [blank.end; lanes],
   links: [Int; max_entries] = [blank.link; max_entries],
   size: EntryCount = 0,
 }
@@ -157,8 +160,10 @@ fn IntervalTree.remove_below(edit self, at: Int, level: Size, removed: Entry) {
   @remove_below(entry.link, level - 1, removed)
   if @nodes[entry.link].size < min_entries {
     @rebalance(at, max(index - 1, 0))
-  } else if entry.start == removed.start or entry.end == removed.end {
+  } else if entry.end == removed.end {
     @nodes[at].set(index, @summary_of(entry.link))
+  } else if entry.start == removed.start {
+    @nodes[at].starts[index] = @nodes[entry.link].starts[0]
   }
 }
 
@@ -209,14 +214,16 @@ fn IntervalTree.position(self, at: Int, level: Size, start: Offset, owner: Owner
 // The number of a node's entries whose keys aren't after this one.
 fn IntervalTree.count_up_to(self, at: Int, level: Size, start: Offset, owner: Owner) -> Int {
   node = @nodes[at]
-  var before = 0, not_after = 0
-  for each in node.starts {
-    before += Int(each < start)
-    not_after += Int(each <= start)
+  starts = node.starts[..node.size]
+  if starts.last() is some(last) and last < start { return node.size }
+
+  for index, each in starts {
+    if each > start or (each == start and @first_owner(node.links[index], level) > owner) {
+      return index
+    }
   }
 
-  ties = node.links[before..min(not_after, node.size)]
-  before + ties.partition_point(link => @first_owner(link, level) <= owner)
+  node.size
 }
 
 // An inner entry has no owner of its own, so a tie goes by that of the first range below it.

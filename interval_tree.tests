@@ -102,7 +102,7 @@ test "it stays balanced when ranges come and go in order, from either end" {
   ranges = List.filled_by(3000, start => Range { start, end: start + 2 })
   var tree = IntervalTree()
   for range in if adds_upward { copy ranges } else { ranges.reversed() } { tree.insert(range, 0) }
-  expect tree.height == 2
+  expect tree.height == 3
   for index, range in if removes_upward { copy ranges } else { ranges.reversed() } {
     if index % 97 == 0 { tree.check() }
     tree.remove(range, 0)

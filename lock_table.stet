@@ -80,13 +80,14 @@ pub fn LockTable.weaken(
 ) {
   require @is_granted(ticket)
 
-  affected = @held(ticket).within(range)
   change = @request(ticket.slot).footprint.weaken(range, how)
   @trees.remove(change.removed, ticket.slot)
   @trees.insert(change.added, ticket.slot)
 
+  if not @request(ticket.slot).has_conflicted { return }
+
   // Only a waiter that conflicted with the affected bytes can have stopped conflicting.
-  @find_conflicts(affected.spans())
+  @find_conflicts(Footprint(change.removed).within(range).spans())
   for index in 0..@found.size {
     slot = @found[index]
     if slot == ticket.slot { continue }

@@ -59,26 +59,26 @@ fn claim_rest(key: Key, wanted: [Span], edit stripes: StripeSet) fails Refusal {
 // Marks a request's pieces, and has the arbiter decide it along with the holders that they met.
 fn arbitrate(wanted: [Span], may_wait: Bool) -> (Lock, Decision) {
   footprint = Footprint(wanted)
-  var pieces = List<Span>(), stripes = StripeSet(), wide = no_bytes
+  var pieces = List<List<Span>>.filled(stripe_count, []), stripes = StripeSet(), wide = no_bytes
   for span in footprint.spans() {
     if is_wide(span) {
       wide = hull(wide, span)
-    } else {
-      each_piece(span, piece => pieces.push(piece))
+      continue
     }
-  }
 
-  pieces.sort_by_int(piece => stripe_of(piece.range.start))
-  for piece in pieces { stripes.add(stripe_of(piece.range.start)) }
+    each_piece(span, piece => {
+      at = stripe_of(piece.range.start)
+      pieces[at].push(piece)
+      stripes.add(at)
+    })
+  }
 
   (key, fence, is_fence_up) = Locks.begin(central, stripes, wide)
   lock = Lock { key }
 
-  var met = List<(RequestId, StripeNumber)>(), done = 0
+  var met = List<(RequestId, StripeNumber)>()
   for at in stripes.numbers() {
-    past = pieces.partition_point(piece => stripe_of(piece.range.start) <= at)
-    for id in Locks.mark(at, key, pieces[done..past], fence) { met.push((id, at)) }
-    done = past
+    for id in Locks.mark(at, key, pieces[at].take(), fence) { met.push((id, at)) }
   }
 
   if not wide.range.is_empty() and not is_fence_up {
