@@ -84,10 +84,42 @@ fn on_threads(threads: Int, places: Int) {
   }
 }
 
+// Ranges of 256 MiB among small ones, with `between` small requests after each.
+fn wide_ranges(between: Int) {
+  with Locks = rangelock.new() {
+    _held = List.filled_by(10_000, n => rangelock.acquire([reading(n << 16, (n << 16) + 64)]))
+    var rng = random.new(1)
+    start = Clock.monotonic()
+    for round in 0..rounds {
+      at = (rng.below(10_000) << 16) + 64
+      is_wide = round % (between + 1) == 0
+      rangelock.acquire([if is_wide { reading(at, at + (1 << 28)) } else { writing(at, at + 64) }])
+        .unlock()
+    }
+
+    report(
+      "acquire and unlock, of 256 MiB one time in {(between + 1).with_commas()}",
+      rounds,
+      start,
+    )
+  }
+}
+
+fn new_buffers(count: Int) {
+  start = Clock.monotonic()
+  for _ in 0..count {
+    with Locks = rangelock.new() { rangelock.acquire([writing(0, 64)]).unlock() }
+  }
+
+  report("a new buffer, with one lock", count, start)
+}
+
 fn main() {
   for count in [1, 10_000, 1_000_000] { among_holders(count) }
   among_readers(100_000)
   for count in [10_000, 100_000] { piece_by_piece(count) }
   for count in [100, 10_000] { one_line(count) }
   for places in [10_000, 1] { on_threads(4, places) }
+  for between in [0, 9, 999] { wide_ranges(between) }
+  new_buffers(10_000)
 }
