@@ -59,26 +59,33 @@ fn claim_rest(key: Key, wanted: [Span], edit stripes: StripeSet) fails Refusal {
 // Marks a request's pieces, and has the arbiter decide it along with the holders that they met.
 fn arbitrate(wanted: [Span], may_wait: Bool) -> (Lock, Decision) {
   footprint = Footprint(wanted)
-  var pieces = List<List<Span>>.filled(stripe_count, []), stripes = StripeSet(), wide = no_bytes
-  for span in footprint.spans() {
+  var stripes = StripeSet(), wide = no_bytes
+  var positions = List<List<Int>>.filled(stripe_count, [])  // Of the spans that each stripe has.
+  for position, span in footprint.spans() {
     if is_wide(span) {
       wide = hull(wide, span)
       continue
     }
 
-    each_piece(span, piece => {
-      at = stripe_of(piece.range.start)
-      pieces[at].push(piece)
+    for at in StripeSet.covering(span.range).numbers() {
+      positions[at].push(position)
       stripes.add(at)
-    })
+    }
   }
 
   (key, fence, is_fence_up) = Locks.begin(central, stripes, wide)
   lock = Lock { key }
 
-  var met = List<(RequestId, StripeNumber)>()
+  var met = List<(RequestId, StripeNumber)>(), pieces = List<Span>()
   for at in stripes.numbers() {
-    for id in Locks.mark(at, key, pieces[at].take(), fence) { met.push((id, at)) }
+    pieces.clear()
+    for position in positions[at].take() {
+      each_piece(footprint.spans()[position], piece => {
+        if stripe_of(piece.range.start) == at { pieces.push(piece) }
+      })
+    }
+
+    for id in Locks.mark(at, key, pieces, fence) { met.push((id, at)) }
   }
 
   if not wide.range.is_empty() and not is_fence_up {
