@@ -11,34 +11,38 @@ fn IntervalTree.owners_in(self, range: Range) -> List<Owner> {
   owners.sorted()
 }
 
-// Checks the sizes and the summaries below a node, adds its ranges to `leaves`, and returns how
-// many nodes it saw. Searches would stay right with summaries that were too wide, but they'd get
-// slow.
-fn IntervalTree.check_below(self, at: Int, level: Size, edit leaves: List<Entry>) -> Int {
-  node = @nodes[at]
-  entries = List.filled_by(node.size, index => node.entry(index))
-  expect at == @root or entries.size >= min_entries
-  for index in node.size..max_entries { expect node.entry(index) == blank }
-  if level == 0 {
-    leaves.extend(entries)
-    return 1
+// Checks the sizes and the summaries below a node, adds its ranges to `leaves`, and returns its
+// height. Searches would stay right with summaries that were too wide, but they'd get slow.
+fn Node.check(self, edit leaves: List<(Range, Owner)>) -> Int {
+  for index in @size..max_entries {
+    expect (@starts[index], @ends[index]) == (blank_start, blank_end)
   }
 
-  var seen = 1
-  for entry in entries {
+  if @links is :owners(owners) {
+    for index in 0..@size { leaves.push((@range(index), owners[index])) }
+    return 0
+  }
+
+  expect @children()[@size..].all(child => child is none)
+  var heights = Set<Int>()
+  for index in 0..@size {
     first = leaves.size
-    seen += @check_below(entry.link, level - 1, edit leaves)
-    expect entry.start == leaves[first].start
-    expect entry.end == leaves[first..].map(each => each.end).max()
+    heights.add(@child(index).check(edit leaves))
+    expect @child(index).size >= min_entries
+    expect @starts[index] == leaves[first].0.start
+    expect @ends[index] == leaves[first..].map(((range, _)) => range.end).max()
   }
 
-  seen
+  expect heights.size == 1
+  heights.keys()[0] + 1
 }
 
-fn IntervalTree.check(self) {
-  var leaves = List<Entry>()
-  expect @check_below(@root, @height, edit leaves) + @vacant.size == @nodes.size
-  expect leaves.size == @size and leaves.is_sorted_by(entry => (entry.start, entry.link))
+// Returns the number of levels above the leaves.
+fn IntervalTree.check(self) -> Int {
+  var leaves = List<(Range, Owner)>()
+  height = (@root else return 0).check(edit leaves)
+  expect leaves.is_sorted_by(((range, owner)) => (range.start, owner))
+  height
 }
 
 test "ranges that only touch don't overlap, and nor does an empty one" {
@@ -84,17 +88,16 @@ test "it finds what a plain list does, as it grows to three levels and empties" 
       expect tree.find(range.start, owner) is none
     }
 
-    tallest = max(tallest, tree.height)
     step += 1
     if step % 100 != 0 { continue }
 
-    tree.check()
+    tallest = max(tallest, tree.check())
     asked = random_range(edit rng, starts)
     found = plain.filter(((range, _)) => max(range.start, asked.start) < min(range.end, asked.end))
     expect tree.owners_in(asked) == found.map(((_, owner)) => owner).sorted()
   }
 
-  expect tallest == 2 and tree.height == 0 and tree.nodes[tree.root].size == 0
+  expect tallest == 2 and tree.root is none
 }
 
 test "it stays balanced when ranges come and go in order, from either end" {
@@ -102,11 +105,11 @@ test "it stays balanced when ranges come and go in order, from either end" {
   ranges = List.filled_by(3000, start => Range { start, end: start + 2 })
   var tree = IntervalTree()
   for range in if adds_upward { copy ranges } else { ranges.reversed() } { tree.insert(range, 0) }
-  expect tree.height == 3
+  expect tree.check() == 2
   for index, range in if removes_upward { copy ranges } else { ranges.reversed() } {
-    if index % 97 == 0 { tree.check() }
+    if index % 97 == 0 { _ = tree.check() }
     tree.remove(range, 0)
   }
 
-  expect tree.vacant.size == tree.nodes.size - 1
+  expect tree.root is none
 }
