@@ -130,7 +130,7 @@ fn Footprint.replace(edit self, first: Size, past: Size, added: [Span]) {
   @places[@skipped + first + gap..@skipped + past].copy_from(added)
   @places.copy_items(@skipped, @skipped + gap, first)
   @skipped += gap
-  if @skipped > @places.size / 2 { self = Footprint { places: copy @spans() } }
+  if @skipped > @places.size / 2 { @places.remove_range(0, replace(edit @skipped, 0)) }
 }
 
 // The positions of the spans that overlap `range` or touch it. One that touches may be joined to a
@@ -164,6 +164,7 @@ fn flatten(sorted: [Span]) -> List<Span> {
   claim is_ordered(result) and is_flattened(result, sorted)
 
   var flat = List<Span>(), write_end: Offset = 0, read_end: Offset = 0
+  flat.reserve_exact(sorted.size)
   for index, span in sorted {
     invariant every done in flat { done.range.end <= start_of(sorted, index) }
     invariant every byte: Int {
