@@ -1,22 +1,23 @@
 // The bytes that one request holds or waits for.
 
+import ./span_list { SpanList }
 import ./spans { Mode, Offset, Range, Span }
 
 // The spans are in order, none is empty, and no two overlap. Two that touch have different modes.
-//
-// They begin after `skipped` unused places, so that giving up the first doesn't move all the rest.
-internal type Footprint { places: List<Span>, skipped: Size = 0 } where skipped <= places.size
-  claim is_ordered(@places[@skipped..])
+internal type Footprint { list: SpanList }
+  claim is_ordered(@list.items())
 
-pub fn Footprint.spans(self) -> [Span] { @places[@skipped..] }
+pub fn Footprint.spans(self) -> [Span] { @list.items() }
 
 // Takes spans in any order. Where they overlap, a byte gets the strongest mode that was asked for.
 pub fn Footprint.new(wanted: [Span]) -> Footprint {
   claim is_flattened(result.spans(), wanted)
 
-  if wanted.is_sorted_by(span => span.range.start) { return Footprint { places: flatten(wanted) } }
+  if wanted.is_sorted_by(span => span.range.start) {
+    return Footprint { list: SpanList(flatten(wanted)) }
+  }
 
-  Footprint { places: flatten(wanted.sorted_by(span => span.range.start)) }
+  Footprint { list: SpanList(flatten(wanted.sorted_by(span => span.range.start))) }
 }
 
 // Returns the part of this footprint that's inside `range`.
@@ -51,7 +52,7 @@ pub fn Footprint.within(self, range: Range) -> Footprint {
     )
   }
 
-  Footprint { places: inside }
+  Footprint { list: SpanList(inside) }
 }
 
 // Whether some byte is in both footprints, and exclusive in at least one.
@@ -82,7 +83,7 @@ internal type Weakening = release | downgrade
 
 // Releases or downgrades the bytes of `range`.
 pub fn Footprint.weaken(edit self, range: Range, how: Weakening) -> Replacement {
-  tested claim every byte: Int {
+  claim every byte: Int {
     every mode: Mode {
       has_byte(@spans(), byte, mode) == is_left(old @spans(), range, how, byte, mode)
     }
@@ -113,31 +114,15 @@ pub fn Footprint.weaken(edit self, range: Range, how: Weakening) -> Replacement 
     append(edit added, max(start, range.end), end, span.mode)
   }
 
-  @replace(first, past, added)
+  @list.replace_range(first, past, added)
   Replacement { removed, added }
-}
-
-// Puts `added` in place of the spans from `first` up to `past`, and closes any gap from the side
-// that has fewer spans.
-fn Footprint.replace(edit self, first: Size, past: Size, added: [Span]) {
-  require first <= past <= @spans().size
-
-  gap = past - first - added.size
-  if gap <= 0 or first >= @spans().size - past {
-    return @places.replace_range(@skipped + first, @skipped + past, added)
-  }
-
-  @places[@skipped + first + gap..@skipped + past].copy_from(added)
-  @places.copy_items(@skipped, @skipped + gap, first)
-  @skipped += gap
-  if @skipped > @places.size / 2 { @places.remove_range(0, replace(edit @skipped, 0)) }
 }
 
 // The positions of the spans that overlap `range` or touch it. One that touches may be joined to a
 // span that's downgraded.
 fn Footprint.window(self, range: Range) -> (Int, Int) {
-  tested claim 0 <= result.0 <= result.1 <= @spans().size
-  tested claim every index, span in @spans() {
+  claim 0 <= result.0 <= result.1 <= @spans().size
+  claim every index, span in @spans() {
     (index < result.0) == (span.range.end < range.start)
       and (index < result.1) == (span.range.start <= range.end)
   }

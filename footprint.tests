@@ -59,12 +59,3 @@ test "a run of releases and downgrades leaves what it would byte by byte" (
     expect byte_modes(footprint.spans()) == model.requests[0].bytes and is_tidy(footprint.spans())
   }
 }
-
-test "spans that are released from the front don't keep their memory" {
-  var footprint = Footprint(List.filled_by(100, n => reading(2 * n, 2 * n + 1)))
-  for n in 0..99 {
-    _ = footprint.weaken(Range { start: 2 * n, end: 2 * n + 1 }, :release)
-    expect footprint.spans()[0] == reading(2 * n + 2, 2 * n + 3)
-    expect footprint.places.size <= 2 * footprint.spans().size
-  }
-}

@@ -97,7 +97,7 @@ fn Node.find(self, start: Offset, owner: Owner) -> Range? {
 }
 
 // Room is made in full nodes on the way down, so this one can always take another entry.
-// allow(deep-input): the tree is balanced, so it has only a few levels.
+// allow(may-not-terminate): making room adds no level, and the tree has only a few.
 fn Node.insert_below(edit self, range: Range, owner: Owner) {
   Range { start, end } = range
   if @links is :owners(_) {
