@@ -10,20 +10,21 @@ import ./lock_table { LockTable, Ticket }
 import ./spans { Range, Span, no_bytes }
 import ./striping { RequestId, central, request_id }
 
+// With more wide requests than this, the fence only grows, since fitting it again would be slow.
+const max_refitted = 8
+
 // What the stripes said that a request holds, or none if it had ended.
 internal data Rival { id: RequestId, held: Footprint? }
 
 // A request that's still looking for its rivals. Any of them may end before it reports them.
-type Inquiry { id: RequestId, is_wide: Bool, fence: Fence, ended_since: List<RequestId> = [] }
-
-type Member { ticket: Ticket, is_wide: Bool }
+type Inquiry { id: RequestId, fence: Fence, ended_since: List<RequestId> = [] }
 
 pub type Arbiter {
   table: LockTable,
-  members: Map<RequestId, Member> = Map(),
+  tickets: Map<RequestId, Ticket> = Map(),
   inquiries: List<Inquiry> = [],
   last_serial: Int = 0,
-  wide_count: Size = 0,  // The members and inquiries that rely on the fence.
+  fenced: Map<RequestId, Span> = Map(),  // What the fence has to cover for each wide request.
   pub readonly fence: Fence = Fence {},
   // Whether every stripe has the fence, and every holder that conflicts with it has been admitted.
   pub readonly is_fence_up: Bool = true,
@@ -34,10 +35,14 @@ pub fn Arbiter.new() -> Arbiter { Arbiter { table: LockTable() } }
 // Begins a request whose wide spans, if it has any, are inside `wide`. If it has, and the fence
 // then isn't up, its caller has to give every stripe the fence, and report the fence's rivals too.
 pub fn Arbiter.begin(edit self, wide: Span) -> RequestId {
-  needed = if not wide.range.is_empty() or @wide_count > 0 {
-    hull(@fence.span, wide)
-  } else {
-    no_bytes
+  id = @new_id()
+  var needed = @fence.span
+  if not wide.range.is_empty() {
+    @fenced[id] = wide
+    needed = hull(needed, wide)
+  } else if @fenced.size <= max_refitted {
+    needed = no_bytes
+    for _, span in @fenced { needed = hull(needed, span) }
   }
 
   if needed != @fence.span {
@@ -45,14 +50,12 @@ pub fn Arbiter.begin(edit self, wide: Span) -> RequestId {
     @is_fence_up = false
   }
 
-  inquiry = Inquiry { id: @new_id(), is_wide: not wide.range.is_empty(), fence: @fence }
-  @wide_count += Int(inquiry.is_wide)
-  @inquiries.push(inquiry)
-  inquiry.id
+  @inquiries.push(Inquiry { id, fence: @fence })
+  id
 }
 
 // Admits a request's rivals, and puts it in line behind them. If it would have to wait and may not,
-// it's ended instead, and this returns none.
+// this returns none, and its caller has to end it.
 pub fn Arbiter.decide(
   edit self,
   id: RequestId,
@@ -62,7 +65,7 @@ pub fn Arbiter.decide(
   on_grant: fn(Owner),
 ) -> Ticket? {
   inquiry = @take_inquiry(id) else panic("a request is begun before it's decided")
-  if inquiry.is_wide and inquiry.fence == @fence { @is_fence_up = true }
+  if @fenced.has(id) and inquiry.fence == @fence { @is_fence_up = true }
 
   ended = Set.of(inquiry.ended_since)
   for rival in rivals {
@@ -75,7 +78,7 @@ pub fn Arbiter.decide(
 
   placed = if may_wait { @table.enqueue(footprint) } else { @table.grant_if_free(footprint) }
   ticket = try placed
-  @add_member(id, Member { ticket, is_wide: inquiry.is_wide })
+  @tickets[id] = ticket
   ticket
 }
 
@@ -84,51 +87,58 @@ pub fn Arbiter.admit(edit self, id: RequestId, held: Footprint) {
   if @knows(id) { return }
 
   ticket = @table.grant_if_free(held) else panic("a holder is admitted before any of its rivals")
-  @add_member(id, Member { ticket, is_wide: false })
+  @tickets[id] = ticket
 }
 
 // Ends a request at any stage, even one that hasn't been admitted yet. It's safe to repeat.
 pub fn Arbiter.end(edit self, id: RequestId, on_grant: fn(Owner)) {
   _ = @take_inquiry(id)
+  _ = @fenced.swap_remove(id)
   if striping.home_of(id) != central {
     for edit inquiry in @inquiries { inquiry.ended_since.push(id) }
   }
 
-  member = @members.swap_remove(id) else return
-  @wide_count -= Int(member.is_wide)
-  @table.remove(member.ticket, on_grant)
+  if @tickets.swap_remove(id) is some(ticket) { @table.remove(ticket, on_grant) }
 }
 
-pub fn Arbiter.knows(self, id: RequestId) -> Bool { @members.has(id) }
+pub fn Arbiter.knows(self, id: RequestId) -> Bool { @tickets.has(id) }
 
-pub fn Arbiter.is_granted(self, id: RequestId) -> Bool { @table.is_granted(@member(id).ticket) }
+pub fn Arbiter.is_granted(self, id: RequestId) -> Bool { @table.is_granted(@ticket(id)) }
 
-pub fn Arbiter.held(self, id: RequestId) -> [Span] { @table.held(@member(id).ticket).spans() }
+pub fn Arbiter.held(self, id: RequestId) -> [Span] { @table.held(@ticket(id)).spans() }
 
 pub fn Arbiter.weaken(edit self, id: RequestId, range: Range, how: Weakening, on_grant: fn(Owner)) {
-  @table.weaken(@member(id).ticket, range, how, on_grant)
+  @table.weaken(@ticket(id), range, how, on_grant)
+  @trim_fenced(id)
 }
 
 pub fn Arbiter.split_off(edit self, id: RequestId, range: Range) -> RequestId {
-  whole = @member(id)
   part = @new_id()
-  @add_member(part, Member { ..whole, ticket: @table.split_off(whole.ticket, range) })
+  @tickets[part] = @table.split_off(@ticket(id), range)
+  if @fenced.get(id) is some(span) { @fenced[part] = span }
+  @trim_fenced(id)
+  @trim_fenced(part)
   part
 }
 
-fn Arbiter.member(self, id: RequestId) -> Member {
-  @members.get(id) else panic("a request is admitted before the arbiter is asked about it")
+// Narrows what's fenced for a request to the bytes between its first and its last.
+fn Arbiter.trim_fenced(edit self, id: RequestId) {
+  Span { range, mode } = @fenced.get(id) else return
+  start = max(range.start, @held(id).first()?.range.start else range.end)
+  end = min(range.end, @held(id).last()?.range.end else range.start)
+  if start < end {
+    @fenced[id] = Span { range: Range { start, end }, mode }
+  } else {
+    _ = @fenced.swap_remove(id)
+  }
 }
 
-fn Arbiter.add_member(edit self, id: RequestId, member: Member) {
-  @members[id] = member
-  @wide_count += Int(member.is_wide)
+fn Arbiter.ticket(self, id: RequestId) -> Ticket {
+  @tickets.get(id) else panic("a request is admitted before the arbiter is asked about it")
 }
 
 fn Arbiter.take_inquiry(edit self, id: RequestId) -> Inquiry? {
-  inquiry = @inquiries.swap_remove(try @inquiries.find_where(each => each.id == id))
-  @wide_count -= Int(inquiry.is_wide)
-  inquiry
+  @inquiries.swap_remove(try @inquiries.find_where(each => each.id == id))
 }
 
 fn Arbiter.new_id(edit self) -> RequestId {

@@ -31,19 +31,20 @@ test "a rival that ends before it's reported blocks nobody, whoever says that it
   expect judge.ask(late, reading(0, 1), [holding(writing(0, 10))]) and not judge.knows(holder)
 }
 
-test "the fence covers every wide request, and comes down after the last part of the last one" {
+test "the fence covers every wide request, and shrinks as they do" {
   var judge = Arbiter()
   (first, second) = (judge.begin(reading(0, 10)), judge.begin(writing(20, 30)))
   expect judge.ask(first, reading(0, 10), []) and not judge.is_fence_up
   expect judge.ask(second, writing(20, 30), []) and judge.is_fence_up
 
   part = judge.split_off(second, Range { start: 25, end: 30 })
-  for id in [first, second, part] {
+  judge.weaken(part, Range { start: 25, end: 27 }, :release, _ => {})
+  for (id, fenced_from) in [(first, 0), (second, 20), (part, 27)] {
     judge.end(judge.begin(no_bytes), _ => {})
-    expect judge.fence.span == writing(0, 30)
+    expect judge.fence.span == writing(fenced_from, 30)
     judge.end(id, _ => {})
   }
 
   judge.end(judge.begin(no_bytes), _ => {})
-  expect judge.fence.span == no_bytes and judge.inquiries.is_empty() and judge.members.is_empty()
+  expect judge.fence.span == no_bytes and judge.inquiries.is_empty() and judge.tickets.is_empty()
 }
