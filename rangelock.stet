@@ -20,8 +20,8 @@ import ./recent { Edit, State }
 import ./spans { no_bytes }
 import ./stripe { Refusal, Stripe }
 import ./striping {
-  RequestId, StripeNumber, StripeSet, central, each_piece, first_piece, home_of, is_one_piece,
-  is_wide, stripe_count, stripe_of,
+  RequestId, Spread, StripeNumber, StripeSet, central, each_piece, first_piece, home_of,
+  is_one_piece, is_wide, stripe_count, stripe_of,
 }
 
 // Most locks are held for less time than a sleep takes, so a request tries this often before it

@@ -1,8 +1,7 @@
 // The steps of each call. It tries the stripes of its own bytes first, and then the arbiter.
 //
 // A step holds one internal lock, and never waits for another thread's next step. An `atomic` block
-// would be slower, and would keep callers from using a Lock in a shared type or a block of their
-// own.
+// would be slower, and would keep callers from using a Lock in a shared type or in such a block.
 //
 // Marks go on before a request is granted or queued, and come off after it has let go, so they
 // always cover it. A call takes effect at a single step, in its request's home or in the arbiter.
@@ -59,36 +58,17 @@ fn claim_rest(key: Key, wanted: [Span], edit stripes: StripeSet) fails Refusal {
 // Marks a request's pieces, and has the arbiter decide it along with the holders that they met.
 fn arbitrate(wanted: [Span], may_wait: Bool) -> (Lock, Decision) {
   footprint = Footprint(wanted)
-  var stripes = StripeSet(), wide = no_bytes
-  var positions = List<List<Int>>.filled(stripe_count, [])  // Of the spans that each stripe has.
-  for position, span in footprint.spans() {
-    if is_wide(span) {
-      wide = hull(wide, span)
-      continue
-    }
-
-    for at in StripeSet.covering(span.range).numbers() {
-      positions[at].push(position)
-      stripes.add(at)
-    }
-  }
-
-  (key, fence, is_fence_up) = Locks.begin(central, stripes, wide)
+  spread = Spread(footprint.spans())
+  (key, fence, is_fence_up) = Locks.begin(central, spread.stripes, spread.wide)
   lock = Lock { key }
 
-  var met = List<(RequestId, StripeNumber)>(), pieces = List<Span>()
-  for at in stripes.numbers() {
-    pieces.clear()
-    for position in positions[at].take() {
-      each_piece(footprint.spans()[position], piece => {
-        if stripe_of(piece.range.start) == at { pieces.push(piece) }
-      })
-    }
-
+  var met = List<(RequestId, StripeNumber)>()
+  for at in spread.stripes.numbers() {
+    pieces = spread.pieces_in(at, footprint.spans())
     for id in Locks.mark(at, key, pieces, fence) { met.push((id, at)) }
   }
 
-  if not wide.range.is_empty() and not is_fence_up {
+  if not spread.wide.range.is_empty() and not is_fence_up {
     for at in StripeSet.full().numbers() {
       for id in Locks.raise_fence(at, fence) { met.push((id, at)) }
     }

@@ -4,10 +4,12 @@
 // don't all land in one stripe. A *piece* is the part of a span that's in one block.
 
 import masks
-import ./spans { Offset, Range, Span }
+import ./fence { hull }
+import ./spans { Offset, Range, Span, no_bytes }
 
 pub const block_size = 128 * 1024
-pub const stripe_count = 64
+const stripe_bits = 6
+pub const stripe_count = 1 << stripe_bits
 
 // A span that's longer than this is *wide*, and isn't cut into pieces, as there could be billions.
 pub const max_narrow_size = 16 * block_size
@@ -22,7 +24,7 @@ pub fn is_one_piece(range: Range) -> Bool {
 }
 
 pub fn stripe_of(byte: Offset) -> StripeNumber {
-  Int((u64(byte / block_size) *% 0x9e37_79b9_7f4a_7c15) >> 58)
+  Int((u64(byte / block_size) *% 0x9e37_79b9_7f4a_7c15) >> (64 - stripe_bits))
 }
 
 // It's empty if the span is.
@@ -86,6 +88,42 @@ pub StripeNumbers is Iterator {
     @bits = masks.clear_first_set_bit(@bits)
     stripe
   }
+}
+
+// Where a request's spans go. `wide` covers the wide ones, and `stripes` have the others.
+internal type Spread {
+  pub readonly wide: Span = no_bytes,
+  pub readonly stripes: StripeSet,
+  positions: List<List<Int>>,  // For each stripe, those of its spans.
+}
+
+pub fn Spread.new(spans: [Span]) -> Spread {
+  var spread = Spread { stripes: StripeSet(), positions: List.filled(stripe_count, []) }
+  for position, span in spans {
+    if is_wide(span) {
+      spread.wide = hull(spread.wide, span)
+      continue
+    }
+
+    for stripe in StripeSet.covering(span.range).numbers() {
+      spread.positions[stripe].push(position)
+      spread.stripes.add(stripe)
+    }
+  }
+
+  spread
+}
+
+// Takes the same spans as `new` did.
+pub fn Spread.pieces_in(self, stripe: StripeNumber, spans: [Span]) -> List<Span> {
+  var pieces = List<Span>()
+  for position in @positions[stripe] {
+    each_piece(spans[position], piece => {
+      if stripe_of(piece.range.start) == stripe { pieces.push(piece) }
+    })
+  }
+
+  pieces
 }
 
 // The arbiter has an internal lock too, which is numbered after the stripes'.
