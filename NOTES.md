@@ -5,6 +5,9 @@
   The package does both, as `release` and `split_off`.
 - **Should a thread's own locks block it?** The spec orders requests, and says nothing of who made
   them. So they do: a thread that asks again for bytes that it holds waits behind itself.
+- **Does every range have to be in an interval tree?** Each stripe keeps its newest few in a short
+  array, which most locks never leave. Older ranges are in trees, and so is every waiter and whatever
+  blocks it.
 
 ## Rules that must always hold
 1. While I write a byte, nobody else holds it.
@@ -24,3 +27,5 @@
 - Releasing, shrinking, downgrading or splitting ignores bytes that the lock doesn't hold, and never gains any.
 - Both parts of a split lock stay ahead of everyone who was waiting for them.
 - A request that needn't wait is granted even with a timeout of 0, or in a canceled task.
+- `shrink_to` is a series of releases, so other threads may get some of the bytes before the rest. Every other call takes effect all at once.
+- The calls that don't wait work inside a shared type's method or `atomic Locks`, and need only `uses Locks`.
