@@ -117,6 +117,27 @@ test "a range that's backward or negative panics in the caller, and changes noth
   expect lock.held() == [reading(0, 10)]
 }
 
+test "an edit with a backward or negative range panics in the caller, and harms nobody else" {
+  sim.allow_panics(1)
+  (start, end) = each((5, 4), (-1, 4), (-2, -1), (0, -1))
+  call = each(0..4)
+  size = each(10, 1 << 30)  // A stripe grants the first, and the arbiter the second.
+  other = acquire([reading(0, 5)])
+  expect tasks.isolated(() => {
+    var lock = acquire([reading(0, size)])
+    match call {
+      0 => lock.release(start, end)
+      1 => lock.shrink_to(start, end)
+      2 => lock.downgrade(start, end)
+      else => lock.split_off(start, end).unlock()
+    }
+  }) fails tasks.StopReport { .. }
+
+  expect other.held() == [reading(0, 5)] and not is_free([writing(4, 5)])
+  other.unlock()
+  expect is_all_free()
+}
+
 test "releasing the middle of a range leaves exactly the two ends" {
   var lock = acquire([writing(0, 100)])
   lock.release(40, 60)

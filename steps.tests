@@ -175,6 +175,14 @@ test "every call gives the model's answer" (seed: u32) {
   expect_no_marks(caller.unit)
 }
 
+test "a holder is reported to the arbiter by the first request that meets it, and by no other" {
+  _holder = acquire([writing(0, 10)])
+  _first = arbitrate([reading(0, 10)], true)
+  expect Locks.freeze.calls.size == 1
+  _second = arbitrate([reading(0, each(10, 1 << 30))], true)
+  expect Locks.freeze.calls.size == 1
+}
+
 type Counter { count: Int = 0 }
 
 locked port Ticks = Counter { next }

@@ -1,0 +1,44 @@
+#!/bin/sh
+# Checks that each call refuses another buffer's Lock. That ends the process, so a test can't.
+set -e
+mkdir -p tmp
+cat > tmp/other_buffer.stet <<'END'
+import rangelock { Locks, writing }
+
+fn main() {
+  [call, digits] = Env.args() else panic("it takes a call and a size")
+  size = digits.to_int() else panic("the size has to be a number")
+  with Locks = rangelock.new() {
+    var lock = rangelock.acquire([writing(0, size)])
+    with Locks = rangelock.new() {
+      // The same request gets the same id in this buffer, so the call would find this lock.
+      _victim = rangelock.acquire([writing(0, size)])
+      match "{call}" {
+        "release" => lock.release(0, 5)
+        "shrink_to" => lock.shrink_to(0, 5)
+        "downgrade" => lock.downgrade(0, 5)
+        "split_off" => {
+          _part = lock.split_off(0, 5)
+          panic("the split was made")
+        }
+        "held" => _ = lock.held()
+        "unlock" => lock.unlock()
+        else => {}
+      }
+    }
+  }
+}
+END
+stet build tmp/other_buffer.stet --dev -o tmp/other_buffer
+
+# A stripe grants the first size, and the arbiter the second.
+for size in 10 1000000000; do
+  tmp/other_buffer nothing $size
+  for call in release shrink_to downgrade split_off held unlock; do
+    if output=$(tmp/other_buffer $call $size 2>&1) ||
+      ! echo "$output" | grep -q "under the Locks of another buffer"; then
+      echo "$call accepted another buffer's lock of $size bytes: $output"
+      exit 1
+    fi
+  done
+done
