@@ -13,11 +13,14 @@ import ./striping { RequestId, central, request_id }
 // With more wide requests than this, the fence only grows, since fitting it again would be slow.
 const max_refitted = 8
 
+// The list of swept spans starts again when it has this many, since each addition copies it.
+const max_swept = 32
+
 // What the stripes said that a request holds, or none if it had ended.
 internal data Rival { id: RequestId, held: Footprint? }
 
 // A request that's still looking for its rivals. Any of them may end before it reports them.
-type Inquiry { id: RequestId, fence: Fence, ended_since: List<RequestId> = [] }
+type Inquiry { id: RequestId, unswept: List<Span>, ended_since: List<RequestId> = [] }
 
 pub type Arbiter {
   table: LockTable,
@@ -26,32 +29,37 @@ pub type Arbiter {
   last_serial: Int = 0,
   fenced: Map<RequestId, Span> = Map(),  // What the fence has to cover for each wide request.
   pub readonly fence: Fence = Fence {},
-  // Whether every stripe has the fence, and every holder that conflicts with it has been admitted.
-  pub readonly is_fence_up: Bool = true,
+  // A part of the fence that every stripe has, and whose conflicting holders have all been
+  // admitted. The holders under the rest of the fence are left alone, as they may be in nobody's
+  // way.
+  swept: Footprint,
 }
 
-pub fn Arbiter.new() -> Arbiter { Arbiter { table: LockTable() } }
+pub fn Arbiter.new() -> Arbiter { Arbiter { table: LockTable(), swept: Footprint([]) } }
 
-// Begins a request whose wide spans, if it has any, are inside `wide`. If it has, and the fence
-// then isn't up, its caller has to give every stripe the fence, and report the fence's rivals too.
-pub fn Arbiter.begin(edit self, wide: Span) -> RequestId {
+// Begins a request that has these wide spans. Also returns those that its caller has to *sweep*, by
+// giving every stripe the fence, and reporting their rivals in each.
+pub fn Arbiter.begin(edit self, wide: [Span]) -> (RequestId, List<Span>) {
   id = @new_id()
-  var needed = @fence.span
-  if not wide.range.is_empty() {
-    @fenced[id] = wide
-    needed = hull(needed, wide)
+  if not wide.is_empty() {
+    var whole = no_bytes
+    for span in wide { whole = hull(whole, span) }
+    @fenced[id] = whole
+    @move_fence(hull(@fence.span, whole))
   } else if @fenced.size <= max_refitted {
-    needed = no_bytes
+    var needed = no_bytes
     for _, span in @fenced { needed = hull(needed, span) }
+    if needed != @fence.span { @swept = Footprint([]) }
+    @move_fence(needed)
   }
 
-  if needed != @fence.span {
-    @fence = Fence { span: needed, version: @fence.version + 1 }
-    @is_fence_up = false
-  }
+  unswept = wide.filter(span => not @swept.covers(span))
+  @inquiries.push(Inquiry { id, unswept })
+  (id, unswept)
+}
 
-  @inquiries.push(Inquiry { id, fence: @fence })
-  id
+fn Arbiter.move_fence(edit self, span: Span) {
+  if span != @fence.span { @fence = Fence { span, version: @fence.version + 1 } }
 }
 
 // Admits a request's rivals, and puts it in line behind them. If it would have to wait and may not,
@@ -65,7 +73,10 @@ pub fn Arbiter.decide(
   on_grant: fn(Owner),
 ) -> Ticket? {
   inquiry = @take_inquiry(id) else panic("a request is begun before it's decided")
-  if @fenced.has(id) and inquiry.fence == @fence { @is_fence_up = true }
+  if not inquiry.unswept.is_empty() {
+    kept = if @swept.spans().size < max_swept { @swept.spans() } else { [] }
+    @swept = Footprint(kept + inquiry.unswept.first_items(max_swept))
+  }
 
   ended = Set.of(inquiry.ended_since)
   for rival in rivals {

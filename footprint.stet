@@ -75,6 +75,19 @@ fn Footprint.conflicts_with_span(self, span: Span) -> Bool {
   @spans()[first..past].any(own => own.conflicts_with(span))
 }
 
+// Whether it has all of the span's bytes, and has them exclusively if the span does.
+pub fn Footprint.covers(self, span: Span) -> Bool {
+  var reached = span.range.start
+  for own in @spans() {
+    if own.range.start <= reached < own.range.end
+        and (own.mode is :exclusive or span.mode is :shared) {
+      reached = own.range.end
+    }
+  }
+
+  reached >= span.range.end
+}
+
 // The spans that a change took out of a footprint, and those that it put in their place.
 internal data Replacement { removed: List<Span>, added: List<Span> }
 

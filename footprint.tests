@@ -46,6 +46,15 @@ test "footprints conflict just when a byte does" (one: List<SmallSpan>, other: L
   expect Footprint(a).conflicts_with(Footprint(b)) == clash(byte_modes(a), byte_modes(b))
 }
 
+test "it covers a span just when adding that would change nothing" (
+  small: List<SmallSpan>,
+  added: SmallSpan,
+) {
+  wanted = small.map(SmallSpan.span)
+  expect Footprint(wanted).covers(added.span())
+    == (byte_modes(wanted + [added.span()]) == byte_modes(wanted))
+}
+
 test "a run of releases and downgrades leaves what it would byte by byte" (
   cuts: List<(SmallRange, Weakening)>,
 ) {

@@ -14,7 +14,7 @@ part shard, steps
 
 import tasks
 import ./arbiter { Arbiter, Rival }
-import ./fence { Fence, hull }
+import ./fence { Fence }
 import ./footprint { Footprint, Weakening }
 import ./recent { Edit, State }
 import ./spans { no_bytes }

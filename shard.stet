@@ -83,10 +83,10 @@ internal fn Shard.mark(
   @stripe.freeze_rivals(pieces)
 }
 
-// Returns the fence's rivals in this stripe.
-internal fn Shard.raise_fence(edit self, _at: Int, fence: Fence) -> List<RequestId> {
+// Returns the rivals in this stripe of some wide spans, which the fence covers.
+internal fn Shard.sweep(edit self, _at: Int, wide: [Span], fence: Fence) -> List<RequestId> {
   @stripe.move_fence(fence)
-  @stripe.freeze_rivals([fence.span])
+  @stripe.freeze_rivals(wide)
 }
 
 // Also returns the request's marks in this stripe.
@@ -113,10 +113,15 @@ internal fn Shard.unmark(edit self, _at: Int, key: Key) { @stripe.unmark(key.id,
 
 // The arbiter's operations, which arbiter.stet describes.
 
-// Also returns the fence, and whether it's up.
-internal fn Shard.begin(edit self, _at: Int, stripes: StripeSet, wide: Span) -> (Key, Fence, Bool) {
-  key = Key { buffer: @buffer, id: @arbiter.begin(wide), stripes }
-  (key, @arbiter.fence, @arbiter.is_fence_up)
+// Also returns the fence, and the spans to sweep.
+internal fn Shard.begin(
+  edit self,
+  _at: Int,
+  stripes: StripeSet,
+  wide: [Span],
+) -> (Key, Fence, List<Span>) {
+  (id, unswept) = @arbiter.begin(wide)
+  (Key { buffer: @buffer, id, stripes }, @arbiter.fence, unswept)
 }
 
 // A request that's `queued` waits on its signal.

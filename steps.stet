@@ -59,7 +59,7 @@ fn claim_rest(key: Key, wanted: [Span], edit stripes: StripeSet) fails Refusal {
 fn arbitrate(wanted: [Span], may_wait: Bool) -> (Lock, Decision) {
   footprint = Footprint(wanted)
   spread = Spread(footprint.spans())
-  (key, fence, is_fence_up) = Locks.begin(central, spread.stripes, spread.wide)
+  (key, fence, unswept) = Locks.begin(central, spread.stripes, spread.wide)
   lock = Lock { key }
 
   var met = List<(RequestId, StripeNumber)>()
@@ -68,9 +68,9 @@ fn arbitrate(wanted: [Span], may_wait: Bool) -> (Lock, Decision) {
     for id in Locks.mark(at, key, pieces, fence) { met.push((id, at)) }
   }
 
-  if not spread.wide.range.is_empty() and not is_fence_up {
+  if not unswept.is_empty() {
     for at in StripeSet.full().numbers() {
-      for id in Locks.raise_fence(at, fence) { met.push((id, at)) }
+      for id in Locks.sweep(at, unswept, fence) { met.push((id, at)) }
     }
   }
 

@@ -183,6 +183,30 @@ test "a holder is reported to the arbiter by the first request that meets it, an
   expect Locks.freeze.calls.size == 1
 }
 
+test "wide requests involve the holders in their way, and none of those between them" {
+  (low, high) = (writing(0, 3 << 20), Span { ..writing(9 << 20, 12 << 20), mode: each(Mode.all) })
+  _pages =
+    List.filled_by(100, n => acquire([reading((4 << 20) + n * 8192, (4 << 20) + n * 8192 + 4096)]))
+  _locks: List<Lock> = if each(true, false) {
+    [acquire([low, high])]
+  } else {
+    [acquire([low]), acquire([high])]
+  }
+
+  expect Locks.freeze never called
+
+  // These are inside the fence, but the holder in their way hasn't been reported yet.
+  expect try_acquire([reading(3 << 20, 9 << 20)]) is not none
+  expect arbitrate([writing((4 << 20) + 99 * 8192, 9 << 20)], false).1 is :refused
+  expect Locks.freeze.calls.size == 1
+}
+
+test "a wide request doesn't visit the stripes again for bytes that have been swept" {
+  acquire([reading(0, 4 << 20), writing(4 << 20, 8 << 20)]).unlock()
+  acquire([reading(1, 8 << 20)]).unlock()
+  expect Locks.sweep.calls.size == stripe_count
+}
+
 type Counter { count: Int = 0 }
 
 locked port Ticks = Counter { next }

@@ -4,8 +4,7 @@
 // don't all land in one stripe. A *piece* is the part of a span that's in one block.
 
 import masks
-import ./fence { hull }
-import ./spans { Offset, Range, Span, no_bytes }
+import ./spans { Offset, Range, Span }
 
 pub const block_size = 128 * 1024
 const stripe_bits = 6
@@ -90,9 +89,9 @@ pub StripeNumbers is Iterator {
   }
 }
 
-// Where a request's spans go. `wide` covers the wide ones, and `stripes` have the others.
+// Where a request's spans go. `wide` has the wide ones, and `stripes` have the others.
 internal type Spread {
-  pub readonly wide: Span = no_bytes,
+  pub readonly wide: List<Span> = [],
   pub readonly stripes: StripeSet,
   positions: List<List<Int>>,  // For each stripe, those of its spans.
 }
@@ -101,7 +100,7 @@ pub fn Spread.new(spans: [Span]) -> Spread {
   var spread = Spread { stripes: StripeSet(), positions: List.filled(stripe_count, []) }
   for position, span in spans {
     if is_wide(span) {
-      spread.wide = hull(spread.wide, span)
+      spread.wide.push(span)
       continue
     }
 

@@ -8,6 +8,12 @@ const few = 200
 const many = 200_000
 const max_slowdown = 25
 
+// A single request finds the large trees out of the cache, which alone costs it about 10 times.
+const max_cold_slowdown = 100
+
+const page_size = 4096
+const wide_size = 3 << 20
+
 // The best of several tries, so that a busy machine doesn't fail the test.
 fn best_time(count: Int) -> Duration {
   with Locks = rangelock.new() {
@@ -39,8 +45,50 @@ fn best_time(count: Int) -> Duration {
   }
 }
 
+// Writes 3 MiB before some pages that are being read, and 3 MiB after them. Only a buffer's first
+// such request is timed, since it could leave the later ones less to do.
+fn best_time_around_pages(count: Int, is_one_request: Bool) -> Duration {
+  var best = forever
+  for _ in 0..5 {
+    with Locks = rangelock.new() {
+      page = page_start(count)
+      (before, after) = (writing(0, wide_size), writing(page, page + wide_size))
+      _pages = List.filled_by(count, n => rangelock.acquire([
+        reading(page_start(n), page_start(n) + page_size),
+      ]))
+
+      start = Clock.monotonic()
+      _first = rangelock.acquire(if is_one_request { [before, after] } else { [before] })
+      _second = rangelock.acquire(if is_one_request { [] } else { [after] })
+      best = min(best, Clock.monotonic() - start)
+    }
+  }
+
+  best
+}
+
+fn page_start(page: Int) -> Int { wide_size + 2 * page * page_size }
+
+fn stays_quick<E>(label: Str, limit: Int, time: fn(Int) -> Duration fails E) -> Bool {
+  (small, large) = (time(few), time(many))
+  Console.print("{label}: {small} among {few}, and {large} among {many}")
+  large <= small * limit
+}
+
 fn main() -> u8 {
-  (small, large) = (best_time(few), best_time(many))
-  Console.print("{small} among {few} writers and as many readers, and {large} among {many}")
-  if large <= small * max_slowdown { 0 } else { 1 }
+  results = [
+    stays_quick("between writers and readers", max_slowdown, count => best_time(count)),
+    stays_quick(
+      "around pages, in one request",
+      max_cold_slowdown,
+      count => best_time_around_pages(count, true),
+    ),
+    stays_quick(
+      "around pages, in two",
+      max_cold_slowdown,
+      count => best_time_around_pages(count, false),
+    ),
+  ]
+
+  if results.has(false) { 1 } else { 0 }
 }
