@@ -8,6 +8,10 @@ internal data Fence { span: Span = no_bytes, version: Int = 0 }
 
 // Returns the least span that conflicts with everything that either of these does.
 pub fn hull(one: Span, other: Span) -> Span {
+  claim every rival: Span {
+    if one.conflicts_with(rival) or other.conflicts_with(rival) { result.conflicts_with(rival) }
+  }
+
   if one.range.is_empty() { return other }
   if other.range.is_empty() { return one }
 

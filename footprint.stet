@@ -1,7 +1,7 @@
 // The bytes that one request holds or waits for.
 
 import ./span_list { SpanList }
-import ./spans { Mode, Offset, Range, Span }
+import ./spans { Mode, Offset, Range, Span, has_byte, is_in }
 
 // The spans are in order, none is empty, and no two overlap. Two that touch have different modes.
 internal type Footprint { list: SpanList }
@@ -224,13 +224,6 @@ fn append(edit spans: List<Span>, start: Offset, end: Offset, mode: Mode) {
 }
 
 // The claims above are written in these terms.
-
-spec fn is_in(range: Range, byte: Int) -> Bool { range.start <= byte < range.end }
-
-// Whether one of the spans has this byte, in this mode.
-spec fn has_byte(spans: [Span], byte: Int, mode: Mode) -> Bool {
-  any span in spans { is_in(span.range, byte) and span.mode == mode }
-}
 
 spec fn is_ordered(spans: [Span]) -> Bool {
   (every span in spans { span.range.start < span.range.end }) and every j in 0..spans.size {

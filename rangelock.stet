@@ -20,7 +20,7 @@ import ./recent { Edit, State }
 import ./spans { no_bytes }
 import ./stripe { Refusal, Stripe }
 import ./striping {
-  RequestId, Spread, StripeNumber, StripeSet, central, each_piece, first_piece, home_of,
+  RequestId, Spread, StripeNumber, StripeSet, central, pieces_of, first_piece, home_of,
   is_one_piece, is_wide, stripe_count, stripe_of,
 }
 

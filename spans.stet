@@ -37,3 +37,12 @@ pub fn Span.conflicts_with(self, other: Span) -> Bool {
   max(@range.start, other.range.start) < min(@range.end, other.range.end)
     and (@mode is :exclusive or other.mode is :exclusive)
 }
+
+// Claims about bytes are written in these terms.
+
+pub spec fn is_in(range: Range, byte: Int) -> Bool { range.start <= byte < range.end }
+
+// Whether one of the spans has this byte, in this mode.
+pub spec fn has_byte(spans: [Span], byte: Int, mode: Mode) -> Bool {
+  any span in spans { is_in(span.range, byte) and span.mode == mode }
+}

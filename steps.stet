@@ -47,11 +47,13 @@ fn claim_rest(key: Key, wanted: [Span], edit stripes: StripeSet) fails Refusal {
   for index, span in wanted {
     if is_wide(span) { fail :unsuited }
 
-    each_piece(span, piece => if index > 0 or piece.range.start > key.start {
+    for piece in pieces_of(span) {
+      if index == 0 and piece.range.start == key.start { continue }
+
       at = stripe_of(piece.range.start)
       Locks.claim_next(at, key.id, piece, stripes.includes(at))
       stripes.add(at)
-    })
+    }
   }
 }
 

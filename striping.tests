@@ -2,25 +2,21 @@ import ./spans { writing }
 
 type NarrowSize = Int where 0 <= it <= max_narrow_size
 
-fn pieces_of(span: Span) -> List<Span> {
-  var pieces = List<Span>()
-  each_piece(span, piece => pieces.push(piece))
-  pieces
-}
+fn piece_list(span: Span) -> List<Span> { pieces_of(span).list() }
 
 test "a span is cut at the edges of blocks, even at the largest offset" {
-  expect pieces_of(writing(5, 5)).is_empty()
-  expect pieces_of(writing(0, block_size)) == [writing(0, block_size)]
-  expect pieces_of(writing(5, block_size + 1))
+  expect piece_list(writing(5, 5)).is_empty()
+  expect piece_list(writing(0, block_size)) == [writing(0, block_size)]
+  expect piece_list(writing(5, block_size + 1))
     == [writing(5, block_size), writing(block_size, block_size + 1)]
 
   last = writing(Int.max_value() - 1, Int.max_value())
-  expect pieces_of(last) == [last]
+  expect piece_list(last) == [last]
 }
 
 test "pieces add up to their span, and are in its stripes" (end: Offset, size: NarrowSize) {
   span = writing(max(end - size, 0), end)
-  pieces = pieces_of(span)
+  pieces = piece_list(span)
   var reached = span.range.start
   for piece in pieces {
     expect piece.range.start == reached and is_one_piece(piece.range)
