@@ -1,7 +1,7 @@
 // The bytes that one request holds or waits for.
 
 import ./span_list { SpanList }
-import ./spans { Mode, Offset, Range, Span, has_byte, is_in }
+import ./spans { Mode, Offset, Range, Span, has_at_least, has_byte, is_in }
 
 // The spans are in order, none is empty, and no two overlap. Two that touch have different modes.
 internal type Footprint { list: SpanList }
@@ -77,8 +77,16 @@ fn Footprint.conflicts_with_span(self, span: Span) -> Bool {
 
 // Whether it has all of the span's bytes, and has them exclusively if the span does.
 pub fn Footprint.covers(self, span: Span) -> Bool {
+  claim every byte: Int {
+    if result and is_in(span.range, byte) { has_at_least(@spans(), byte, span.mode) }
+  }
+
   var reached = span.range.start
   for own in @spans() {
+    invariant every byte: Int {
+      if span.range.start <= byte < reached { has_at_least(@spans(), byte, span.mode) }
+    }
+
     if own.range.start <= reached < own.range.end
         and (own.mode is :exclusive or span.mode is :shared) {
       reached = own.range.end
@@ -99,6 +107,24 @@ pub fn Footprint.weaken(edit self, range: Range, how: Weakening) -> Replacement 
   claim every byte: Int {
     every mode: Mode {
       has_byte(@spans(), byte, mode) == is_left(old @spans(), range, how, byte, mode)
+    }
+  }
+
+  // Whoever has a copy of the spans can bring it up to date from the result.
+  claim every span: Span {
+    result.removed.count_of(span) <= (old self).spans().count_of(span)
+      and @spans().count_of(span)
+        == (old self).spans().count_of(span)
+          - result.removed.count_of(span)
+          + result.added.count_of(span)
+  }
+
+  // Every span that had a byte in the range is among those removed.
+  claim every byte: Int {
+    every mode: Mode {
+      if is_in(range, byte) {
+        has_byte(result.removed, byte, mode) == has_byte(old @spans(), byte, mode)
+      }
     }
   }
 

@@ -46,3 +46,8 @@ pub spec fn is_in(range: Range, byte: Int) -> Bool { range.start <= byte < range
 pub spec fn has_byte(spans: [Span], byte: Int, mode: Mode) -> Bool {
   any span in spans { is_in(span.range, byte) and span.mode == mode }
 }
+
+// Whether one of the spans has this byte, in this mode or a stronger one.
+pub spec fn has_at_least(spans: [Span], byte: Int, mode: Mode) -> Bool {
+  has_byte(spans, byte, mode) or has_byte(spans, byte, :exclusive)
+}
