@@ -4,7 +4,7 @@
 // every core keep the trees in its cache.
 
 import ./footprint { Weakening }
-import ./spans { Mode, Offset, Range, Span }
+import ./spans { Mode, Offset, Range, Span, has_byte, is_in }
 import ./striping { RequestId, StripeSet }
 
 const capacity = 32
@@ -59,6 +59,7 @@ pub fn Recent.room(self) -> Int { capacity - @size }
 
 pub fn Recent.push(edit self, piece: Piece) {
   require @room() > 0
+  claim @pieces() == (old self).pieces() + [piece]
 
   @places[@size] = piece
   @size += 1
@@ -72,10 +73,25 @@ pub fn Recent.find(self, id: RequestId) -> read Piece? {
 pub fn Recent.has(self, id: RequestId) -> Bool { @find(id) is not none }
 
 pub fn Recent.spans_of(self, id: RequestId) -> List<Span> {
-  @pieces().filter_map(piece => if piece.id == id { piece.span() } else { none })
+  claim every byte: Int {
+    every mode: Mode { has_byte(result, byte, mode) == @holds(id, byte, mode) }
+  }
+
+  var found = List<Span>()
+  for index, piece in @pieces() {
+    invariant every byte: Int, mode: Mode {
+      has_byte(found, byte, mode) == any done in @pieces()[..index] { done.holds(id, byte, mode) }
+    }
+
+    if piece.id == id { found.push(piece.span()) }
+  }
+
+  found
 }
 
 pub fn Recent.set_state(edit self, id: RequestId, state: State) {
+  claim @holds_same_as(old self)
+
   for edit piece in @places[..@size] {
     if piece.id == id { piece.state = state }
   }
@@ -83,6 +99,8 @@ pub fn Recent.set_state(edit self, id: RequestId, state: State) {
 
 // Grants a request that's pending. Returns false if there's no such request here.
 pub fn Recent.commit(edit self, id: RequestId, stripes: StripeSet) -> Bool {
+  claim @holds_same_as(old self)
+
   var was_pending = false
   for edit piece in @places[..@size] {
     if piece.id == id and piece.state is :pending {
@@ -99,10 +117,21 @@ pub fn Recent.remove_if_granted(edit self, id: RequestId) -> Bool {
 }
 
 // Returns whether the request was here.
-pub fn Recent.remove(edit self, id: RequestId) -> Bool { @remove_where(piece => piece.id == id) }
+pub fn Recent.remove(edit self, id: RequestId) -> Bool {
+  claim result == (old self).has(id)
+  claim every piece: Piece {
+    @pieces().has(piece) == ((old self).pieces().has(piece) and piece.id != id)
+  }
+
+  @remove_where(piece => piece.id == id)
+}
 
 // Returns false, and leaves the request all of its bytes, if it isn't here or there's no room.
 pub fn Recent.apply(edit self, id: RequestId, range: Range, how: Edit) -> Bool {
+  // Exactly the bytes that the edit names change, and only for this request.
+  claim if result { @is_edited(old self, id, range, how) } else { @holds_same_as(old self) }
+  claim result or @room() == 0 or not (old self).has(id)
+
   empty = @divide(id, range) else return false
   if how is :weaken(:downgrade) {
     for edit piece in @places[..@size] {
@@ -124,6 +153,14 @@ pub fn Recent.split_off(
   part: RequestId,
   stripes: StripeSet,
 ) -> Bool {
+  claim if result {
+    part == id or @is_split(old self, id, range, part)
+  } else {
+    @holds_same_as(old self)
+  }
+
+  claim result or @room() == 0 or not (old self).has(id)
+
   empty = @divide(id, range) else return false
   if @room() == 0 { return false }
 
@@ -143,8 +180,21 @@ pub fn Recent.split_off(
 // Cuts a request's pieces until each is wholly inside `range` or wholly outside it, and returns an
 // empty piece like them. Returns none if the request isn't here, or there's no room.
 fn Recent.divide(edit self, id: RequestId, range: Range) -> Piece? {
+  claim @holds_same_as(old self)
+  claim if result is some(empty) {
+    empty.size == 0 and is_divided(@pieces(), id, range)
+  } else {
+    @room() == 0 or not (old self).has(id)
+  }
+
   var empty: Piece? = none, index = 0
   while index < @size {
+    invariant 0 <= index <= @size and is_divided(@pieces()[..index], id, range)
+    invariant @holds_same_as(old self)
+    invariant if empty is none {
+      self == old self and every done in @pieces()[..index] { done.id != id }
+    }
+
     edit piece = @places[index]
     if piece.id == id {
       if piece.state is :sole { piece.state = :granted }
@@ -160,6 +210,13 @@ fn Recent.divide(edit self, id: RequestId, range: Range) -> Piece? {
 
 // Cuts a piece in two if it has bytes on both sides of `edge`. Returns false if there's no room.
 fn Recent.cut(edit self, index: Int, edge: Offset) -> Bool {
+  proved require 0 <= index < @size
+  claim @holds_same_as(old self)
+  claim @size >= old @size and @pieces()[..index] == (old self).pieces()[..index]
+  claim @places[index].start == (old self).places[index].start
+    and @places[index].size <= (old self).places[index].size
+  claim if result { not @places[index].crosses(edge) } else { @room() == 0 }
+
   piece = @places[index]
   if not (0 < edge - piece.start < piece.size) { return true }
   if @room() == 0 { return false }
@@ -171,8 +228,20 @@ fn Recent.cut(edit self, index: Int, edge: Offset) -> Bool {
 }
 
 fn Recent.remove_where(edit self, test: fn(Piece) -> Bool) -> Bool {
+  claim every piece: Piece {
+    @pieces().has(piece) == ((old self).pieces().has(piece) and not test(piece))
+  }
+
+  claim result == any piece in (old self).pieces() { test(piece) }
+
   before = @size
   for index in reverse 0..before {
+    invariant index <= @size <= before and @pieces()[..index] == (old self).pieces()[..index]
+    invariant (@size < before) == any piece in (old self).pieces()[index..] { test(piece) }
+    invariant every piece: Piece {
+      @pieces()[index..].has(piece) == ((old self).pieces()[index..].has(piece) and not test(piece))
+    }
+
     if test(@places[index]) {
       @size -= 1
       if index < @size { @places[index] = @places[@size] }
@@ -180,4 +249,68 @@ fn Recent.remove_where(edit self, test: fn(Piece) -> Bool) -> Bool {
   }
 
   @size < before
+}
+
+// The claims above are written in these terms.
+
+// Whether one of the request's pieces has this byte, in this mode.
+pub spec fn Recent.holds(self, id: RequestId, byte: Int, mode: Mode) -> Bool {
+  any piece in @pieces() { piece.holds(id, byte, mode) }
+}
+
+pub spec fn Piece.holds(self, id: RequestId, byte: Int, mode: Mode) -> Bool {
+  @id == id and @start <= byte < @start + @size and @mode == mode
+}
+
+pub spec fn Recent.holds_same_as(self, before: Recent) -> Bool {
+  every id: RequestId {
+    every byte: Int {
+      every mode: Mode { @holds(id, byte, mode) == before.holds(id, byte, mode) }
+    }
+  }
+}
+
+pub spec fn Recent.is_edited(
+  self,
+  before: Recent,
+  edited: RequestId,
+  range: Range,
+  how: Edit,
+) -> Bool {
+  every id: RequestId, byte: Int, mode: Mode {
+    @holds(id, byte, mode)
+      == if id != edited or is_in(range, byte) == (how is :shrink) {
+        before.holds(id, byte, mode)
+      } else {
+        how is :weaken(:downgrade)
+          and mode is :shared
+          and (before.holds(id, byte, :shared) or before.holds(id, byte, :exclusive))
+      }
+  }
+}
+
+pub spec fn Recent.is_split(
+  self,
+  before: Recent,
+  whole: RequestId,
+  range: Range,
+  part: RequestId,
+) -> Bool {
+  every id: RequestId, byte: Int, mode: Mode {
+    @holds(id, byte, mode)
+      == if is_in(range, byte) {
+        id != whole
+          and (before.holds(id, byte, mode) or (id == part and before.holds(whole, byte, mode)))
+      } else {
+        before.holds(id, byte, mode)
+      }
+  }
+}
+
+spec fn Piece.crosses(self, edge: Int) -> Bool { @start < edge < @start + @size }
+
+spec fn is_divided(pieces: [Piece], id: RequestId, range: Range) -> Bool {
+  every piece in pieces {
+    piece.id != id or not (piece.crosses(range.start) or piece.crosses(range.end))
+  }
 }
