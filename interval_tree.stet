@@ -13,6 +13,9 @@ const min_entries = max_entries / 4
 // The number by which the tree's user knows whose range it is.
 pub type Owner = Int
 
+// What the tree holds.
+pub data Item { start: Offset, end: Offset, owner: Owner }
+
 // These fill a node's unused places. They overlap nothing, so a search can test all places at once.
 const blank_start = Int.max_value()
 const blank_end = 0
@@ -37,9 +40,14 @@ pub type IntervalTree { root: Box<Node>? = none }
 
 pub fn IntervalTree.new() -> IntervalTree { IntervalTree {} }
 
-// Calls `test` with each range that shares a byte with `range`, until it returns true.
-pub fn IntervalTree.any_overlap(self, range: Range, test: fn(Range, Owner) -> Bool) -> Bool {
-  @root is some(root) and not range.is_empty() and root.search(range, test)
+// Whether some item shares a byte with `range`, and has an owner that passes the test.
+pub fn IntervalTree.any_overlap(self, range: Range, test: pure fn(Owner) -> Bool) -> Bool {
+  @root is some(root) and not range.is_empty() and root.any_overlap(range, test)
+}
+
+// Adds each item that shares a byte with `range` to `found`.
+pub fn IntervalTree.find_overlaps(self, range: Range, edit found: List<Item>) {
+  if @root is some(root) and not range.is_empty() { root.find_overlaps(range, edit found) }
 }
 
 // Returns the owner's range that starts there, if it has one.
@@ -73,20 +81,40 @@ pub fn IntervalTree.remove(edit self, range: Range, owner: Owner) {
 }
 
 // allow(deep-input): the tree is balanced, so it has only a few levels.
-simd fn Node.search(self, range: Range, test: fn(Range, Owner) -> Bool) -> Bool {
-  var overlaps = u64(masks.bitmask_x16(k => (@starts[k] < range.end) & (@ends[k] > range.start)))
-  while overlaps != 0 {
-    index = masks.first_set_bit(overlaps)
+simd fn Node.any_overlap(self, range: Range, test: pure fn(Owner) -> Bool) -> Bool {
+  var left = @overlapping(range)
+  while left != 0 {
+    index = masks.first_set_bit(left)
     found = match @links {
-      :owners(owners) => test(@range(index), owners[index])
-      :children(_) => @child(index).search(range, test)
+      :owners(owners) => test(owners[index])
+      :children(_) => @child(index).any_overlap(range, test)
     }
 
     if found { return true }
-    overlaps = masks.clear_first_set_bit(overlaps)
+    left = masks.clear_first_set_bit(left)
   }
 
   false
+}
+
+// allow(deep-input): the tree is balanced, so it has only a few levels.
+simd fn Node.find_overlaps(self, range: Range, edit found: List<Item>) {
+  var left = @overlapping(range)
+  while left != 0 {
+    index = masks.first_set_bit(left)
+    match @links {
+      :owners(owners) =>
+        found.push(Item { start: @starts[index], end: @ends[index], owner: owners[index] })
+      :children(_) => @child(index).find_overlaps(range, edit found)
+    }
+
+    left = masks.clear_first_set_bit(left)
+  }
+}
+
+// Has a bit for each entry that overlaps the range.
+inline fn Node.overlapping(self, range: Range) -> u64 {
+  u64(masks.bitmask_x16(k => (@starts[k] < range.end) & (@ends[k] > range.start)))
 }
 
 // allow(deep-input): the tree is balanced, so it has only a few levels.
@@ -142,7 +170,7 @@ fn Node.remove_below(edit self, range: Range, owner: Owner) {
   @child(index).remove_below(range, owner)
   if @child(index).size < min_entries { return @rebalance(max(index - 1, 0)) }
 
-  if @starts[index] == range.start { @starts[index] = @child(index).starts[0] }
+  if @starts[index] == range.start { @starts[index] = @child(index).earliest_start() }
   if @ends[index] == range.end { @ends[index] = @child(index).furthest_end() }
 }
 
@@ -186,7 +214,14 @@ fn new_leaf() -> Box<Node> { Box.of(Node { links: :owners([0; max_entries]) }) }
 fn new_inner_node() -> Box<Node> { Box.of(Node { links: :children([none; max_entries]) }) }
 
 fn entry_for(take child: Box<Node>) -> Entry {
-  Entry { start: child.starts[0], end: child.furthest_end(), link: :child(child) }
+  Entry { start: child.earliest_start(), end: child.furthest_end(), link: :child(child) }
+}
+
+// This is the first entry's, but reading them all keeps the searches' proofs free of their order.
+fn Node.earliest_start(self) -> Offset {
+  var earliest: Offset = blank_start
+  for start in @starts { earliest = min(earliest, start) }
+  earliest
 }
 
 fn Node.furthest_end(self) -> Offset {

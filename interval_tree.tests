@@ -1,13 +1,14 @@
 import random
 
 fn IntervalTree.owners_in(self, range: Range) -> List<Owner> {
-  var owners = List<Owner>()
-  _ = @any_overlap(range, (found, owner) => {
-    expect @find(found.start, owner) == found
-    owners.push(owner)
-    false
-  })
+  var found = List<Item>()
+  @find_overlaps(range, edit found)
+  for item in found {
+    expect @find(item.start, item.owner) == Range { start: item.start, end: item.end }
+  }
 
+  owners = found.map(item => item.owner)
+  expect @any_overlap(range, owner => owner % 3 == 1) == owners.any(owner => owner % 3 == 1)
   owners.sorted()
 }
 
@@ -55,14 +56,12 @@ test "ranges that only touch don't overlap, and nor does an empty one" {
 }
 
 test "a search stops when its test is met" {
-  var tree = IntervalTree(), calls = 0
+  var tree = IntervalTree()
   for owner in 0..1000 { tree.insert(Range { start: 0, end: 1 }, owner) }
-  expect tree.any_overlap(Range { start: 0, end: 1 }, (_, _) => {
-    calls += 1
-    calls == 50
+  expect tree.any_overlap(Range { start: 0, end: 1 }, owner => {
+    if owner >= 50 { panic("the search went on") }
+    owner == 49
   })
-
-  expect calls == 50
 }
 
 // Most are short, and a few are long enough to reach over many nodes.

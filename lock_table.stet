@@ -6,8 +6,9 @@
 
 import ./footprint { Footprint, Weakening }
 import ./interval_tree { Owner }
+import ./search { Search }
 import ./span_trees { SpanTrees }
-import ./spans { Range, Span }
+import ./spans { Range }
 
 // Names a request. Slots are reused, but serial numbers aren't.
 pub type Ticket { pub readonly slot: Owner, serial: Int }
@@ -17,8 +18,6 @@ type Request {
   arrival: Int,  // Its place in line. A part that's split off keeps the place of the whole.
   footprint: Footprint,
   blockers: Size = 0,
-  has_conflicted: Bool = false,  // Until this is set, ending the request can't let anyone in.
-  last_search: Int = 0,  // Lets a search count a request once, however many of its spans it meets.
 }
 
 pub type LockTable {
@@ -27,22 +26,21 @@ pub type LockTable {
   vacant: List<Owner> = [],
   last_serial: Int = 0,
   last_arrival: Int = 0,
-  last_search: Int = 0,
-  found: List<Owner> = [],  // The latest search's answer. It's kept here to reuse its memory.
+  search: Search,
 }
 
-pub fn LockTable.new() -> LockTable { LockTable { trees: SpanTrees() } }
+pub fn LockTable.new() -> LockTable { LockTable { trees: SpanTrees(), search: Search() } }
 
 // Puts a request at the back of the line. It's granted at once if nothing conflicts with it.
 pub fn LockTable.enqueue(edit self, take footprint: Footprint) -> Ticket {
-  @find_conflicts(footprint.spans())
+  @search.run(@trees, footprint.spans())
   @last_arrival += 1
-  @add(footprint, @last_arrival, @found.size)
+  @add(footprint, @last_arrival, @search.found.size)
 }
 
 // Grants a request if it wouldn't have to wait, and otherwise changes nothing.
 pub fn LockTable.grant_if_free(edit self, take footprint: Footprint) -> Ticket? {
-  if footprint.spans().any(span => @trees.any_conflict(span, (_, _) => true)) { return none }
+  if footprint.spans().any(span => @trees.has_conflict(span)) { return none }
 
   @last_arrival += 1
   @add(footprint, @last_arrival, 0)
@@ -61,11 +59,12 @@ pub fn LockTable.remove(edit self, ticket: Ticket, on_grant: fn(Owner)) {
   @vacant.push(ticket.slot)
   @trees.remove(removed.footprint.spans(), ticket.slot)
 
-  if not removed.has_conflicted { return }
+  // Whoever waits for a request has met it in a search.
+  if not @search.has_met(ticket.slot) { return }
 
-  @find_conflicts(removed.footprint.spans())
-  for index in 0..@found.size {
-    slot = @found[index]
+  @search.run(@trees, removed.footprint.spans())
+  for index in 0..@search.found.size {
+    slot = @search.found[index]
     if @request(slot).arrival > removed.arrival { @unblock(slot, on_grant) }
   }
 }
@@ -84,12 +83,12 @@ pub fn LockTable.weaken(
   @trees.remove(change.removed, ticket.slot)
   @trees.insert(change.added, ticket.slot)
 
-  if not @request(ticket.slot).has_conflicted { return }
+  if not @search.has_met(ticket.slot) { return }
 
   // Only a waiter that conflicted with the affected bytes can have stopped conflicting.
-  @find_conflicts(Footprint(change.removed).within(range).spans())
-  for index in 0..@found.size {
-    slot = @found[index]
+  @search.run(@trees, Footprint(change.removed).within(range).spans())
+  for index in 0..@search.found.size {
+    slot = @search.found[index]
     if slot == ticket.slot { continue }
     if not @held(ticket).conflicts_with(@request(slot).footprint) { @unblock(slot, on_grant) }
   }
@@ -101,15 +100,15 @@ pub fn LockTable.split_off(edit self, ticket: Ticket, range: Range) -> Ticket {
 
   // The part's waiters count it before the whole lets go, so none of them gets in between.
   moved = @held(ticket).within(range)
-  @find_conflicts(moved.spans())
-  for index in 0..@found.size {
-    slot = @found[index]
+  @search.run(@trees, moved.spans())
+  for index in 0..@search.found.size {
+    slot = @search.found[index]
     if slot != ticket.slot { @request(slot).blockers += 1 }
   }
 
   @weaken(ticket, range, :release, _ => panic("a split frees no bytes"))
   part = @add(moved, @request(ticket.slot).arrival, 0)
-  @request(part.slot).has_conflicted = true
+  @search.enroll(part.slot, true)
   part
 }
 
@@ -132,6 +131,7 @@ fn LockTable.add(edit self, take footprint: Footprint, arrival: Int, blockers: S
   }
 
   @last_serial += 1
+  @search.enroll(slot, false)
   @trees.insert(footprint.spans(), slot)
   @requests[slot] = Request { serial: @last_serial, arrival, footprint, blockers }
   Ticket { slot, serial: @last_serial }
@@ -141,22 +141,4 @@ fn LockTable.unblock(edit self, slot: Owner, on_grant: fn(Owner)) {
   edit waiter = @request(slot)
   waiter.blockers -= 1
   if waiter.blockers == 0 { on_grant(slot) }
-}
-
-// Sets `found` to the requests that conflict with any of the spans, with none listed twice.
-fn LockTable.find_conflicts(edit self, spans: [Span]) {
-  @found.clear()
-  @last_search += 1
-  for span in spans {
-    _ = @trees.any_conflict(span, (_, slot) => {
-      edit other = @requests[slot] else panic("a span in a tree belongs to a request")
-      if other.last_search != @last_search {
-        other.last_search = @last_search
-        other.has_conflicted = true
-        @found.push(slot)
-      }
-
-      false
-    })
-  }
 }

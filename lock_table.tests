@@ -1,7 +1,7 @@
 import random
 import ./model { Model, clash }
 import ./samples { SmallRange, SmallSpan, buffer_size, byte_modes, is_tidy }
-import ./spans { reading, writing }
+import ./spans { Span, reading, writing }
 
 fn LockTable.ask(edit self, wanted: [Span]) -> Ticket { @enqueue(Footprint(wanted)) }
 
@@ -138,7 +138,7 @@ fn Pair.expect_writers_are_alone(self) {
 
 fn Pair.end_all(edit self) {
   while not @tickets.is_empty() { @take_step(:end(0)) }
-  expect not @table.trees.any_conflict(writing(0, Int.max_value()), (_, _) => true)
+  expect not @table.trees.has_conflict(writing(0, Int.max_value()))
   expect @table.vacant.size == @table.requests.size
 }
 

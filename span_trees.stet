@@ -1,6 +1,6 @@
 // Finds the spans that conflict with a given one.
 
-import ./interval_tree { IntervalTree, Owner }
+import ./interval_tree { IntervalTree, Item, Owner }
 import ./spans { Mode, Offset, Span }
 
 // Shared spans have a tree of their own, so that a reader never has to look at other readers.
@@ -25,17 +25,18 @@ pub fn SpanTrees.find(self, start: Offset, owner: Owner) -> Span? {
   Span { range: try @exclusive.find(start, owner), mode: :exclusive }
 }
 
-// Calls `test` with each span that conflicts with this one, until it returns true.
-pub fn SpanTrees.any_conflict(self, span: Span, test: fn(Span, Owner) -> Bool) -> Bool {
-  @exclusive.any_overlap(
-    span.range,
-    (range, owner) => test(Span { range, mode: :exclusive }, owner),
-  )
-    or (span.mode is :exclusive
-      and @shared.any_overlap(
-        span.range,
-        (range, owner) => test(Span { range, mode: :shared }, owner),
-      ))
+// Whether some span conflicts with this one, and has an owner that passes the test.
+pub fn SpanTrees.any_conflict(self, span: Span, test: pure fn(Owner) -> Bool) -> Bool {
+  @exclusive.any_overlap(span.range, test)
+    or (span.mode is :exclusive and @shared.any_overlap(span.range, test))
+}
+
+pub fn SpanTrees.has_conflict(self, span: Span) -> Bool { @any_conflict(span, _ => true) }
+
+// Adds the range and the owner of each span that conflicts with this one to `found`.
+pub fn SpanTrees.find_conflicts(self, span: Span, edit found: List<Item>) {
+  @exclusive.find_overlaps(span.range, edit found)
+  if span.mode is :exclusive { @shared.find_overlaps(span.range, edit found) }
 }
 
 fn SpanTrees.of_mode(self, mode: Mode) -> edit IntervalTree {

@@ -5,6 +5,7 @@
 
 import ./fence { Fence }
 import ./footprint { Footprint, Weakening }
+import ./interval_tree { Item }
 import ./recent { Edit, Piece, Recent, State }
 import ./span_trees { SpanTrees }
 import ./spans { Offset, Range, Span }
@@ -66,9 +67,7 @@ inline fn Stripe.claim(edit self, id: RequestId, span: Span, state: State) {
     }
   }
 
-  if @others.any_conflict(span, (_, _) => true)
-      or @known.any_conflict(span, (_, _) => true)
-      or @fence.span.conflicts_with(span) {
+  if @others.has_conflict(span) or @known.has_conflict(span) or @fence.span.conflicts_with(span) {
     fail Refusal.unsuited
   }
 
@@ -118,32 +117,32 @@ pub fn Stripe.try_end(edit self, id: RequestId, start: Offset) -> Bool {
 
 // Whether the span conflicts with something that's certainly held. A mark alone doesn't show that.
 pub fn Stripe.has_holder_in_way(self, span: Span) -> Bool {
-  @any_rival(span, (_, id) => home_of(id) == @number and @state(id) is (none | :granted | :sole))
+  @recent.pieces().any(piece => piece.span().conflicts_with(span) and @is_sure_holder(piece.id))
+    or @others.any_conflict(span, id => @is_sure_holder(id))
+}
+
+fn Stripe.is_sure_holder(self, id: RequestId) -> Bool {
+  home_of(id) == @number and @state(id) is (none | :granted | :sole)
 }
 
 // Freezes the requests that conflict with the spans, and that the arbiter may not have heard of.
 // Returns their ids, some perhaps more than once.
 pub fn Stripe.freeze_rivals(edit self, spans: [Span]) -> List<RequestId> {
-  var rivals = List<(RequestId, Offset)>()
-  for span in spans {
-    _ = @any_rival(span, (mark, id) => {
-      rivals.push((id, mark.range.start))
-      false
-    })
-  }
-
-  for (id, start) in rivals { _ = @freeze(id, start) }
-  rivals.map(((id, _)) => id)
+  var rivals = List<Item>()
+  for span in spans { @find_rivals(span, edit rivals) }
+  for rival in rivals { _ = @freeze(rival.owner, rival.start) }
+  rivals.map(rival => rival.owner)
 }
 
-// Calls `test` with each conflicting mark that isn't known, until it returns true.
-fn Stripe.any_rival(self, span: Span, test: fn(Span, RequestId) -> Bool) -> Bool {
+// Adds each conflicting mark that isn't known to `found`.
+fn Stripe.find_rivals(self, span: Span, edit found: List<Item>) {
   for piece in @recent.pieces() {
-    if piece.state is :known or not piece.span().conflicts_with(span) { continue }
-    if test(piece.span(), piece.id) { return true }
+    if piece.state is not :known and piece.span().conflicts_with(span) {
+      found.push(Item { start: piece.start, end: piece.span().range.end, owner: piece.id })
+    }
   }
 
-  @others.any_conflict(span, test)
+  @others.find_conflicts(span, edit found)
 }
 
 // Stops a request from changing here without the arbiter, and returns its stripes. Returns none if
