@@ -4,6 +4,8 @@
 // one child, with its first start and its furthest end, so a search enters only the children whose
 // summaries overlap the range that it's given.
 
+part interval_tree_spec
+
 import masks
 import ./spans { Offset, Range }
 
@@ -37,16 +39,31 @@ type Link = owner(Owner) | child(Box<Node>)
 
 // An empty tree has no nodes.
 pub type IntervalTree { root: Box<Node>? = none }
+  claim if @root is some(root) { root.is_sound() }
+  claim every item: Item {
+    if @count(item) > 0 { item.start < item.end }
+  }
 
 pub fn IntervalTree.new() -> IntervalTree { IntervalTree {} }
 
 // Whether some item shares a byte with `range`, and has an owner that passes the test.
 pub fn IntervalTree.any_overlap(self, range: Range, test: pure fn(Owner) -> Bool) -> Bool {
+  claim result
+    == (not range.is_empty() and any item: Item {
+      @count(item) > 0 and item.overlaps(range) and test(item.owner)
+    })
+
   @root is some(root) and not range.is_empty() and root.any_overlap(range, test)
 }
 
 // Adds each item that shares a byte with `range` to `found`.
 pub fn IntervalTree.find_overlaps(self, range: Range, edit found: List<Item>) {
+  claim every item: Item {
+    found.has(item)
+      == ((old found).has(item)
+        or (@count(item) > 0 and item.overlaps(range) and not range.is_empty()))
+  }
+
   if @root is some(root) and not range.is_empty() { root.find_overlaps(range, edit found) }
 }
 
@@ -58,6 +75,9 @@ pub fn IntervalTree.find(self, start: Offset, owner: Owner) -> Range? {
 // Adds a range. The owner mustn't have another with the same start.
 pub fn IntervalTree.insert(edit self, range: Range, owner: Owner) {
   require not range.is_empty()
+  claim every item: Item {
+    @count(item) == (old self).count(item) + item.count_in(range, owner)
+  }
 
   var root = @root.take() else new_leaf()
   if root.size == max_entries {
@@ -71,6 +91,10 @@ pub fn IntervalTree.insert(edit self, range: Range, owner: Owner) {
 
 // Removes a range, which has to be one that was inserted for this owner.
 pub fn IntervalTree.remove(edit self, range: Range, owner: Owner) {
+  claim every item: Item {
+    @count(item) == (old self).count(item) - item.count_in(range, owner)
+  }
+
   var root = @root.take() else panic("a range that's removed is in the tree")
   root.remove_below(range, owner)
   if root.size == 1 and edit root.links is :children(children) {
@@ -82,15 +106,37 @@ pub fn IntervalTree.remove(edit self, range: Range, owner: Owner) {
 
 // allow(deep-input): the tree is balanced, so it has only a few levels.
 simd fn Node.any_overlap(self, range: Range, test: pure fn(Owner) -> Bool) -> Bool {
+  proved require @is_sound()
+  claim result == any item: Item {
+    @count(item) > 0 and item.overlaps(range) and test(item.owner)
+  }
+
   var left = @overlapping(range)
   while left != 0 {
+    invariant every k in 0..64 {
+      if has_bit(left, k) { @overlaps_at(k, range) }
+    }
+
+    invariant every k in 0..max_entries {
+      every item: Item {
+        if @count_at(k, item) > 0 and item.overlaps(range) and test(item.owner) { has_bit(left, k) }
+      }
+    }
+
     index = masks.first_set_bit(left)
     found = match @links {
       :owners(owners) => test(owners[index])
       :children(_) => @child(index).any_overlap(range, test)
     }
 
-    if found { return true }
+    if found {
+      prove if @links is :owners(owners) {
+        @count(Item { start: @starts[index], end: @ends[index], owner: owners[index] }) > 0
+      }
+
+      return true
+    }
+
     left = masks.clear_first_set_bit(left)
   }
 
@@ -99,8 +145,24 @@ simd fn Node.any_overlap(self, range: Range, test: pure fn(Owner) -> Bool) -> Bo
 
 // allow(deep-input): the tree is balanced, so it has only a few levels.
 simd fn Node.find_overlaps(self, range: Range, edit found: List<Item>) {
+  proved require @is_sound()
+  claim every item: Item {
+    found.has(item) == ((old found).has(item) or (@count(item) > 0 and item.overlaps(range)))
+  }
+
   var left = @overlapping(range)
   while left != 0 {
+    invariant every k in 0..64 {
+      if has_bit(left, k) { @overlaps_at(k, range) }
+    }
+
+    invariant every item: Item {
+      found.has(item)
+        == ((old found).has(item)
+          or (item.overlaps(range)
+            and any k in 0..max_entries { @count_at(k, item) > 0 and not has_bit(left, k) }))
+    }
+
     index = masks.first_set_bit(left)
     match @links {
       :owners(owners) =>
@@ -114,6 +176,8 @@ simd fn Node.find_overlaps(self, range: Range, edit found: List<Item>) {
 
 // Has a bit for each entry that overlaps the range.
 inline fn Node.overlapping(self, range: Range) -> u64 {
+  claim every k in 0..64 { has_bit(result, k) == @overlaps_at(k, range) }
+
   u64(masks.bitmask_x16(k => (@starts[k] < range.end) & (@ends[k] > range.start)))
 }
 
@@ -127,6 +191,12 @@ fn Node.find(self, start: Offset, owner: Owner) -> Range? {
 // Room is made in full nodes on the way down, so this one can always take another entry.
 // allow(may-not-terminate): making room adds no level, and the tree has only a few.
 fn Node.insert_below(edit self, range: Range, owner: Owner) {
+  proved require @is_sound()
+  claim @is_sound()
+  claim every item: Item {
+    @count(item) == (old self).count(item) + item.count_in(range, owner)
+  }
+
   Range { start, end } = range
   if @links is :owners(_) {
     return @insert(@count_up_to(start, owner), Entry { start, end, link: :owner(owner) })
@@ -138,14 +208,19 @@ fn Node.insert_below(edit self, range: Range, owner: Owner) {
     index = @position(start, owner)
   }
 
+  spec before = self
   @starts[index] = min(@starts[index], start)
   @ends[index] = max(@ends[index], end)
   @child(index).insert_below(range, owner)
+  proof one_entry_changed(before, self, index)
 }
 
 // A full child shares its entries with a neighbor if both would then have room, and otherwise with
 // a new node. Trying the neighbors first keeps the nodes fuller.
 fn Node.make_room(edit self, index: Int) {
+  proved require @is_sound() and 0 <= index < @size
+  claim @is_sound() and @holds_same_as(old self)
+
   if index > 0 and @child(index - 1).size < max_entries - 1 { return @rebalance(index - 1) }
 
   if index + 1 == @size or @child(index + 1).size >= max_entries - 1 {
@@ -158,6 +233,12 @@ fn Node.make_room(edit self, index: Int) {
 
 // allow(deep-input): the tree is balanced, so it has only a few levels.
 fn Node.remove_below(edit self, range: Range, owner: Owner) {
+  proved require @is_sound()
+  claim @is_sound()
+  claim every item: Item {
+    @count(item) == (old self).count(item) - item.count_in(range, owner)
+  }
+
   index = @position(range.start, owner)
   if @links is :owners(owners) {
     if @range(index) != range or owners[index] != owner {
@@ -168,22 +249,42 @@ fn Node.remove_below(edit self, range: Range, owner: Owner) {
   }
 
   @child(index).remove_below(range, owner)
+  proof one_entry_changed(old self, self, index)
   if @child(index).size < min_entries { return @rebalance(max(index - 1, 0)) }
 
   if @starts[index] == range.start { @starts[index] = @child(index).earliest_start() }
   if @ends[index] == range.end { @ends[index] = @child(index).furthest_end() }
+  proof one_entry_changed(old self, self, index)
 }
 
 // Merges the children at `index` and `index + 1`, or evens them out if one node would be full.
 fn Node.rebalance(edit self, index: Int) {
+  proved require @is_sound()
+  claim @is_sound() and @holds_same_as(old self)
+
   var left = @take_child(index), right = @take_child(index + 1)
+  share_entries(edit left.value, edit right.value)
+  @put_child(index, left)
+  if right.size == 0 { @remove(index + 1) } else { @put_child(index + 1, right) }
+}
+
+fn share_entries(edit left: Node, edit right: Node) {
+  proved require left.is_sound() and right.is_sound()
+  claim are_shares(left, right, old left, old right)
+
   total = left.size + right.size
   left_size = if total < max_entries { total } else { total / 2 }
-  while left.size > left_size { right.insert(0, left.take_entry(left.size - 1)) }
-  while left.size < left_size { left.insert(left.size, right.take_entry(0)) }
+  while left.size > left_size {
+    invariant are_shares(left, right, old left, old right)
 
-  @set(index, entry_for(left))
-  if right.size == 0 { @remove(index + 1) } else { @set(index + 1, entry_for(right)) }
+    right.insert(0, left.take_entry(left.size - 1))
+  }
+
+  while left.size < left_size {
+    invariant are_shares(left, right, old left, old right)
+
+    left.insert(left.size, right.take_entry(0))
+  }
 }
 
 // The position of the entry that has this key, or of the child where it belongs.
@@ -193,6 +294,8 @@ fn Node.position(self, start: Offset, owner: Owner) -> Int {
 
 // The number of entries whose keys aren't after this one.
 fn Node.count_up_to(self, start: Offset, owner: Owner) -> Int {
+  claim 0 <= result <= @size
+
   starts = @starts[..@size]
   if starts.last() is some(last) and last < start { return @size }
 
@@ -214,17 +317,34 @@ fn new_leaf() -> Box<Node> { Box.of(Node { links: :owners([0; max_entries]) }) }
 fn new_inner_node() -> Box<Node> { Box.of(Node { links: :children([none; max_entries]) }) }
 
 fn entry_for(take child: Box<Node>) -> Entry {
+  claim if child.is_sound() { result.is_sound() }
+  claim every item: Item { result.count(item) == child.count(item) }
+
   Entry { start: child.earliest_start(), end: child.furthest_end(), link: :child(child) }
 }
 
 // This is the first entry's, but reading them all keeps the searches' proofs free of their order.
 fn Node.earliest_start(self) -> Offset {
+  claim every start in @starts { result <= start }
+  claim if @is_sound() {
+    every item: Item {
+      if @count(item) > 0 { result <= item.start }
+    }
+  }
+
   var earliest: Offset = blank_start
   for start in @starts { earliest = min(earliest, start) }
   earliest
 }
 
 fn Node.furthest_end(self) -> Offset {
+  claim every end in @ends { end <= result }
+  claim if @is_sound() {
+    every item: Item {
+      if @count(item) > 0 { item.end <= result }
+    }
+  }
+
   var furthest: Offset = blank_end
   for end in @ends { furthest = max(furthest, end) }
   furthest
@@ -237,7 +357,24 @@ inline fn Node.child(self, index: Int) -> edit Node {
 }
 
 fn Node.take_child(edit self, index: Int) -> Box<Node> {
-  @children()[index].take() else panic("an inner entry has a child")
+  proved require @is_sound()
+  claim @is_sound() and result.is_sound() and 0 <= index < @size and @has_no_child_at(index)
+  claim @differs_only_at(old self, index)
+  claim every item: Item { result.count(item) == (old self).count_at(index, item) }
+  claim every item: Item { @count(item) == (old self).count(item) - result.count(item) }
+
+  child = @children()[index].take() else panic("an inner entry has a child")
+  proof one_entry_changed(old self, self, index)
+  child
+}
+
+fn Node.put_child(edit self, index: Int, take child: Box<Node>) {
+  proved require @is_sound() and child.is_sound() and index < @size and @has_no_child_at(index)
+  claim @is_sound() and @differs_only_at(old self, index)
+  claim every item: Item { @count(item) == (old self).count(item) + child.count(item) }
+
+  @set(index, entry_for(child))
+  proof one_entry_changed(old self, self, index)
 }
 
 inline fn Node.children(self) -> edit [Box<Node>?] {
@@ -249,12 +386,30 @@ fn Node.owners(self) -> edit [Owner] {
 }
 
 fn Node.insert(edit self, index: Int, take entry: Entry) {
-  for moved in reverse index..@size { @move(moved, moved + 1) }
+  proved require @is_sound() and entry.is_sound() and 0 <= index <= @size
+  claim @is_sound() and @size == old @size + 1
+  claim every item: Item { @count(item) == (old self).count(item) + entry.count(item) }
+
+  for moved in reverse index..@size {
+    invariant every k in 0..max_entries {
+      if k < moved or k > @size { is_same_entry(self, k, old self, k) }
+    }
+
+    invariant every k in moved + 1..@size + 1 { is_same_entry(self, k, old self, k - 1) }
+
+    @move(moved, moved + 1)
+  }
+
   @set(index, entry)
   @size += 1
+  proof one_entry_added(old self, self, index)
 }
 
 fn Node.take_entry(edit self, index: Int) -> Entry {
+  proved require @is_sound() and 0 <= index < max(@size, 1)
+  claim @is_sound() and result.is_sound() and @size == old @size - 1
+  claim every item: Item { @count(item) == (old self).count(item) - result.count(item) }
+
   link: Link = if @links is :owners(owners) {
     :owner(owners[index])
   } else {
@@ -267,12 +422,32 @@ fn Node.take_entry(edit self, index: Int) -> Entry {
 }
 
 fn Node.remove(edit self, index: Int) {
-  for moved in index + 1..@size { @move(moved, moved - 1) }
+  proved require @is_sound() and 0 <= index < max(@size, 1) and @has_no_child_at(index)
+  claim @is_sound() and @size == old @size - 1
+  claim every item: Item {
+    @count(item) == (old self).count(item) - (old self).count_at(index, item)
+  }
+
+  for moved in index + 1..@size {
+    invariant every k in 0..max_entries {
+      if k < index or k >= moved { is_same_entry(self, k, old self, k) }
+    }
+
+    invariant every k in index..moved - 1 { is_same_entry(self, k, old self, k + 1) }
+    invariant @has_no_child_at(moved - 1)
+
+    @move(moved, moved - 1)
+  }
+
   @size -= 1
   (@starts[@size], @ends[@size]) = (blank_start, blank_end)
+  proof one_entry_added(self, old self, index)
 }
 
 fn Node.set(edit self, index: Int, take entry: Entry) {
+  claim @differs_only_at(old self, index) and @is_sound_at(index) == entry.is_sound()
+  claim every item: Item { @count_at(index, item) == entry.count(item) }
+
   (@starts[index], @ends[index]) = (entry.start, entry.end)
   match take entry.link {
     :owner(owner) => @owners()[index] = owner
@@ -281,6 +456,10 @@ fn Node.set(edit self, index: Int, take entry: Entry) {
 }
 
 inline fn Node.move(edit self, from: Int, to: Int) {
+  proved require from != to
+  claim is_same_entry(self, to, old self, from) and @has_no_child_at(from)
+  claim every k in 0..max_entries { k == from or k == to or is_same_entry(self, k, old self, k) }
+
   (@starts[to], @ends[to]) = (@starts[from], @ends[from])
   match edit @links {
     :owners(owners) => owners[to] = owners[from]
