@@ -1,7 +1,7 @@
 // Finds the spans that conflict with a given one.
 
 import ./interval_tree { IntervalTree, Item, Owner }
-import ./spans { Mode, Offset, Span }
+import ./spans { Mode, Offset, Range, Span }
 
 // Shared spans have a tree of their own, so that a reader never has to look at other readers.
 pub type SpanTrees { shared: IntervalTree, exclusive: IntervalTree }
@@ -11,11 +11,23 @@ pub fn SpanTrees.new() -> SpanTrees {
 }
 
 pub fn SpanTrees.insert(edit self, spans: [Span], owner: Owner) {
-  for span in spans { @of_mode(span.mode).insert(span.range, owner) }
+  claim @differs_by(old self, 1, spans, owner)
+
+  for index, span in spans {
+    invariant @differs_by(old self, 1, spans[..index], owner)
+
+    @of_mode(span.mode).insert(span.range, owner)
+  }
 }
 
 pub fn SpanTrees.remove(edit self, spans: [Span], owner: Owner) {
-  for span in spans { @of_mode(span.mode).remove(span.range, owner) }
+  claim @differs_by(old self, -1, spans, owner)
+
+  for index, span in spans {
+    invariant @differs_by(old self, -1, spans[..index], owner)
+
+    @of_mode(span.mode).remove(span.range, owner)
+  }
 }
 
 // Returns the owner's span that starts there, if it has one.
@@ -27,14 +39,26 @@ pub fn SpanTrees.find(self, start: Offset, owner: Owner) -> Span? {
 
 // Whether some span conflicts with this one, and has an owner that passes the test.
 pub fn SpanTrees.any_conflict(self, span: Span, test: pure fn(Owner) -> Bool) -> Bool {
+  claim result == any owner: Owner { @is_in_way(owner, span) and test(owner) }
+
+  proof in_way_by_items(self, span)
   @exclusive.any_overlap(span.range, test)
     or (span.mode is :exclusive and @shared.any_overlap(span.range, test))
 }
 
-pub fn SpanTrees.has_conflict(self, span: Span) -> Bool { @any_conflict(span, _ => true) }
+pub fn SpanTrees.has_conflict(self, span: Span) -> Bool {
+  claim result == any owner: Owner { @is_in_way(owner, span) }
+
+  @any_conflict(span, _ => true)
+}
 
 // Adds the range and the owner of each span that conflicts with this one to `found`.
 pub fn SpanTrees.find_conflicts(self, span: Span, edit found: List<Item>) {
+  claim every owner: Owner {
+    lists(found, owner) == (lists(old found, owner) or @is_in_way(owner, span))
+  }
+
+  proof in_way_by_items(self, span)
   @exclusive.find_overlaps(span.range, edit found)
   if span.mode is :exclusive { @shared.find_overlaps(span.range, edit found) }
 }
@@ -43,5 +67,60 @@ fn SpanTrees.of_mode(self, mode: Mode) -> edit IntervalTree {
   match mode {
     :shared => @shared
     :exclusive => @exclusive
+  }
+}
+
+// The claims above are written in these terms.
+
+// How many times the trees hold this span for this owner.
+pub spec fn SpanTrees.count(self, span: Span, owner: Owner) -> Int {
+  claim result >= 0
+
+  item = Item { start: span.range.start, end: span.range.end, owner }
+  if span.mode is :shared { @shared.count(item) } else { @exclusive.count(item) }
+}
+
+// Whether the only change is that the owner has gained the spans, or with a sign of -1, lost them.
+pub spec fn SpanTrees.differs_by(
+  self,
+  before: SpanTrees,
+  sign: Int,
+  spans: [Span],
+  owner: Owner,
+) -> Bool {
+  every span: Span, each: Owner {
+    @count(span, each)
+      == before.count(span, each) + if each == owner { sign * spans.count_of(span) } else { 0 }
+  }
+}
+
+// Whether one of the owner's spans conflicts with this one.
+pub spec fn SpanTrees.is_in_way(self, owner: Owner, span: Span) -> Bool {
+  any held: Span { @count(held, owner) > 0 and held.conflicts_with(span) }
+}
+
+pub spec fn lists(items: [Item], owner: Owner) -> Bool {
+  any item in items { item.owner == owner }
+}
+
+spec fn SpanTrees.is_item_in_way(self, item: Item, span: Span) -> Bool {
+  item.overlaps(span.range)
+    and not span.range.is_empty()
+    and (@exclusive.count(item) > 0 or (span.mode is :exclusive and @shared.count(item) > 0))
+}
+
+proof fn in_way_by_items(trees: SpanTrees, span: Span) {
+  claim every owner: Owner {
+    if trees.is_in_way(owner, span) {
+      any item: Item { item.owner == owner and trees.is_item_in_way(item, span) }
+    }
+  }
+
+  claim every item: Item {
+    if trees.is_item_in_way(item, span) { trees.is_in_way(item.owner, span) }
+  } by {
+    mode = if trees.exclusive.count(item) > 0 { Mode.exclusive } else { Mode.shared }
+    held = Span { range: Range { start: item.start, end: item.end }, mode }
+    prove trees.count(held, item.owner) > 0 and held.conflicts_with(span)
   }
 }
