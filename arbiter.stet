@@ -6,7 +6,8 @@
 import ./fence { Fence, hull }
 import ./footprint { Footprint, Weakening }
 import ./interval_tree { Owner }
-import ./lock_table { LockTable, Ticket }
+import ./lock_table { LockTable }
+import ./requests { Ticket }
 import ./spans { Range, Span, no_bytes }
 import ./striping { RequestId, central, request_id }
 
@@ -109,7 +110,9 @@ pub fn Arbiter.end(edit self, id: RequestId, on_grant: fn(Owner)) {
     for edit inquiry in @inquiries { inquiry.ended_since.push(id) }
   }
 
-  if @tickets.swap_remove(id) is some(ticket) { @table.remove(ticket, on_grant) }
+  if @tickets.swap_remove(id) is some(ticket) {
+    for slot in @table.remove(ticket) { on_grant(slot) }
+  }
 }
 
 pub fn Arbiter.knows(self, id: RequestId) -> Bool { @tickets.has(id) }
@@ -119,7 +122,7 @@ pub fn Arbiter.is_granted(self, id: RequestId) -> Bool { @table.is_granted(@tick
 pub fn Arbiter.held(self, id: RequestId) -> [Span] { @table.held(@ticket(id)).spans() }
 
 pub fn Arbiter.weaken(edit self, id: RequestId, range: Range, how: Weakening, on_grant: fn(Owner)) {
-  @table.weaken(@ticket(id), range, how, on_grant)
+  for slot in @table.weaken(@ticket(id), range, how) { on_grant(slot) }
   @trim_fenced(id)
 }
 

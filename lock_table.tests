@@ -5,21 +5,14 @@ import ./spans { Span, reading, writing }
 
 fn LockTable.ask(edit self, wanted: [Span]) -> Ticket { @enqueue(Footprint(wanted)) }
 
-// Ends a request, and returns the slots of those that it let in.
-fn LockTable.end(edit self, ticket: Ticket) -> List<Owner> {
-  var woken = List<Owner>()
-  @remove(ticket, slot => woken.push(slot))
-  woken
-}
-
 test "readers share bytes, and a writer waits for the last of them" {
   var table = LockTable()
   first = table.ask([reading(0, 10)])
   second = table.ask([reading(5, 15)])
   writer = table.ask([writing(9, 10)])
   expect table.is_granted(first) and table.is_granted(second) and not table.is_granted(writer)
-  expect table.end(first).is_empty()
-  expect table.end(second) == [writer.slot]
+  expect table.remove(first).is_empty()
+  expect table.remove(second) == [writer.slot]
 }
 
 test "a reader can't pass a waiting writer, but gets in when that writer gives up" {
@@ -29,7 +22,7 @@ test "a reader can't pass a waiting writer, but gets in when that writer gives u
   expect table.grant_if_free(Footprint([reading(0, 10)])) is none
   reader = table.ask([reading(0, 10)])
   expect not table.is_granted(reader)
-  expect table.end(writer) == [reader.slot]
+  expect table.remove(writer) == [reader.slot]
 }
 
 test "a request waits for all of its ranges, and counts each blocker once" {
@@ -37,28 +30,27 @@ test "a request waits for all of its ranges, and counts each blocker once" {
   low = table.ask([writing(0, 10)])
   high = table.ask([writing(90, 100)])
   both = table.ask([reading(0, 2), writing(4, 6), reading(95, 96)])
-  expect table.request(both.slot).blockers == 2
-  expect table.end(low).is_empty()
-  expect table.end(high) == [both.slot]
+  expect table.blockers[both.slot] == 2
+  expect table.remove(low).is_empty()
+  expect table.remove(high) == [both.slot]
 }
 
 test "ending a request twice doesn't end the next one in its slot" {
   var table = LockTable()
   first = table.ask([writing(0, 10)])
-  _ = table.end(first)
+  _ = table.remove(first)
   second = table.ask([writing(0, 10)])
-  _ = table.end(first)
+  _ = table.remove(first)
   expect second.slot == first.slot and table.is_granted(second) and not table.is_granted(first)
 }
 
 test "a waiter is let in when the last byte in its way is released, and only once" {
-  var table = LockTable(), woken = List<Owner>()
+  var table = LockTable()
   holder = table.ask([writing(0, 100)])
   waiter = table.ask([reading(10, 20), reading(80, 90)])
-  table.weaken(holder, Range { start: 0, end: 89 }, :release, slot => woken.push(slot))
-  expect woken.is_empty()
-  table.weaken(holder, Range { start: 89, end: 90 }, :release, slot => woken.push(slot))
-  expect woken == [waiter.slot] and table.end(holder).is_empty()
+  expect table.weaken(holder, Range { start: 0, end: 89 }, :release).is_empty()
+  woken = table.weaken(holder, Range { start: 89, end: 90 }, :release)
+  expect woken == [waiter.slot] and table.remove(holder).is_empty()
 }
 
 // A step's number picks one of the requests that haven't ended.
@@ -90,15 +82,15 @@ fn Pair.take_step(edit self, step: Step) {
     :end(pick) => if not @tickets.is_empty() {
       index = Int(pick) % @tickets.size
       @model.requests.remove(index)
-      woken = @table.end(@tickets.remove(index))
+      woken = @table.remove(@tickets.remove(index))
     }
     :release(pick, small) => if @holder(pick) is some(index) {
       @model.release(index, small.range())
-      @table.weaken(@tickets[index], small.range(), :release, slot => woken.push(slot))
+      woken = @table.weaken(@tickets[index], small.range(), :release)
     }
     :downgrade(pick, small) => if @holder(pick) is some(index) {
       @model.downgrade(index, small.range())
-      @table.weaken(@tickets[index], small.range(), :downgrade, slot => woken.push(slot))
+      woken = @table.weaken(@tickets[index], small.range(), :downgrade)
     }
     :split_off(pick, small) => if @holder(pick) is some(index) {
       @model.split_off(index, small.range())
@@ -121,8 +113,8 @@ fn Pair.holder(self, pick: u8) -> Int? {
 
 fn Pair.expect_agreement(self) {
   for index, ticket in @tickets {
-    request = @table.request(ticket.slot)
-    expect request.blockers == @model.blockers(index)
+    request = @table.requests.at(ticket.slot)
+    expect @table.blockers[ticket.slot] == @model.blockers(index)
     expect @table.is_granted(ticket) == (@model.blockers(index) == 0)
     expect byte_modes(request.footprint.spans()) == @model.requests[index].bytes
     expect is_tidy(request.footprint.spans())
@@ -132,14 +124,14 @@ fn Pair.expect_agreement(self) {
 // This looks only at what the table has granted, so it doesn't depend on the rule for queuing.
 fn Pair.expect_writers_are_alone(self) {
   holders = @tickets.filter(ticket => @table.is_granted(ticket))
-  held = holders.map(ticket => byte_modes(@table.request(ticket.slot).footprint.spans()))
+  held = holders.map(ticket => byte_modes(@table.requests.at(ticket.slot).footprint.spans()))
   for index, one in held { expect not held[..index].any(other => clash(one, other)) }
 }
 
 fn Pair.end_all(edit self) {
   while not @tickets.is_empty() { @take_step(:end(0)) }
-  expect not @table.trees.has_conflict(writing(0, Int.max_value()))
-  expect @table.vacant.size == @table.requests.size
+  expect not @table.requests.trees.has_conflict(writing(0, Int.max_value()))
+  expect @table.requests.is_empty()
 }
 
 test "it agrees with the model after every step" (steps: List<Step>) {
