@@ -268,7 +268,7 @@ spec fn is_flattened_at(flat: [Span], wanted: [Span], byte: Int) -> Bool {
 }
 
 // Whether a byte should be held in a mode, once `range` has been released or downgraded.
-spec fn is_left(before: [Span], range: Range, how: Weakening, byte: Int, mode: Mode) -> Bool {
+pub spec fn is_left(before: [Span], range: Range, how: Weakening, byte: Int, mode: Mode) -> Bool {
   if not is_in(range, byte) { return has_byte(before, byte, mode) }
 
   how is :downgrade

@@ -1,9 +1,9 @@
 // The requests in a lock table, whether they hold or wait, and the trees that index their spans.
 
-import ./footprint { Footprint, Replacement, Weakening }
+import ./footprint { Footprint, Replacement, Weakening, is_left }
 import ./interval_tree { Owner }
 import ./span_trees { SpanTrees }
-import ./spans { Range }
+import ./spans { Mode, Range, Span, clash, has_byte, is_in }
 
 // Names a request. Slots are reused, but serial numbers aren't.
 pub type Ticket { pub readonly slot: Owner, serial: Int }
@@ -20,6 +20,16 @@ pub type Requests {
   vacant: List<Owner> = [],
   last_serial: Int = 0,
 }
+  // The trees have exactly the requests' spans.
+  claim every span: Span, slot: Owner {
+    @trees.count(span, slot)
+      == if @get(slot) is some(request) { request.footprint.spans().count_of(span) } else { 0 }
+  }
+  // A new request takes nobody's slot.
+  claim every slot in @vacant { 0 <= slot < @slots.size and @slots[slot] is none }
+  claim every j in 0..@vacant.size {
+    every i in 0..j { @vacant[i] != @vacant[j] }
+  }
 
 pub fn Requests.new() -> Requests { Requests { trees: SpanTrees() } }
 
@@ -32,12 +42,19 @@ pub fn Requests.at(self, slot: Owner) -> read Request {
 }
 
 pub fn Requests.conflict(self, one: Owner, other: Owner) -> Bool {
+  claim result == clash(@spans(one), @spans(other))
+
   @at(one).footprint.conflicts_with(@at(other).footprint)
 }
 
 pub fn Requests.is_empty(self) -> Bool { @vacant.size == @slots.size }
 
 pub fn Requests.add(edit self, take footprint: Footprint, arrival: Int) -> Ticket {
+  claim @has(result)
+    and @differs_only_at(old self, result.slot)
+    and (old self).get(result.slot) is none
+  claim @spans(result.slot) == footprint.spans() and @arrival(result.slot) == arrival
+
   slot = @vacant.pop() else {
     @slots.push(none)
     Owner(@slots.size - 1)
@@ -50,6 +67,8 @@ pub fn Requests.add(edit self, take footprint: Footprint, arrival: Int) -> Ticke
 }
 
 pub fn Requests.remove(edit self, slot: Owner) -> Request {
+  claim @differs_only_at(old self, slot) and @get(slot) is none and (old self).get(slot) == result
+
   removed = @slots[slot].take() else panic("a slot that's in use has a request")
   @vacant.push(slot)
   @trees.remove(removed.footprint.spans(), slot)
@@ -57,9 +76,49 @@ pub fn Requests.remove(edit self, slot: Owner) -> Request {
 }
 
 pub fn Requests.weaken(edit self, slot: Owner, range: Range, how: Weakening) -> Replacement {
+  claim @differs_only_at(old self, slot) and @arrival(slot) == (old self).arrival(slot)
+  claim every ticket: Ticket { @has(ticket) == (old self).has(ticket) }
+  claim every byte: Int, mode: Mode {
+    has_byte(@spans(slot), byte, mode) == is_left((old self).spans(slot), range, how, byte, mode)
+  }
+
+  claim every byte: Int, mode: Mode {
+    if is_in(range, byte) {
+      has_byte(result.removed, byte, mode) == has_byte((old self).spans(slot), byte, mode)
+    }
+  }
+
   edit request = @slots[slot] else panic("a slot that's in use has a request")
   change = request.footprint.weaken(range, how)
   @trees.remove(change.removed, slot)
   @trees.insert(change.added, slot)
   change
+}
+
+// The claims above are written in these terms.
+
+pub spec fn Requests.get(self, slot: Int) -> Request? {
+  if 0 <= slot < @slots.size { @slots[slot] } else { none }
+}
+
+pub spec fn Requests.spans(self, slot: Int) -> [Span] {
+  if @get(slot) is some(request) { request.footprint.spans() } else { [] }
+}
+
+pub spec fn Requests.arrival(self, slot: Int) -> Int { @get(slot)?.arrival else 0 }
+
+pub spec fn Requests.differs_only_at(self, before: Requests, slot: Owner) -> Bool {
+  every other: Owner { other == slot or @get(other) == before.get(other) }
+}
+
+// A search of the trees finds the requests that conflict, and no others.
+pub proof fn trees_show_conflicts(requests: Requests, wanted: [Span]) {
+  claim every slot: Owner {
+    clash(requests.spans(slot), wanted)
+      == any span in wanted { requests.trees.is_in_way(slot, span) }
+  }
+
+  prove every span: Span, slot: Owner {
+    (requests.trees.count(span, slot) > 0) == requests.spans(slot).has(span)
+  }
 }

@@ -51,3 +51,10 @@ pub spec fn has_byte(spans: [Span], byte: Int, mode: Mode) -> Bool {
 pub spec fn has_at_least(spans: [Span], byte: Int, mode: Mode) -> Bool {
   has_byte(spans, byte, mode) or has_byte(spans, byte, :exclusive)
 }
+
+// Whether a span of one list conflicts with a span of the other.
+pub spec fn clash(one: [Span], other: [Span]) -> Bool {
+  any own in one {
+    any theirs in other { own.conflicts_with(theirs) }
+  }
+}
