@@ -6,9 +6,10 @@
 
 import ./footprint { Footprint, Weakening }
 import ./interval_tree { Owner }
-import ./requests { Requests, Ticket }
+import ./line { blocker_count, blocks, count_by_list, must_wait, recount }
+import ./requests { Requests, Ticket, trees_show_conflicts }
 import ./search { Search }
-import ./spans { Range }
+import ./spans { Mode, Range, has_byte, in_conflict, is_in }
 
 pub type LockTable {
   requests: Requests,
@@ -16,47 +17,137 @@ pub type LockTable {
   last_arrival: Int = 0,
   search: Search,
 }
+  claim every slot: Owner { @requests.get(slot) is none or slot < @blockers.size }
+  // Each count is the number of earlier requests that conflict.
+  claim every slot: Owner { count_at(@blockers, slot) == blocker_count(@requests, slot) }
+  // Of two requests that conflict, one came first.
+  claim every one: Owner, other: Owner {
+    if one != other and in_conflict(@requests.spans(one), @requests.spans(other)) {
+      @requests.arrival(one) != @requests.arrival(other)
+    }
+  }
+  // A request that no search has met blocks nobody.
+  claim every earlier: Owner, later: Owner {
+    if blocks(@requests, earlier, later) { @search.has_met(earlier) }
+  }
+  claim @last_arrival >= 0 and every slot: Owner { @requests.arrival(slot) <= @last_arrival }
+  // No call takes a grant back.
+  claim every pub method {
+    every slot: Owner {
+      if (old @requests).get(slot) is not none and must_wait(@requests, slot) {
+        must_wait(old @requests, slot)
+      }
+    }
+  }
+
+// No byte has a writer together with another holder.
+pub proof fn writers_are_alone(
+  table: LockTable,
+  writer: Ticket,
+  other: Ticket,
+  byte: Int,
+  mode: Mode,
+) {
+  require writer != other, table.is_granted(writer), table.is_granted(other)
+  claim not (has_byte(table.held(writer).spans(), byte, :exclusive)
+    and has_byte(table.held(other).spans(), byte, mode))
+
+  line.conflict_by_bytes(table.requests.spans(writer.slot), table.requests.spans(other.slot))
+}
 
 pub fn LockTable.new() -> LockTable { LockTable { requests: Requests(), search: Search() } }
 
 // Puts a request at the back of the line. It's granted at once if nothing conflicts with it.
 pub fn LockTable.enqueue(edit self, take footprint: Footprint) -> Ticket {
+  claim is_last_in_line(result, footprint, old @requests, @requests)
+
+  proof trees_show_conflicts(@requests, footprint.spans())
   @search.run(@requests.trees, footprint.spans())
-  @add(footprint, @search.found.size)
+  @add(footprint, @search.found.size, proof_only(@search.found))
 }
 
 // Grants a request if it wouldn't have to wait, and otherwise changes nothing.
 pub fn LockTable.grant_if_free(edit self, take footprint: Footprint) -> Ticket? {
+  claim (result is none)
+    == any slot: Owner { in_conflict((old @requests).spans(slot), footprint.spans()) }
+  claim if result is some(ticket) {
+    @is_granted(ticket) and is_last_in_line(ticket, footprint, old @requests, @requests)
+  } else {
+    identical(self, old self)
+  }
+
+  proof trees_show_conflicts(@requests, footprint.spans())
   if footprint.spans().any(span => @requests.trees.has_conflict(span)) { return none }
 
-  @add(footprint, 0)
+  @add(footprint, 0, proof_only([]))
 }
 
-fn LockTable.add(edit self, take footprint: Footprint, blockers: Size) -> Ticket {
+fn LockTable.add(
+  edit self,
+  take footprint: Footprint,
+  blockers: Size,
+  in_way: ProofOnly<List<Owner>>,
+) -> Ticket {
+  proved require blockers == in_way.size and every j in 0..in_way.size {
+    every i in 0..j { in_way[i] != in_way[j] }
+  }
+
+  proved require every slot: Owner {
+    in_way.has(slot) == in_conflict(@requests.spans(slot), footprint.spans())
+  }
+
+  proved require every slot in in_way { @search.has_met(slot) }
+  claim is_last_in_line(result, footprint, old @requests, @requests)
+    and count_at(@blockers, result.slot) == blockers
+
   @last_arrival += 1
   ticket = @requests.add(footprint, @last_arrival)
   @search.enroll(ticket.slot, false)
   @blockers.grow_to(ticket.slot + 1, 0)
   @blockers[ticket.slot] = blockers
+  proof recount(old @requests, @requests, ticket.slot)
+  proof count_by_list(@requests, ticket.slot, in_way)
   ticket
 }
 
 pub fn LockTable.is_granted(self, ticket: Ticket) -> Bool {
+  // A request is granted just when no earlier one that conflicts with it remains.
+  claim result == (@requests.has(ticket) and not must_wait(@requests, ticket.slot))
+
   @requests.has(ticket) and @blockers[ticket.slot] == 0
 }
 
 // Ends a request, whether it holds or waits, and returns the slots of those that this lets in. It
 // does nothing if the request has already ended.
 pub fn LockTable.remove(edit self, ticket: Ticket) -> List<Owner> {
+  claim if (old @requests).has(ticket) {
+    @requests.get(ticket.slot) is none and @requests.differs_only_at(old @requests, ticket.slot)
+  } else {
+    identical(self, old self)
+  }
+
+  claim are_let_in(result, old @requests, @requests, ticket)
+
   if not @requests.has(ticket) { return [] }
 
   removed = @requests.remove(ticket.slot)
   @blockers[ticket.slot] = 0
+  proof recount(old @requests, @requests, ticket.slot)
   if not @search.has_met(ticket.slot) { return [] }
 
   var granted = List<Owner>()
   @search.run(@requests.trees, removed.footprint.spans())
-  for slot in @search.found {
+  proof trees_show_conflicts(@requests, removed.footprint.spans())
+  for index, slot in @search.found {
+    invariant is_recounted(
+      @blockers,
+      granted,
+      old @requests,
+      @requests,
+      ticket,
+      @search.found[index..],
+    )
+
     if @requests.at(slot).arrival > removed.arrival { unblock(edit @blockers, slot, edit granted) }
   }
 
@@ -67,15 +158,41 @@ pub fn LockTable.remove(edit self, ticket: Ticket) -> List<Owner> {
 // of those that this lets in.
 pub fn LockTable.weaken(edit self, ticket: Ticket, range: Range, how: Weakening) -> List<Owner> {
   require @is_granted(ticket)
+  claim @requests.is_weakened(old @requests, ticket.slot, range, how)
+  claim are_let_in(result, old @requests, @requests, ticket)
 
   change = @requests.weaken(ticket.slot, range, how)
+  proof recount(old @requests, @requests, ticket.slot)
+  proof line.weakening_adds_no_conflict(old @requests, @requests, ticket.slot, range, how)
   if not @search.has_met(ticket.slot) { return [] }
 
   // Only a waiter that conflicted with the affected bytes can have stopped conflicting.
   affected = Footprint(change.removed).within(range)
+  proof line.parts_have_same_conflicts(
+    old @requests,
+    @requests,
+    ticket.slot,
+    affected.spans(),
+    range,
+    how,
+  )
   var granted = List<Owner>()
   @search.run(@requests.trees, affected.spans())
-  for slot in @search.found {
+  proof trees_show_conflicts(@requests, affected.spans())
+  for index, slot in @search.found {
+    invariant is_recounted(
+      @blockers,
+      granted,
+      old @requests,
+      @requests,
+      ticket,
+      @search.found[index..],
+    )
+
+    prove not @search.found[index + 1..].has(slot)
+    prove blocker_count(old @requests, slot) - blocker_count(@requests, slot) == Int(
+      slot != ticket.slot and not in_conflict(@requests.spans(ticket.slot), @requests.spans(slot))
+    )
     if slot != ticket.slot and not @requests.conflict(ticket.slot, slot) {
       unblock(edit @blockers, slot, edit granted)
     }
@@ -87,19 +204,67 @@ pub fn LockTable.weaken(edit self, ticket: Ticket, range: Range, how: Weakening)
 // Moves whichever bytes of `range` a granted request holds to a new one, which is granted too.
 pub fn LockTable.split_off(edit self, ticket: Ticket, range: Range) -> Ticket {
   require @is_granted(ticket)
+  claim @is_granted(ticket) and @is_granted(result) and (old @requests).get(result.slot) is none
+  claim every byte: Int, mode: Mode {
+    was_held = has_byte((old @requests).spans(ticket.slot), byte, mode)
+    has_byte(@requests.spans(result.slot), byte, mode) == (was_held and is_in(range, byte))
+      and has_byte(@requests.spans(ticket.slot), byte, mode)
+        == (was_held and not is_in(range, byte))
+  }
+
+  // The other requests stay as they were, and none gets in.
+  claim every slot: Owner {
+    if slot != ticket.slot and slot != result.slot {
+      @requests.get(slot) == (old @requests).get(slot)
+        and must_wait(@requests, slot) == must_wait(old @requests, slot)
+    }
+  }
 
   moved = @held(ticket).within(range)
   _ = @requests.weaken(ticket.slot, range, :release)
+  spec rest = @requests
+  proof recount(old @requests, rest, ticket.slot)
+  proof line.weakening_adds_no_conflict(old @requests, rest, ticket.slot, range, :release)
+  proof line.parts_have_same_conflicts(
+    old @requests,
+    rest,
+    ticket.slot,
+    moved.spans(),
+    range,
+    :release,
+  )
 
   // A waiter's count changes only if both parts are in its way.
   @search.run(@requests.trees, moved.spans())
-  for slot in @search.found {
+  proof trees_show_conflicts(rest, moved.spans())
+  for index, slot in @search.found {
+    invariant every each: Owner {
+      count_at(@blockers, each)
+        == count_at(old @blockers, each) + Int(
+          @search.found[..index].has(each)
+            and in_conflict(rest.spans(ticket.slot), rest.spans(each))
+        )
+    }
+
     if @requests.conflict(ticket.slot, slot) { @blockers[slot] += 1 }
   }
 
   part = @requests.add(moved, @requests.at(ticket.slot).arrival)
   @search.enroll(part.slot, true)
   @blockers.grow_to(part.slot + 1, 0)
+  proof recount(rest, @requests, part.slot)
+  prove every slot: Owner {
+    blocks(@requests, part.slot, slot) == in_conflict(@requests.spans(part.slot), rest.spans(slot))
+  }
+
+  prove every slot: Owner {
+    not blocks(@requests, slot, part.slot)
+      and not blocks(rest, part.slot, slot)
+      and not blocks(old @requests, slot, part.slot)
+  }
+
+  prove blocker_count(@requests, part.slot) == 0 and blocker_count(old @requests, part.slot) == 0
+  prove blocker_count(@requests, ticket.slot) == 0
   part
 }
 
@@ -112,4 +277,53 @@ pub fn LockTable.held(self, ticket: Ticket) -> read Footprint {
 fn unblock(edit blockers: List<Size>, slot: Owner, edit granted: List<Owner>) {
   blockers[slot] -= 1
   if blockers[slot] == 0 { granted.push(slot) }
+}
+
+// The claims above are written in these terms.
+
+spec fn count_at(blockers: [Size], slot: Int) -> Int {
+  if 0 <= slot < blockers.size { blockers[slot] } else { 0 }
+}
+
+// Whether the only change is a new request, which has the whole footprint and is behind all others.
+spec fn is_last_in_line(
+  ticket: Ticket,
+  footprint: Footprint,
+  before: Requests,
+  after: Requests,
+) -> Bool {
+  after.has(ticket)
+    and before.get(ticket.slot) is none
+    and after.differs_only_at(before, ticket.slot)
+    and after.spans(ticket.slot) == footprint.spans()
+    and every slot: Owner { before.arrival(slot) < after.arrival(ticket.slot) }
+}
+
+// Whether these are just the other requests that had to wait, and now needn't.
+spec fn are_let_in(slots: [Owner], before: Requests, after: Requests, own: Ticket) -> Bool {
+  every slot: Owner {
+    slots.has(slot) == (slot != own.slot and must_wait(before, slot) and not must_wait(after, slot))
+  }
+}
+
+// Whether the counts and the list of those let in are up to date, apart from the slots in `left`.
+spec fn is_recounted(
+  blockers: [Size],
+  granted: [Owner],
+  before: Requests,
+  after: Requests,
+  own: Ticket,
+  left: [Owner],
+) -> Bool {
+  every slot: Owner {
+    if left.has(slot) {
+      count_at(blockers, slot) == blocker_count(before, slot) and not granted.has(slot)
+    } else {
+      count_at(blockers, slot) == blocker_count(after, slot)
+        and granted.has(slot)
+          == (slot != own.slot
+            and blocker_count(before, slot) > 0
+            and blocker_count(after, slot) == 0)
+    }
+  }
 }

@@ -3,7 +3,7 @@
 import ./footprint { Footprint, Replacement, Weakening, is_left }
 import ./interval_tree { Owner }
 import ./span_trees { SpanTrees }
-import ./spans { Mode, Range, Span, clash, has_byte, is_in }
+import ./spans { Mode, Range, Span, in_conflict, has_byte, is_in }
 
 // Names a request. Slots are reused, but serial numbers aren't.
 pub type Ticket { pub readonly slot: Owner, serial: Int }
@@ -42,7 +42,7 @@ pub fn Requests.at(self, slot: Owner) -> read Request {
 }
 
 pub fn Requests.conflict(self, one: Owner, other: Owner) -> Bool {
-  claim result == clash(@spans(one), @spans(other))
+  claim result == in_conflict(@spans(one), @spans(other))
 
   @at(one).footprint.conflicts_with(@at(other).footprint)
 }
@@ -76,12 +76,7 @@ pub fn Requests.remove(edit self, slot: Owner) -> Request {
 }
 
 pub fn Requests.weaken(edit self, slot: Owner, range: Range, how: Weakening) -> Replacement {
-  claim @differs_only_at(old self, slot) and @arrival(slot) == (old self).arrival(slot)
-  claim every ticket: Ticket { @has(ticket) == (old self).has(ticket) }
-  claim every byte: Int, mode: Mode {
-    has_byte(@spans(slot), byte, mode) == is_left((old self).spans(slot), range, how, byte, mode)
-  }
-
+  claim @is_weakened(old self, slot, range, how)
   claim every byte: Int, mode: Mode {
     if is_in(range, byte) {
       has_byte(result.removed, byte, mode) == has_byte((old self).spans(slot), byte, mode)
@@ -97,6 +92,8 @@ pub fn Requests.weaken(edit self, slot: Owner, range: Range, how: Weakening) -> 
 
 // The claims above are written in these terms.
 
+pub spec fn Requests.slot_count(self) -> Int { @slots.size }
+
 pub spec fn Requests.get(self, slot: Int) -> Request? {
   if 0 <= slot < @slots.size { @slots[slot] } else { none }
 }
@@ -111,10 +108,26 @@ pub spec fn Requests.differs_only_at(self, before: Requests, slot: Owner) -> Boo
   every other: Owner { other == slot or @get(other) == before.get(other) }
 }
 
+// Whether the only change is that one request has released or downgraded exactly these bytes.
+pub spec fn Requests.is_weakened(
+  self,
+  before: Requests,
+  slot: Owner,
+  range: Range,
+  how: Weakening,
+) -> Bool {
+  @differs_only_at(before, slot)
+    and @arrival(slot) == before.arrival(slot)
+    and @get(slot)?.serial == before.get(slot)?.serial
+    and every byte: Int, mode: Mode {
+      has_byte(@spans(slot), byte, mode) == is_left(before.spans(slot), range, how, byte, mode)
+    }
+}
+
 // A search of the trees finds the requests that conflict, and no others.
 pub proof fn trees_show_conflicts(requests: Requests, wanted: [Span]) {
   claim every slot: Owner {
-    clash(requests.spans(slot), wanted)
+    in_conflict(requests.spans(slot), wanted)
       == any span in wanted { requests.trees.is_in_way(slot, span) }
   }
 

@@ -53,8 +53,17 @@ pub spec fn has_at_least(spans: [Span], byte: Int, mode: Mode) -> Bool {
 }
 
 // Whether a span of one list conflicts with a span of the other.
-pub spec fn clash(one: [Span], other: [Span]) -> Bool {
+pub spec fn in_conflict(one: [Span], other: [Span]) -> Bool {
+  opaque
+
+  claim if result { one.size > 0 and other.size > 0 }
+
   any own in one {
     any theirs in other { own.conflicts_with(theirs) }
   }
+}
+
+pub proof fn conflict_is_mutual(one: [Span], other: [Span]) {
+  about in_conflict(one, other)
+  claim in_conflict(one, other) == in_conflict(other, one)
 }
