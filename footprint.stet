@@ -119,6 +119,10 @@ pub fn Footprint.weaken(edit self, range: Range, how: Weakening) -> Replacement 
           + result.added.count_of(span)
   }
 
+  claim every byte: Int, mode: Mode {
+    has_byte(result.added, byte, mode) == is_left(result.removed, range, how, byte, mode)
+  }
+
   // Every span that had a byte in the range is among those removed.
   claim every byte: Int {
     every mode: Mode {

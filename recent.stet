@@ -60,9 +60,22 @@ pub fn Recent.room(self) -> Int { capacity - @size }
 pub fn Recent.push(edit self, piece: Piece) {
   require @room() > 0
   claim @pieces() == (old self).pieces() + [piece]
+  claim every id: RequestId, byte: Int, mode: Mode {
+    @holds(id, byte, mode) == ((old self).holds(id, byte, mode) or piece.holds(id, byte, mode))
+  }
 
   @places[@size] = piece
   @size += 1
+}
+
+pub fn Recent.pop(edit self) -> Piece {
+  require not @pieces().is_empty()
+  claim every id: RequestId, byte: Int, mode: Mode {
+    (old self).holds(id, byte, mode) == (@holds(id, byte, mode) or result.holds(id, byte, mode))
+  }
+
+  @size -= 1
+  @places[@size]
 }
 
 // Returns one of the request's pieces.
@@ -113,14 +126,18 @@ pub fn Recent.commit(edit self, id: RequestId, stripes: StripeSet) -> Bool {
 
 // Returns false, and changes nothing, unless the request is here, and is granted or sole.
 pub fn Recent.remove_if_granted(edit self, id: RequestId) -> Bool {
+  claim every piece: Piece {
+    piece.id == id or @pieces().has(piece) == (old self).pieces().has(piece)
+  }
+
   @remove_where(piece => piece.id == id and piece.state is (:granted | :sole))
 }
 
 // Returns whether the request was here.
 pub fn Recent.remove(edit self, id: RequestId) -> Bool {
   claim result == (old self).has(id)
-  claim every piece: Piece {
-    @pieces().has(piece) == ((old self).pieces().has(piece) and piece.id != id)
+  claim every each: RequestId, byte: Int, mode: Mode {
+    @holds(each, byte, mode) == ((old self).holds(each, byte, mode) and each != id)
   }
 
   @remove_where(piece => piece.id == id)

@@ -1,7 +1,7 @@
 // Finds the spans that conflict with a given one.
 
 import ./interval_tree { IntervalTree, Item, Owner }
-import ./spans { Mode, Offset, Range, Span }
+import ./spans { Mode, Offset, Range, Span, has_byte, is_in }
 
 // Shared spans have a tree of their own, so that a reader never has to look at other readers.
 pub type SpanTrees { shared: IntervalTree, exclusive: IntervalTree }
@@ -12,6 +12,7 @@ pub fn SpanTrees.new() -> SpanTrees {
 
 pub fn SpanTrees.insert(edit self, spans: [Span], owner: Owner) {
   claim @differs_by(old self, 1, spans, owner)
+  claim @has_bytes_of(old self, spans, owner) by { bytes_by_counts(self, old self, spans, owner) }
 
   for index, span in spans {
     invariant @differs_by(old self, 1, spans[..index], owner)
@@ -22,6 +23,9 @@ pub fn SpanTrees.insert(edit self, spans: [Span], owner: Owner) {
 
 pub fn SpanTrees.remove(edit self, spans: [Span], owner: Owner) {
   claim @differs_by(old self, -1, spans, owner)
+  claim (old self).has_bytes_of(self, spans, owner) by {
+    bytes_by_counts(old self, self, spans, owner)
+  }
 
   for index, span in spans {
     invariant @differs_by(old self, -1, spans[..index], owner)
@@ -99,6 +103,23 @@ pub spec fn SpanTrees.is_in_way(self, owner: Owner, span: Span) -> Bool {
   any held: Span { @count(held, owner) > 0 and held.conflicts_with(span) }
 }
 
+// Whether one of the owner's spans has this byte, in this mode.
+pub spec fn SpanTrees.holds(self, owner: Owner, byte: Int, mode: Mode) -> Bool {
+  opaque
+
+  any held: Span {
+    @count(held, owner) > 0 and is_in(held.range, byte) and held.mode == mode
+  }
+}
+
+// Whether it has just the bytes of `fewer`, and for this owner those of the spans.
+pub spec fn SpanTrees.has_bytes_of(self, fewer: SpanTrees, spans: [Span], owner: Owner) -> Bool {
+  every each: Owner, byte: Int, mode: Mode {
+    @holds(each, byte, mode)
+      == (fewer.holds(each, byte, mode) or (each == owner and has_byte(spans, byte, mode)))
+  }
+}
+
 pub spec fn lists(items: [Item], owner: Owner) -> Bool {
   any item in items { item.owner == owner }
 }
@@ -122,5 +143,23 @@ proof fn in_way_by_items(trees: SpanTrees, span: Span) {
     mode = if trees.exclusive.count(item) > 0 { Mode.exclusive } else { Mode.shared }
     held = Span { range: Range { start: item.start, end: item.end }, mode }
     prove trees.count(held, item.owner) > 0 and held.conflicts_with(span)
+  }
+}
+
+proof fn bytes_by_counts(more: SpanTrees, fewer: SpanTrees, spans: [Span], owner: Owner) {
+  require more.differs_by(fewer, 1, spans, owner)
+  claim more.has_bytes_of(fewer, spans, owner)
+
+  prove every span: Span, each: Owner {
+    (more.count(span, each) > 0)
+      == (fewer.count(span, each) > 0 or (each == owner and spans.has(span)))
+  }
+}
+
+pub proof fn in_way_by_bytes(trees: SpanTrees, span: Span) {
+  claim every owner: Owner {
+    trees.is_in_way(owner, span) == any byte: Int, mode: Mode {
+      trees.holds(owner, byte, mode) and span.conflicts_at(byte, mode)
+    }
   }
 }

@@ -42,6 +42,11 @@ pub fn Span.conflicts_with(self, other: Span) -> Bool {
 
 pub spec fn is_in(range: Range, byte: Int) -> Bool { range.start <= byte < range.end }
 
+// Whether the span can't be held while someone else has this byte in this mode.
+pub spec fn Span.conflicts_at(self, byte: Int, mode: Mode) -> Bool {
+  is_in(@range, byte) and (@mode is :exclusive or mode is :exclusive)
+}
+
 // Whether one of the spans has this byte, in this mode.
 pub spec fn has_byte(spans: [Span], byte: Int, mode: Mode) -> Bool {
   any span in spans { is_in(span.range, byte) and span.mode == mode }
