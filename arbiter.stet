@@ -3,12 +3,12 @@
 // A holder that the stripes granted is *admitted* to the table when a request runs into it, so any
 // two requests that conflict are both in the table. From then on the table says what it holds.
 
-import ./fence { Fence, hull }
+import ./fence { Fence, encloses, hull, hull_of_all }
 import ./footprint { Footprint, Weakening }
 import ./interval_tree { Owner }
 import ./lock_table { LockTable }
 import ./requests { Ticket }
-import ./spans { Range, Span, no_bytes }
+import ./spans { Mode, Range, Span, has_byte, is_in, no_bytes }
 import ./striping { RequestId, central, request_id }
 
 // With more wide requests than this, the fence only grows, since fitting it again would be slow.
@@ -35,21 +35,26 @@ pub type Arbiter {
   // way.
   swept: Footprint,
 }
+  claim every _, span in @fenced { encloses(@fence.span, span) }
 
 pub fn Arbiter.new() -> Arbiter { Arbiter { table: LockTable(), swept: Footprint([]) } }
 
 // Begins a request that has these wide spans. Also returns those that its caller has to *sweep*, by
 // giving every stripe the fence, and reporting their rivals in each.
 pub fn Arbiter.begin(edit self, wide: [Span]) -> (RequestId, List<Span>) {
+  claim every span in wide {
+    @fenced.get(result.0) is some(whole)
+      and encloses(whole, span)
+      and (result.1.has(span) or @swept.covers(span))
+  }
+
   id = @new_id()
   if not wide.is_empty() {
-    var whole = no_bytes
-    for span in wide { whole = hull(whole, span) }
-    @fenced[id] = whole
+    whole = hull_of_all(wide)
     @move_fence(hull(@fence.span, whole))
+    @fenced[id] = whole
   } else if @fenced.size <= max_refitted {
-    var needed = no_bytes
-    for _, span in @fenced { needed = hull(needed, span) }
+    needed = hull_of_all(@fenced.values())
     if needed != @fence.span { @swept = Footprint([]) }
     @move_fence(needed)
   }
@@ -60,6 +65,8 @@ pub fn Arbiter.begin(edit self, wide: [Span]) -> (RequestId, List<Span>) {
 }
 
 fn Arbiter.move_fence(edit self, span: Span) {
+  proved require every _, fenced in @fenced { encloses(span, fenced) }
+
   if span != @fence.span { @fence = Fence { span, version: @fence.version + 1 } }
 }
 
@@ -137,6 +144,16 @@ pub fn Arbiter.split_off(edit self, id: RequestId, range: Range) -> RequestId {
 
 // Narrows what's fenced for a request to the bytes between its first and its last.
 fn Arbiter.trim_fenced(edit self, id: RequestId) {
+  // A byte that's still held stays fenced.
+  claim every byte: Int, mode: Mode {
+    if (old @fenced).get(id) is some(before)
+        and is_in(before.range, byte)
+        and @tickets.get(id) is some(ticket)
+        and has_byte(@table.requests.spans(ticket.slot), byte, mode) {
+      @fenced.get(id) is some(after) and is_in(after.range, byte) and after.mode == before.mode
+    }
+  }
+
   Span { range, mode } = @fenced.get(id) else return
   start = max(range.start, @held(id).first()?.range.start else range.end)
   end = min(range.end, @held(id).last()?.range.end else range.start)

@@ -12,6 +12,8 @@ pub fn hull(one: Span, other: Span) -> Span {
     if one.conflicts_with(rival) or other.conflicts_with(rival) { result.conflicts_with(rival) }
   }
 
+  claim encloses(result, one) and encloses(result, other)
+
   if one.range.is_empty() { return other }
   if other.range.is_empty() { return one }
 
@@ -21,4 +23,25 @@ pub fn hull(one: Span, other: Span) -> Span {
     range: Range { start, end },
     mode: if one.mode is :shared { other.mode } else { :exclusive },
   }
+}
+
+pub fn hull_of_all(spans: [Span]) -> Span {
+  claim every span in spans { encloses(result, span) }
+
+  var whole = no_bytes
+  for index, span in spans {
+    invariant every done in spans[..index] { encloses(whole, done) }
+
+    whole = hull(whole, span)
+  }
+
+  whole
+}
+
+// Whether `outer` has all of the bytes of `inner`, and has them exclusively if that does.
+pub spec fn encloses(outer: Span, inner: Span) -> Bool {
+  inner.range.is_empty()
+    or (outer.range.start <= inner.range.start
+      and inner.range.end <= outer.range.end
+      and (outer.mode is :exclusive or inner.mode is :shared))
 }

@@ -3,7 +3,7 @@
 import ./footprint { Footprint, Weakening, is_left }
 import ./interval_tree { Owner }
 import ./requests { Requests }
-import ./spans { Mode, Range, Span, in_conflict, has_byte, is_in }
+import ./spans { Mode, Range, Span, in_conflict, has_at_least, has_byte, is_in }
 
 // Whether one request came before another, and conflicts with it.
 pub spec fn blocks(all: Requests, earlier: Int, later: Int) -> Bool {
@@ -145,6 +145,6 @@ pub proof fn conflict_by_bytes(one: [Span], other: [Span]) {
 }
 
 spec fn conflict_at(one: [Span], other: [Span], byte: Int) -> Bool {
-  (has_byte(one, byte, :exclusive) and spans.has_at_least(other, byte, :shared))
-    or (has_byte(other, byte, :exclusive) and spans.has_at_least(one, byte, :shared))
+  (has_byte(one, byte, :exclusive) and has_at_least(other, byte, :shared))
+    or (has_byte(other, byte, :exclusive) and has_at_least(one, byte, :shared))
 }

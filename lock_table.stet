@@ -12,7 +12,7 @@ import ./search { Search }
 import ./spans { Mode, Range, has_byte, in_conflict, is_in }
 
 pub type LockTable {
-  requests: Requests,
+  pub readonly requests: Requests,
   blockers: List<Size> = [],  // The count for each request's slot.
   last_arrival: Int = 0,
   search: Search,

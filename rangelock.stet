@@ -17,7 +17,7 @@ import ./arbiter { Arbiter, Rival }
 import ./fence { Fence }
 import ./footprint { Footprint, Weakening }
 import ./recent { Edit, State }
-import ./spans { no_bytes }
+import ./spans { has_byte, is_in, no_bytes }
 import ./stripe { Refusal, Stripe }
 import ./striping {
   RequestId, Spread, StripeNumber, StripeSet, central, pieces_of, first_piece, home_of,

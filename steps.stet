@@ -16,6 +16,13 @@ unique type Attempt { key: Key } cleanup end_request(key)
 
 // Grants a request if no mark is in its way.
 inline fn claim_pieces(wanted: [Span]) -> Lock fails Refusal {
+  // There's no lock until each of its bytes has been granted by that byte's own stripe.
+  claim every byte: Offset, mode: Mode {
+    if succeeds and has_byte(wanted, byte, mode) {
+      was_first_claim(byte, mode) or was_later_claim(byte, mode)
+    }
+  }
+
   if wanted is [span] and is_one_piece(span.range) {
     return Lock { key: Locks.claim_first(stripe_of(span.range.start), span, :sole) }
   }
@@ -24,13 +31,20 @@ inline fn claim_pieces(wanted: [Span]) -> Lock fails Refusal {
 }
 
 fn claim_one_by_one(wanted: [Span]) -> Lock fails Refusal {
+  claim every byte: Offset, mode: Mode {
+    if succeeds and has_byte(wanted, byte, mode) {
+      (was_first_claim(byte, mode) or was_later_claim(byte, mode))
+        and result.key.stripes.includes(stripe_of(byte))
+    }
+  }
+
   leading = wanted.first() else no_bytes
   if wanted.size > max_claimed_spans or is_wide(leading) { fail :unsuited }
 
   home = stripe_of(leading.range.start)
   key = Locks.claim_first(home, first_piece(leading), :pending)
   attempt = Attempt { key: Key { ..key, stripes: StripeSet.full() } }
-  var stripes = key.stripes, refusal: Refusal? = none
+  var stripes = StripeSet.only(home), refusal: Refusal? = none
   claim_rest(key, wanted, edit stripes) catch why { refusal = why }
 
   // After a refusal, dropping this gives back the pieces that were claimed.
@@ -44,11 +58,39 @@ fn claim_one_by_one(wanted: [Span]) -> Lock fails Refusal {
 
 // Claims every piece but the first, and adds their stripes to `stripes`.
 fn claim_rest(key: Key, wanted: [Span], edit stripes: StripeSet) fails Refusal {
+  claim every at: StripeNumber {
+    if (old stripes).includes(at) { stripes.includes(at) }
+  }
+
+  claim every byte: Offset, mode: Mode {
+    if succeeds and has_byte(wanted, byte, mode) { is_claimed(wanted, stripes, byte, mode) }
+  }
+
   for index, span in wanted {
+    invariant every at: StripeNumber {
+      if (old stripes).includes(at) { stripes.includes(at) }
+    }
+
+    invariant every byte: Offset, mode: Mode {
+      if has_byte(wanted[..index], byte, mode) { is_claimed(wanted, stripes, byte, mode) }
+    }
+
     if is_wide(span) { fail :unsuited }
 
     for piece in pieces_of(span) {
-      if index == 0 and piece.range.start == key.start { continue }
+      invariant _rest.finish(span)
+      invariant every at: StripeNumber {
+        if (old stripes).includes(at) { stripes.includes(at) }
+      }
+
+      invariant every byte: Offset, mode: Mode {
+        if has_byte(wanted[..index], byte, mode)
+            or (span.range.start <= byte < _rest.rest.range.start and mode == span.mode) {
+          is_claimed(wanted, stripes, byte, mode)
+        }
+      }
+
+      if index == 0 and piece.range.start == span.range.start { continue }
 
       at = stripe_of(piece.range.start)
       Locks.claim_next(at, key.id, piece, stripes.includes(at))
@@ -175,4 +217,25 @@ fn hand_over(key: Key) {
 
   held = freeze(key.id, key.start) else panic("a request that has a Lock hasn't ended")
   Locks.admit(central, key, held)
+}
+
+// The claims above are written in these terms.
+
+spec fn was_first_claim(byte: Offset, mode: Mode) -> Bool {
+  any Locks.claim_first(at, piece, _) returned _ {
+    at == stripe_of(byte) and is_in(piece.range, byte) and piece.mode == mode
+  }
+}
+
+spec fn was_later_claim(byte: Offset, mode: Mode) -> Bool {
+  any Locks.claim_next(at, _, piece, _) returned _ {
+    at == stripe_of(byte) and is_in(piece.range, byte) and piece.mode == mode
+  }
+}
+
+// Whether the byte is in the request's first piece, or else has been claimed since.
+spec fn is_claimed(wanted: [Span], stripes: StripeSet, byte: Offset, mode: Mode) -> Bool {
+  first = first_piece(wanted.first() else no_bytes)
+  (is_in(first.range, byte) and first.mode == mode)
+    or (was_later_claim(byte, mode) and stripes.includes(stripe_of(byte)))
 }

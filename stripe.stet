@@ -8,7 +8,7 @@ import ./footprint { Footprint, Weakening }
 import ./interval_tree { Item }
 import ./recent { Edit, Piece, Recent, State }
 import ./span_trees { SpanTrees, in_way_by_bytes, lists }
-import ./spans { Mode, Offset, Range, Span, has_at_least }
+import ./spans { Mode, Offset, Range, Span, has_at_least, has_byte, is_in }
 import ./striping { RequestId, StripeNumber, StripeSet, home_of, request_id }
 
 // Recent pieces move to the trees when there's only this much room left for editing them.
@@ -283,7 +283,7 @@ pub fn Stripe.weaken_marks(edit self, id: RequestId, range: Range, how: Weakenin
 
   // Whatever the request still holds stays marked.
   claim every byte: Int, mode: Mode {
-    if not spans.is_in(range, byte) or (how is :downgrade and mode is :shared) {
+    if not is_in(range, byte) or (how is :downgrade and mode is :shared) {
       @has_mark(id, byte, mode) == (old self).has_mark(id, byte, mode)
     }
   }
@@ -370,7 +370,7 @@ fn Stripe.add_record(
   claim every each: RequestId, byte: Int, mode: Mode {
     @trees_hold(each, byte, mode)
       == ((old self).trees_hold(each, byte, mode)
-        or (each == id and spans.has_byte(footprint.spans(), byte, mode)))
+        or (each == id and has_byte(footprint.spans(), byte, mode)))
   }
 
   @trees(state).insert(footprint.spans(), id)
