@@ -3,6 +3,7 @@
 
 import cores
 import random { Rng }
+import sim
 import ./model { Model }
 import ./samples { buffer_size, byte_modes, is_tidy }
 
@@ -41,7 +42,7 @@ type Call =
 data Event { name: Int, call: Call }
 
 type Named { name: Int, lock: Lock, is_granted: Bool }
-type Caller { rng: Rng, unit: Int, last_name: Int, requests: List<Named> = [] }
+type Caller { rng: Rng, unit: Int, is_crowded: Bool, last_name: Int, requests: List<Named> = [] }
 
 // Makes a random call. It never waits, but asks later whether a request has been granted.
 fn Caller.call(edit self, most_requests: Int, may_shrink: Bool) -> Event {
@@ -65,7 +66,13 @@ fn Caller.call(edit self, most_requests: Int, may_shrink: Bool) -> Event {
 
 fn Caller.ask(edit self) -> Event {
   small = random_spans(edit @rng)
-  wanted = small.map(span => Span { ..span, range: scale(span.range, @unit) })
+  scaled = small.map(span => Span { ..span, range: scale(span.range, @unit) })
+
+  // Repeats and empty spans mean nothing to the model. But they fill a stripe's recent pieces, so
+  // that edits run out of room, and locks move to the trees.
+  repeats = if @is_crowded and @rng.below(3) == 0 { 1 + @rng.below(32) } else { 1 }
+  wanted = List.filled_by(repeats * scaled.size, n => scaled[n % scaled.size])
+  if @is_crowded and @rng.below(4) == 0 { settle_stripe_of(@rng.below(buffer_size) * @unit) }
   if @rng.below(2) == 0 {
     lock = try_acquire(wanted) else return Event { name: 0, call: :try_to_ask(small, false) }
     return Event { name: @keep(lock, true), call: :try_to_ask(small, true) }
@@ -73,6 +80,10 @@ fn Caller.ask(edit self) -> Event {
 
   (lock, decision) = (claim_pieces(wanted), Decision.granted) catch _ { arbitrate(wanted, true) }
   Event { name: @keep(lock, decision is :granted), call: :ask(small, decision is :granted) }
+}
+
+fn settle_stripe_of(byte: Int) {
+  _ = List.filled_by(25, _ => try_acquire([reading(byte, byte)]))
 }
 
 fn Caller.use_lock(edit self, index: Int, may_shrink: Bool) -> Call {
@@ -165,7 +176,13 @@ fn expect_no_marks(unit: Int) {
 }
 
 test "every call gives the model's answer" (seed: u32) {
-  var caller = Caller { rng: random.new(seed), unit: units[seed % 3], last_name: 0 }
+  var caller = Caller {
+    rng: random.new(seed),
+    unit: units[seed % 3],
+    is_crowded: each(false, true),
+    last_name: 0,
+  }
+
   var replay = Replay {}
   for _ in 0..300 {
     expect replay.agrees_with(caller.call(2 + Int(seed / 3 % 12), true))
@@ -177,10 +194,17 @@ test "every call gives the model's answer" (seed: u32) {
 
 test "a holder is reported to the arbiter by the first request that meets it, and by no other" {
   _holder = acquire([writing(0, 10)])
+  if each(true, false) { settle_stripe_of(0) }
   _first = arbitrate([reading(0, 10)], true)
   expect Locks.freeze.calls.size == 1
   _second = arbitrate([reading(0, each(10, 1 << 30))], true)
   expect Locks.freeze.calls.size == 1
+}
+
+test "a try that's refused by a plain holder reports no holders to the arbiter" {
+  _readers = List.filled_by(100, _ => acquire([reading(0, 10)]))
+  expect try_acquire([writing(0, each(10, 1 << 30))]) is none
+  expect Locks.begin never called
 }
 
 test "wide requests involve the holders in their way, and none of those between them" {
@@ -205,6 +229,53 @@ test "a wide request doesn't visit the stripes again for bytes that have been sw
   acquire([reading(0, 4 << 20), writing(4 << 20, 8 << 20)]).unlock()
   acquire([reading(1, 8 << 20)]).unlock()
   expect Locks.sweep.calls.size == stripe_count
+}
+
+test "a request for hundreds of ranges gets all of them, or none" {
+  size = each(1, striping.block_size, striping.max_narrow_size + 1)
+  wanted = List.filled_by(300, n => writing(2 * n * size, (2 * n + 1) * size))
+  taken = wanted[each(0, 150, 299)].range.end - 1
+  reader = acquire([reading(taken, taken + 1)])
+  expect arbitrate(wanted, false).1 is :refused
+  reader.unlock()
+
+  lock = try try_acquire(wanted)
+  expect lock.held() == wanted
+  for span in wanted {
+    end = span.range.end
+    expect try_acquire([reading(end - 1, end)]) is none
+    expect try_acquire([writing(end, end + 1)]) is not none
+  }
+}
+
+test "bytes that are released through the arbiter can then be claimed without it" {
+  var lock = arbitrate([writing(0, 30)], true).0
+  if each(true, false) { settle_stripe_of(0) }
+  lock.release(10, 20)
+  lock.downgrade(20, 30)
+  expect claim_pieces([writing(10, 20), reading(20, 30)]) succeeds
+}
+
+test "a waiter is woken if another request is the first to tell the arbiter of its blocker's end" {
+  sim.set_max_delay(0ms)
+  holder = acquire([writing(0, 20)])
+
+  // This request meets the holder, and then stalls until the holder is halfway through its unlock.
+  (key, fence, _) = Locks.begin(central, StripeSet.only(stripe_of(0)), [])
+  _stalled = Lock { key }
+  expect Locks.mark(stripe_of(0), key, [writing(10, 20)], fence) == [holder.key.id]
+  start = Clock.monotonic()
+  _ = tasks.all(
+    () => acquire([writing(0, 10)], 60s).unlock(),
+    () => {
+      _ = tasks.sleep(1s)
+      expect not Locks.try_end(stripe_of(0), holder.key)
+      rival = Rival { id: holder.key.id, held: freeze(holder.key.id) }
+      expect Locks.decide(central, key, Footprint([writing(10, 20)]), [rival], true) is :granted
+    },
+  )
+
+  expect Clock.monotonic() - start == 1s
 }
 
 type Counter { count: Int = 0 }
@@ -237,10 +308,16 @@ fn has_an_order(replay: Replay, histories: [List<Timed>], done: List<Int>) -> Bo
 // A shrink is left out, since it's several releases.
 test "calls on several cores give the model's answers for some order of them" (seed: u32)
     with Ticks = Counter {} {
-  unit = units[seed % 3]
+  (unit, is_crowded) = (units[seed % 3], each(false, true))
   simulate(only: [], () => {
     histories = cores.map([0, 1, 2], core => {
-      var caller = Caller { rng: random.stream(seed, core), unit, last_name: 100 * core }
+      var caller = Caller {
+        rng: random.stream(seed, core),
+        unit,
+        is_crowded,
+        last_name: 100 * core,
+      }
+
       var history = List<Timed>()
       for _ in 0..5 {
         history.push(Timed { start: Ticks.next(), event: caller.call(2, false), end: Ticks.next() })
