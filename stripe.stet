@@ -9,7 +9,7 @@ import ./interval_tree { Item }
 import ./recent { Edit, Piece, Recent, State }
 import ./span_trees { SpanTrees, in_way_by_bytes, lists }
 import ./spans { Mode, Offset, Range, Span, has_at_least, has_byte, is_in }
-import ./striping { RequestId, StripeNumber, StripeSet, home_of, request_id }
+import ./striping { RequestId, StripeNumber, StripeSet, has_home, request_id }
 
 // Recent pieces move to the trees when there's only this much room left for editing them.
 const spare_room = 8
@@ -161,7 +161,9 @@ pub fn Stripe.has_holder_in_way(self, span: Span) -> Bool {
 }
 
 fn Stripe.is_sure_holder(self, id: RequestId) -> Bool {
-  home_of(id) == @number and @state(id) is (none | :granted | :sole)
+  claim never panics
+
+  has_home(id, @number) and @state(id) is (none | :granted | :sole)
 }
 
 // Freezes the requests that conflict with the spans, and that the arbiter may not have heard of.
@@ -265,7 +267,7 @@ fn Stripe.remove_from_trees(edit self, id: RequestId, start: Offset) {
 
   if @records.swap_remove(id) is some(record) {
     @trees(record.state).remove(record.footprint.spans(), id)
-  } else if home_of(id) == @number and @others.find(start, id) is some(sole) {
+  } else if has_home(id, @number) and @others.find(start, id) is some(sole) {
     @others.remove([sole], id)
   }
 }

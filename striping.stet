@@ -330,3 +330,5 @@ const ids_per_serial = 2 * stripe_count
 pub fn request_id(home: Home, serial: Int) -> RequestId { serial * ids_per_serial + home }
 
 pub fn home_of(id: RequestId) -> Home { id.floor_mod(ids_per_serial) }
+
+pub fn has_home(id: RequestId, home: Home) -> Bool { id.floor_mod(ids_per_serial) == home }

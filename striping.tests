@@ -35,4 +35,7 @@ test "offsets with a regular stride are spread over the stripes" {
 
 test "an id knows its home" (home: Home, serial: u32) {
   expect home_of(request_id(home, serial)) == home
+  for other in 0..=central {
+    expect has_home(request_id(home, serial), other) == (other == home)
+  }
 }
