@@ -29,11 +29,7 @@ pub fn hull_of_all(spans: [Span]) -> Span {
   claim every span in spans { encloses(result, span) }
 
   var whole = no_bytes
-  for index, span in spans {
-    invariant every done in spans[..index] { encloses(whole, done) }
-
-    whole = hull(whole, span)
-  }
+  for span in spans { whole = hull(whole, span) }
 
   whole
 }

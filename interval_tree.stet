@@ -274,17 +274,8 @@ fn share_entries(edit left: Node, edit right: Node) {
 
   total = left.size + right.size
   left_size = if total < max_entries { total } else { total / 2 }
-  while left.size > left_size {
-    invariant are_shares(left, right, old left, old right)
-
-    right.insert(0, left.take_entry(left.size - 1))
-  }
-
-  while left.size < left_size {
-    invariant are_shares(left, right, old left, old right)
-
-    left.insert(left.size, right.take_entry(0))
-  }
+  while left.size > left_size { right.insert(0, left.take_entry(left.size - 1)) }
+  while left.size < left_size { left.insert(left.size, right.take_entry(0)) }
 }
 
 // The position of the entry that has this key, or of the child where it belongs.
@@ -395,6 +386,7 @@ fn Node.insert(edit self, index: Int, take entry: Entry) {
       if k < moved or k > @size { is_same_entry(self, k, old self, k) }
     }
 
+    // Those that have moved are one place further on.
     invariant every k in moved + 1..@size + 1 { is_same_entry(self, k, old self, k - 1) }
 
     @move(moved, moved + 1)
@@ -433,8 +425,8 @@ fn Node.remove(edit self, index: Int) {
       if k < index or k >= moved { is_same_entry(self, k, old self, k) }
     }
 
+    // Those that have moved are one place further back.
     invariant every k in index..moved - 1 { is_same_entry(self, k, old self, k + 1) }
-    invariant @has_no_child_at(moved - 1)
 
     @move(moved, moved - 1)
   }

@@ -101,12 +101,6 @@ spec fn Node.differs_only_at(self, other: Node, index: Int) -> Bool {
     and every k in 0..max_entries { k == index or is_same_entry(self, k, other, k) }
 }
 
-proof fn same_entries_agree(one: Node, i: Int, other: Node, j: Int) {
-  require is_same_entry(one, i, other, j)
-  claim every item: Item { one.count_at(i, item) == other.count_at(j, item) }
-  claim one.is_sound_at(i) == other.is_sound_at(j) and one.is_blank_at(i) == other.is_blank_at(j)
-}
-
 // The entries from `first` up to `past` in one node are `shift` places further on in the other.
 proof fn same_runs_agree(one: Node, other: Node, first: Int, past: Int, shift: Int, item: Item) {
   require first <= past, every k in first..past { is_same_entry(one, k, other, k + shift) }
@@ -114,10 +108,7 @@ proof fn same_runs_agree(one: Node, other: Node, first: Int, past: Int, shift: I
   claim one.count_before(past, item) - one.count_before(first, item)
     == other.count_before(past + shift, item) - other.count_before(first + shift, item)
 
-  if first < past {
-    same_runs_agree(one, other, first, past - 1, shift, item)
-    same_entries_agree(one, past - 1, other, past - 1 + shift)
-  }
+  if first < past { same_runs_agree(one, other, first, past - 1, shift, item) }
 }
 
 proof fn one_entry_changed(before: Node, after: Node, index: Int) {
@@ -146,10 +137,4 @@ proof fn one_entry_added(small: Node, large: Node, index: Int) {
     same_runs_agree(small, large, 0, index, 0, item)
     same_runs_agree(small, large, index, small.size, 1, item)
   }
-
-  prove every k in index..small.size { small.is_sound_at(k) == large.is_sound_at(k + 1) } by {
-    same_entries_agree(small, k, large, k + 1)
-  }
-
-  prove every k in index + 1..large.size { large.is_sound_at(k) == small.is_sound_at(k - 1) }
 }

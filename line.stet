@@ -73,20 +73,7 @@ pub proof fn count_by_list(all: Requests, slot: Owner, list: [Owner]) {
 
   prove every limit in 0..all.slot_count() + 1 {
     count_below(all, slot, limit) == list.count(each => each < limit)
-  } by {
-    one_more_number(list, limit)
   }
-}
-
-proof fn one_more_number(list: [Owner], limit: Int) {
-  require every j in 0..list.size {
-    every i in 0..j { list[i] != list[j] }
-  }
-
-  claim list.count(each => each < limit)
-    == list.count(each => each < limit - 1) + Int(any each in list { each == limit - 1 })
-
-  if list.size > 0 { one_more_number(list[..list.size - 1], limit) }
 }
 
 pub proof fn weakening_adds_no_conflict(

@@ -206,8 +206,8 @@ fn Recent.divide(edit self, id: RequestId, range: Range) -> Piece? {
 
   var empty: Piece? = none, index = 0
   while index < @size {
+    // What a cut leaves over goes at the end, where this loop has yet to reach it.
     invariant 0 <= index <= @size and is_divided(@pieces()[..index], id, range)
-    invariant @holds_same_as(old self)
     invariant if empty is none {
       self == old self and every done in @pieces()[..index] { done.id != id }
     }
@@ -254,7 +254,6 @@ fn Recent.remove_where(edit self, test: fn(Piece) -> Bool) -> Bool {
   before = @size
   for index in reverse 0..before {
     invariant index <= @size <= before and @pieces()[..index] == (old self).pieces()[..index]
-    invariant (@size < before) == any piece in (old self).pieces()[index..] { test(piece) }
     invariant every piece: Piece {
       @pieces()[index..].has(piece) == ((old self).pieces()[index..].has(piece) and not test(piece))
     }

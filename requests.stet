@@ -130,8 +130,4 @@ pub proof fn trees_show_conflicts(requests: Requests, wanted: [Span]) {
     in_conflict(requests.spans(slot), wanted)
       == any span in wanted { requests.trees.is_in_way(slot, span) }
   }
-
-  prove every span: Span, slot: Owner {
-    (requests.trees.count(span, slot) > 0) == requests.spans(slot).has(span)
-  }
 }

@@ -28,12 +28,7 @@ pub fn Search.run(edit self, trees: SpanTrees, spans: [Span]) {
 
   @found.clear()
   @number += 1
-  for index, span in spans {
-    invariant @is_marked() and @remembers(old self)
-    invariant every owner: Owner {
-      @found.has(owner) == any done in spans[..index] { trees.is_in_way(owner, done) }
-    }
-
+  for span in spans {
     @items.clear()
     trees.find_conflicts(span, edit @items)
     @add_owners()
@@ -47,11 +42,8 @@ fn Search.add_owners(edit self) {
     @found.has(owner) == ((old @found).has(owner) or lists(@items, owner))
   }
 
-  for index, item in @items {
+  for item in @items {
     invariant @is_marked() and @remembers(old self)
-    invariant every owner: Owner {
-      @found.has(owner) == ((old @found).has(owner) or lists(@items[..index], owner))
-    }
 
     if @last_met[item.owner] != @number {
       @last_met[item.owner] = @number

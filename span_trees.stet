@@ -14,11 +14,7 @@ pub fn SpanTrees.insert(edit self, spans: [Span], owner: Owner) {
   claim @differs_by(old self, 1, spans, owner)
   claim @has_bytes_of(old self, spans, owner) by { bytes_by_counts(self, old self, spans, owner) }
 
-  for index, span in spans {
-    invariant @differs_by(old self, 1, spans[..index], owner)
-
-    @of_mode(span.mode).insert(span.range, owner)
-  }
+  for span in spans { @of_mode(span.mode).insert(span.range, owner) }
 }
 
 pub fn SpanTrees.remove(edit self, spans: [Span], owner: Owner) {
@@ -27,11 +23,7 @@ pub fn SpanTrees.remove(edit self, spans: [Span], owner: Owner) {
     bytes_by_counts(old self, self, spans, owner)
   }
 
-  for index, span in spans {
-    invariant @differs_by(old self, -1, spans[..index], owner)
-
-    @of_mode(span.mode).remove(span.range, owner)
-  }
+  for span in spans { @of_mode(span.mode).remove(span.range, owner) }
 }
 
 // Returns the owner's span that starts there, if it has one.
@@ -149,11 +141,6 @@ proof fn in_way_by_items(trees: SpanTrees, span: Span) {
 proof fn bytes_by_counts(more: SpanTrees, fewer: SpanTrees, spans: [Span], owner: Owner) {
   require more.differs_by(fewer, 1, spans, owner)
   claim more.has_bytes_of(fewer, spans, owner)
-
-  prove every span: Span, each: Owner {
-    (more.count(span, each) > 0)
-      == (fewer.count(span, each) > 0 or (each == owner and spans.has(span)))
-  }
 }
 
 pub proof fn in_way_by_bytes(trees: SpanTrees, span: Span) {

@@ -67,22 +67,9 @@ fn claim_rest(key: Key, wanted: [Span], edit stripes: StripeSet) fails Refusal {
   }
 
   for index, span in wanted {
-    invariant every at: StripeNumber {
-      if (old stripes).includes(at) { stripes.includes(at) }
-    }
-
-    invariant every byte: Offset, mode: Mode {
-      if has_byte(wanted[..index], byte, mode) { is_claimed(wanted, stripes, byte, mode) }
-    }
-
     if is_wide(span) { fail :unsuited }
 
     for piece in pieces_of(span) {
-      invariant _rest.finish(span)
-      invariant every at: StripeNumber {
-        if (old stripes).includes(at) { stripes.includes(at) }
-      }
-
       invariant every byte: Offset, mode: Mode {
         if has_byte(wanted[..index], byte, mode)
             or (span.range.start <= byte < _rest.rest.range.start and mode == span.mode) {

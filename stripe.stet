@@ -184,11 +184,7 @@ pub fn Stripe.freeze_rivals(edit self, spans: [Span]) -> List<RequestId> {
     @find_rivals(span, edit rivals)
   }
 
-  for rival in rivals {
-    invariant @keeps_marks(old self)
-
-    _ = @freeze(rival.owner, rival.start)
-  }
+  for rival in rivals { _ = @freeze(rival.owner, rival.start) }
 
   rivals.map(rival => rival.owner)
 }
@@ -319,8 +315,6 @@ fn Stripe.settle(edit self) {
   claim @keeps_marks(old self)
 
   while @recent.pieces().last() is some(piece) {
-    invariant @keeps_marks(old self)
-
     if piece.state is :sole {
       @settle_last_piece()
     } else {

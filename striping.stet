@@ -98,7 +98,6 @@ pub fn StripeSet.covering(range: Range) -> StripeSet {
   var stripes = StripeSet()
   span = Span { range, mode: :shared }
   for piece in pieces_of(span) {
-    invariant _rest.finish(span)
     invariant every byte: Offset {
       if range.start <= byte < _rest.rest.range.start { stripes.includes(stripe_of(byte)) }
     }
@@ -188,9 +187,6 @@ pub fn Spread.new(spans: [Span]) -> Spread {
 
   var spread = Spread { stripes: StripeSet(), positions: List.filled(stripe_count, []) }
   for position, span in spans {
-    invariant spread.wide == spans[..position].filter(each => is_wide(each))
-    invariant spread.lists(spans, position)
-
     if is_wide(span) {
       spread.wide.push(span)
     } else {
