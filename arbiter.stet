@@ -35,6 +35,7 @@ pub type Arbiter {
   // way.
   swept: Footprint,
 }
+  // The fence never shrinks past a wide request.
   claim every _, span in @fenced { encloses(@fence.span, span) }
 
 pub fn Arbiter.new() -> Arbiter { Arbiter { table: LockTable(), swept: Footprint([]) } }

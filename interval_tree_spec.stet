@@ -34,6 +34,7 @@ spec fn Node.overlaps_at(self, index: Int, range: Range) -> Bool {
   0 <= index < max_entries and @starts[index] < range.end and range.start < @ends[index]
 }
 
+// Whether each summary covers every item below it, and each unused place is blank, at every level.
 spec fn Node.is_sound(self) -> Bool {
   every index in 0..max_entries {
     @is_sound_at(index) and (index < @size or @is_blank_at(index))
@@ -60,6 +61,7 @@ spec fn Node.is_between(self, start: Int, end: Int) -> Bool {
   }
 }
 
+// This is 1 for the item that has this range and owner, and 0 for any other.
 pub spec fn Item.count_in(self, range: Range, owner: Owner) -> Int {
   Int(@start == range.start and @end == range.end and @owner == owner)
 }
@@ -79,6 +81,7 @@ spec fn Node.holds_same_as(self, other: Node) -> Bool {
   every item: Item { @count(item) == other.count(item) }
 }
 
+// Whether the first two nodes are sound, and between them hold what the other two do.
 spec fn are_shares(left: Node, right: Node, one: Node, other: Node) -> Bool {
   left.is_sound() and right.is_sound() and every item: Item {
     left.count(item) + right.count(item) == one.count(item) + other.count(item)
@@ -111,6 +114,7 @@ proof fn same_runs_agree(one: Node, other: Node, first: Int, past: Int, shift: I
   if first < past { same_runs_agree(one, other, first, past - 1, shift, item) }
 }
 
+// A node's items change only by those of the entry that changed.
 proof fn one_entry_changed(before: Node, after: Node, index: Int) {
   require 0 <= index < before.size, after.differs_only_at(before, index), before.is_sound()
   claim if after.is_sound_at(index) { after.is_sound() }
@@ -123,6 +127,8 @@ proof fn one_entry_changed(before: Node, after: Node, index: Int) {
   }
 }
 
+// The large node is the small one with an entry put in at `index`, so it has that entry's items
+// too.
 proof fn one_entry_added(small: Node, large: Node, index: Int) {
   require 0 <= index <= small.size, large.size == small.size + 1
   require every k in 0..index { is_same_entry(small, k, large, k) }

@@ -76,6 +76,7 @@ pub proof fn count_by_list(all: Requests, slot: Owner, list: [Owner]) {
   }
 }
 
+// A release or a downgrade makes no new conflict, so a holder is still a holder.
 pub proof fn weakening_adds_no_conflict(
   before: Requests,
   after: Requests,
@@ -127,6 +128,7 @@ pub proof fn parts_have_same_conflicts(
   }
 }
 
+// Two lists conflict just when one writes a byte that the other has.
 pub proof fn conflict_by_bytes(one: [Span], other: [Span]) {
   claim in_conflict(one, other) == any byte: Int { conflict_at(one, other, byte) }
 }

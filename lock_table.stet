@@ -82,6 +82,7 @@ pub fn LockTable.grant_if_free(edit self, take footprint: Footprint) -> Ticket? 
   @add(footprint, 0, proof_only([]))
 }
 
+// Adds a request behind all of the others. `in_way` lists its blockers, for the proof of its count.
 fn LockTable.add(
   edit self,
   take footprint: Footprint,

@@ -156,6 +156,9 @@ pub fn Recent.apply(edit self, id: RequestId, range: Range, how: Edit) -> Bool {
     }
   } else {
     _ = @remove_where(piece => piece.id == id and piece.starts_in(range) != (how is :shrink))
+
+    // This step keeps the proof short.
+    prove @is_edited(old self, id, range, how)
     if not @has(id) { @push(empty) }
   }
 
@@ -279,13 +282,12 @@ pub spec fn Piece.holds(self, id: RequestId, byte: Int, mode: Mode) -> Bool {
 }
 
 pub spec fn Recent.holds_same_as(self, before: Recent) -> Bool {
-  every id: RequestId {
-    every byte: Int {
-      every mode: Mode { @holds(id, byte, mode) == before.holds(id, byte, mode) }
-    }
+  every id: RequestId, byte: Int, mode: Mode {
+    @holds(id, byte, mode) == before.holds(id, byte, mode)
   }
 }
 
+// Whether one request has released or downgraded just the bytes that the edit names.
 pub spec fn Recent.is_edited(
   self,
   before: Recent,
@@ -305,6 +307,7 @@ pub spec fn Recent.is_edited(
   }
 }
 
+// Whether just the bytes that `whole` had in the range have moved to `part`, in the same modes.
 pub spec fn Recent.is_split(
   self,
   before: Recent,

@@ -327,4 +327,5 @@ pub fn request_id(home: Home, serial: Int) -> RequestId { serial * ids_per_seria
 
 pub fn home_of(id: RequestId) -> Home { id.floor_mod(ids_per_serial) }
 
+// Unlike `home_of`, this takes any number, so a proof knows that it returns.
 pub fn has_home(id: RequestId, home: Home) -> Bool { id.floor_mod(ids_per_serial) == home }
