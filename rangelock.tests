@@ -109,6 +109,23 @@ test "a waiter that's stopped by another task's panic leaves the line" {
   expect is_all_free()
 }
 
+test "a holder that's stopped by its memory limit as it unlocks still wakes its 5,000 waiters" {
+  sim.set_max_delay(0ms)
+  sim.allow_panics(1)
+  (_, granted_at) = tasks.all(
+    () => {
+      expect tasks.isolated(limits: tasks.Limits { memory: 32 << 10 }, () => {
+        lock = acquire([writing(0, 10)])
+        _ = tasks.sleep(2s)
+        lock.unlock()
+      }) fails tasks.StopReport { reason: :memory, .. }
+    },
+    () => tasks.map_index(5000, _ => hold(1s, [reading(0, 10)])),
+  )
+
+  expect granted_at.all(second => second == 2)
+}
+
 test "a range that's backward or negative panics in the caller, and changes nothing" {
   sim.allow_panics(1)
   (start, end) = each((5, 4), (-1, 4))
