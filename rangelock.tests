@@ -126,6 +126,40 @@ test "a holder that's stopped by its memory limit as it unlocks still wakes its 
   expect granted_at.all(second => second == 2)
 }
 
+type WayOut = unlock | drop | release | shrink | downgrade | split_off | time_out
+
+// The holder is stopped before its call, at some step of it, or not at all.
+test "however a thread lets go, and wherever a limit stops it, all of its waiters are woken" (
+  way_out: WayOut,
+  kilobytes: u8,
+) {
+  sim.set_max_delay(0ms)
+  sim.allow_panics(1)
+  waiters = each(3, 5000)
+  _reader = acquire([reading(10, 20)])
+  (_, granted_at) = tasks.all(
+    () => tasks.isolated(limits: tasks.Limits { memory: (16 + Int(kilobytes)) << 10 }, () => {
+      var lock = acquire([writing(0, if way_out is :time_out { 20 } else { 10 })], 2s) catch _ {
+        return
+      }
+
+      _ = tasks.sleep(2s)
+      match way_out {
+        :unlock => lock.unlock()
+        :release => lock.release(0, 10)
+        :shrink => lock.shrink_to(5, 10)
+        :downgrade => lock.downgrade(0, 10)
+        :split_off => lock.split_off(0, 5).unlock()
+        :drop | :time_out => {}
+      }
+    }) catch tasks.StopReport(_) {},
+    () => tasks.map_index(waiters, _ => hold(1s, [reading(0, 5)])),
+  )
+
+  expect granted_at.all(second => second == 2)
+  expect is_free([writing(0, 10)])
+}
+
 test "a range that's backward or negative panics in the caller, and changes nothing" {
   sim.allow_panics(1)
   (start, end) = each((5, 4), (-1, 4))

@@ -132,8 +132,14 @@ fn is_surely_blocked(wanted: [Span]) -> Bool {
   )
 }
 
+// Building Wakes copies its signals, and a thread that has passed a limit may use only about 32 KB
+// more. With a long list, it would be stopped before there was a Wakes to clean up.
+const max_late_wakes = 256
+
+type LateWakes = List<tasks.Notify> where it.size <= max_late_wakes
+
 // Wakes threads when it's dropped, even if its own is stopped first.
-unique type Wakes { signals: List<tasks.Notify> } cleanup Locks.wake(waker, signals)
+unique type Wakes { signals: LateWakes } cleanup Locks.wake(waker, signals)
 
 fn end_request(key: Key) {
   home = home_of(key.id)
