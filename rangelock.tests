@@ -109,17 +109,14 @@ test "a waiter that's stopped by another task's panic leaves the line" {
   expect is_all_free()
 }
 
-test "a holder that's stopped by its memory limit as it unlocks still wakes its 5,000 waiters" {
+test "a holder that's near its memory limit as it unlocks still wakes its 5,000 waiters" {
   sim.set_max_delay(0ms)
-  sim.allow_panics(1)
   (_, granted_at) = tasks.all(
-    () => {
-      expect tasks.isolated(limits: tasks.Limits { memory: 32 << 10 }, () => {
-        lock = acquire([writing(0, 10)])
-        _ = tasks.sleep(2s)
-        lock.unlock()
-      }) fails tasks.StopReport { reason: :memory, .. }
-    },
+    () => tasks.isolated(limits: tasks.Limits { memory: 32 << 10 }, () => {
+      lock = acquire([writing(0, 10)])
+      _ = tasks.sleep(2s)
+      lock.unlock()
+    }),
     () => tasks.map_index(5000, _ => hold(1s, [reading(0, 10)])),
   )
 
@@ -128,22 +125,23 @@ test "a holder that's stopped by its memory limit as it unlocks still wakes its 
 
 type WayOut = unlock | drop | release | shrink | downgrade | split_off | time_out
 
-// The holder is stopped before its call, at some step of it, or not at all.
+// The ballast has the holder stopped before its call, at some step of it, or not at all.
 test "however a thread lets go, and wherever a limit stops it, all of its waiters are woken" (
   way_out: WayOut,
-  kilobytes: u8,
+  ballast: u8,
 ) {
   sim.set_max_delay(0ms)
   sim.allow_panics(1)
-  waiters = each(3, 5000)
+  waiters = each(3, max_late_wakes, 5000)
   _reader = acquire([reading(10, 20)])
   (_, granted_at) = tasks.all(
-    () => tasks.isolated(limits: tasks.Limits { memory: (16 + Int(kilobytes)) << 10 }, () => {
+    () => tasks.isolated(limits: tasks.Limits { memory: 32 << 10 }, () => {
       var lock = acquire([writing(0, if way_out is :time_out { 20 } else { 10 })], 2s) catch _ {
         return
       }
 
       _ = tasks.sleep(2s)
+      used = List.filled(160 * Int(ballast), u8(0))
       match way_out {
         :unlock => lock.unlock()
         :release => lock.release(0, 10)
@@ -152,6 +150,8 @@ test "however a thread lets go, and wherever a limit stops it, all of its waiter
         :split_off => lock.split_off(0, 5).unlock()
         :drop | :time_out => {}
       }
+
+      expect used.all(byte => byte == 0)
     }) catch tasks.StopReport(_) {},
     () => tasks.map_index(waiters, _ => hold(1s, [reading(0, 5)])),
   )

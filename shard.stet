@@ -3,8 +3,8 @@
 
 part of rangelock
 
-// A wake is a system call, after which the thread may lose its core, so it mustn't hold a lock that
-// others need. This shard is never edited, so any number of threads can be in it.
+// A wake is a system call, after which the thread may lose its core, so it shouldn't hold a lock
+// that others need. This shard is never edited, so any number of threads can be in it.
 const waker = central + 1
 
 // The central shard uses only its arbiter and signals, and each one before it only its stripe.
@@ -151,16 +151,11 @@ internal fn Shard.admit(edit self, _at: Int, key: Key, held: Footprint) {
   @arbiter.admit(key.id, held)
 }
 
-internal fn Shard.weaken(
-  edit self,
-  _at: Int,
-  key: Key,
-  range: Range,
-  how: Weakening,
-) -> List<tasks.Notify> {
+internal fn Shard.weaken(edit self, _at: Int, key: Key, range: Range, how: Weakening) -> LateWakes
+    uses tasks {
   var granted = List<tasks.Notify>()
   @arbiter.weaken(@id_of(key), range, how, slot => granted.push(@signals[slot]))
-  granted
+  wake_if_many(granted)
 }
 
 internal fn Shard.split_off(edit self, _at: Int, key: Key, range: Range) -> RequestId {
@@ -169,10 +164,18 @@ internal fn Shard.split_off(edit self, _at: Int, key: Key, range: Range) -> Requ
 
 internal fn Shard.held(self, _at: Int, key: Key) -> List<Span> { @arbiter.held(@id_of(key)) }
 
-internal fn Shard.end(edit self, _at: Int, key: Key) -> List<tasks.Notify> {
+internal fn Shard.end(edit self, _at: Int, key: Key) -> LateWakes uses tasks {
   var granted = List<tasks.Notify>()
   @arbiter.end(@id_of(key), slot => granted.push(@signals[slot]))
-  granted
+  wake_if_many(granted)
+}
+
+// Returns the signals that are left for the caller to wake.
+fn wake_if_many(take signals: List<tasks.Notify>) -> LateWakes uses tasks {
+  if signals.size <= max_late_wakes { return signals }
+
+  for signal in signals { signal.wake_all() }
+  []
 }
 
 internal fn Shard.wake(self, _at: Int, signals: [tasks.Notify]) uses tasks {

@@ -133,7 +133,8 @@ fn is_surely_blocked(wanted: [Span]) -> Bool {
 }
 
 // Building Wakes copies its signals, and a thread that has passed a limit may use only about 32 KB
-// more. With a long list, it would be stopped before there was a Wakes to clean up.
+// more. With a long list, it would be stopped before there was a Wakes to clean up. So the arbiter
+// wakes those itself, in a step that can't be stopped.
 const max_late_wakes = 256
 
 type LateWakes = List<tasks.Notify> where it.size <= max_late_wakes
