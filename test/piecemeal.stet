@@ -1,6 +1,7 @@
 // A holder gives up its pages one at a time. Checks that this isn't slowed much by a waiter, as it
 // would be if each step went through the ranges of either of them.
 
+import random
 import rangelock { Locks, Span, reading, writing }
 import tasks
 
@@ -8,49 +9,94 @@ const page_size = 4096
 const page_count = 20_000
 const max_slowdown = 10
 
+type Shape = nothing | whole_file | every_page | every_other_page
+type Edit = release | downgrade | split_off
+type Order = forward | backward | from_both_ends | shuffled
+
+data Job { held: Shape, edit_made: Edit, order: Order, waited_for: Shape = :nothing }
+
 // There's a gap after each page, so that they stay separate ranges.
 fn page_start(page: Int) -> Int { 2 * page * page_size }
 
-fn pages(span_of: fn(Int, Int) -> Span) -> List<Span> {
-  List.filled_by(page_count, page => span_of(page_start(page), page_start(page) + page_size))
+fn Shape.spans(self, span_of: fn(Int, Int) -> Span) -> List<Span> {
+  stride = match self {
+    :nothing => return []
+    :whole_file => return [span_of(0, page_start(page_count))]
+    :every_page => 1
+    :every_other_page => 2
+  }
+
+  List.filled_by(page_count / stride, n => {
+    start = page_start(n * stride)
+    span_of(start, start + page_size)
+  })
 }
 
-fn time_of(waited_for: [Span]) -> Duration {
+fn Order.pages(self) -> List<Int> {
+  var pages = List.filled_by(page_count, n => match self {
+    :forward | :shuffled => n
+    :backward => page_count - 1 - n
+    :from_both_ends => if n % 2 == 0 { n / 2 } else { page_count - 1 - n / 2 }
+  })
+
+  var rng = random.new(1)
+  if self is :shuffled { rng.shuffle(edit pages) }
+  pages
+}
+
+fn Job.time(self) -> Duration {
   with Locks = rangelock.new() {
-    var lock = rangelock.acquire(pages(writing))
+    var lock = rangelock.acquire(@held.spans(writing))
     (time, _) = tasks.all(
       () => {
         _ = tasks.sleep(1ms)  // Lets the waiter join the line.
-        start = Clock.monotonic()
-        for page in 0..page_count {
-          lock.downgrade(page_start(page), page_start(page) + page_size)
+        (starts, began) = (@order.pages().map(page_start), Clock.monotonic())
+        for start in starts {
+          match @edit_made {
+            :release => lock.release(start, start + page_size)
+            :downgrade => lock.downgrade(start, start + page_size)
+            :split_off => lock.split_off(start, start + page_size).unlock()
+          }
         }
 
-        Clock.monotonic() - start
+        taken = Clock.monotonic() - began
+        lock.release(0, Int.max_value())
+        taken
       },
-      () => rangelock.acquire(waited_for).unlock(),
+      () => rangelock.acquire(@waited_for.spans(reading)).unlock(),
     )
 
     time
   }
 }
 
-// It has several tries, so that a busy machine doesn't fail the test.
-fn keeps_up<E>(label: Str, usual: Duration, time_it: fn() -> Duration fails E) -> Bool {
-  var time = forever
+// A job that's slow gets more tries, so that a busy machine doesn't fail the test.
+fn Job.keeps_up(self, usual: Duration) -> Bool {
   for _ in 0..5 {
-    time = min(time, time_it())
-    if time <= usual * max_slowdown or time > 1s + usual * max_slowdown { break }
+    time = @time()
+    if time <= usual * max_slowdown { return true }
+
+    Console.print("{self} took {time}, against {usual}")
+    if time > 1s + usual * max_slowdown { break }
   }
 
-  Console.print("{label}: {time}, against {usual}")
-  time <= usual * max_slowdown
+  false
 }
 
 fn main() -> u8 {
-  if keeps_up("with a reader of the same pages", time_of([]), () => time_of(pages(reading))) {
-    0
-  } else {
-    1
+  var slow_jobs = 0
+  for held in [Shape.whole_file, :every_page] {
+    for edit_made in Edit.all {
+      for order in Order.all {
+        alone = Job { held, edit_made, order }
+        usual = alone.time()
+        for waited_for in [Shape.whole_file, :every_page, :every_other_page] {
+          if not Job { ..alone, waited_for }.keeps_up(usual) { slow_jobs += 1 }
+        }
+      }
+    }
   }
+
+  Console.print("{slow_jobs} jobs were slow")
+  if slow_jobs == 0 { 0 } else { 1 }
 }
