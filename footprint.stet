@@ -30,7 +30,7 @@ pub fn Footprint.within(self, range: Range) -> Footprint {
   }
 
   var inside = List<Span>()
-  (first, past) = @window(range)
+  (first, past) = window(@spans(), range)
   for index in first..past {
     invariant every done in inside {
       index > 0 and done.range.end <= @spans()[index - 1].range.end
@@ -56,23 +56,50 @@ pub fn Footprint.within(self, range: Range) -> Footprint {
 }
 
 // Whether some byte is in both footprints, and exclusive in at least one.
-pub fn Footprint.conflicts_with(self, other: Footprint) -> Bool {
+//
+// The search widens from the byte `near`. A holder that gives up its spans one by one then reads
+// only as far as the nearest conflict that's left, and not again through those that it has cleared.
+pub fn Footprint.conflicts_with(self, other: Footprint, near: Offset) -> Bool {
   claim result == any own in @spans() {
     any theirs in other.spans() { own.conflicts_with(theirs) }
   }
 
-  if @spans().size <= other.spans().size {
-    @spans().any(span => other.conflicts_with_span(span))
+  var reach: Size = 2
+  while reach < max(@spans().size, other.spans().size) {
+    if have_conflict(@spans_around(near, reach), other.spans_around(near, reach)) { return true }
+    reach *= 4
+  }
+
+  have_conflict(@spans(), other.spans())
+}
+
+// Returns up to `reach` spans from each side of the byte.
+fn Footprint.spans_around(self, byte: Offset, reach: Size) -> [Span] {
+  claim is_ordered(result) and every span in result { @spans().has(span) }
+
+  middle = @spans().partition_point(span => span.range.end <= byte)
+  @spans()[max(middle - reach, 0)..min(middle + reach, @spans().size)]
+}
+
+fn have_conflict(one: [Span], other: [Span]) -> Bool {
+  proved require is_ordered(one) and is_ordered(other)
+  claim result == any own in one {
+    any theirs in other { own.conflicts_with(theirs) }
+  }
+
+  if one.size <= other.size {
+    one.any(span => has_conflict(other, span))
   } else {
-    other.spans().any(span => @conflicts_with_span(span))
+    other.any(span => has_conflict(one, span))
   }
 }
 
-fn Footprint.conflicts_with_span(self, span: Span) -> Bool {
-  claim result == any own in @spans() { own.conflicts_with(span) }
+fn has_conflict(spans: [Span], span: Span) -> Bool {
+  proved require is_ordered(spans)
+  claim result == any own in spans { own.conflicts_with(span) }
 
-  (first, past) = @window(span.range)
-  @spans()[first..past].any(own => own.conflicts_with(span))
+  (first, past) = window(spans, span.range)
+  spans[first..past].any(own => own.conflicts_with(span))
 }
 
 // Whether it has all of the span's bytes, and has them exclusively if the span does.
@@ -132,7 +159,7 @@ pub fn Footprint.weaken(edit self, range: Range, how: Weakening) -> Replacement 
     }
   }
 
-  (first, past) = @window(range)
+  (first, past) = window(@spans(), range)
   removed = copy @spans()[first..past]
   var added = List<Span>()
   for index, span in removed {
@@ -163,15 +190,15 @@ pub fn Footprint.weaken(edit self, range: Range, how: Weakening) -> Replacement 
 
 // The positions of the spans that overlap `range` or touch it. One that touches may be joined to a
 // span that's downgraded.
-fn Footprint.window(self, range: Range) -> (Int, Int) {
-  claim 0 <= result.0 <= result.1 <= @spans().size
-  claim every index, span in @spans() {
+fn window(spans: [Span], range: Range) -> (Int, Int) {
+  proved require is_ordered(spans)
+  claim 0 <= result.0 <= result.1 <= spans.size
+  claim every index, span in spans {
     (index < result.0) == (span.range.end < range.start)
       and (index < result.1) == (span.range.start <= range.end)
   }
 
   // A holder often works through its spans from the front, one at a time, which needs no search.
-  spans = @spans()
   if spans.size >= 2
       and spans[0].range.start <= range.end < spans[1].range.start
       and range.start <= spans[0].range.end {

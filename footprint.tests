@@ -1,5 +1,5 @@
 import ./model { Model, clash }
-import ./samples { SmallRange, SmallSpan, buffer_size, byte_modes, is_tidy }
+import ./samples { Edge, SmallRange, SmallSpan, buffer_size, byte_modes, is_tidy }
 import ./spans { reading, writing }
 
 test "a write inside a read cuts it in two" {
@@ -41,9 +41,13 @@ test "a release parts what's inside a range from the rest" (
   }
 }
 
-test "footprints conflict just when a byte does" (one: List<SmallSpan>, other: List<SmallSpan>) {
+test "footprints conflict just when a byte does" (
+  one: List<SmallSpan>,
+  other: List<SmallSpan>,
+  near: Edge,
+) {
   (a, b) = (one.map(SmallSpan.span), other.map(SmallSpan.span))
-  expect Footprint(a).conflicts_with(Footprint(b)) == clash(byte_modes(a), byte_modes(b))
+  expect Footprint(a).conflicts_with(Footprint(b), near) == clash(byte_modes(a), byte_modes(b))
 }
 
 test "it covers a span just when adding that would change nothing" (

@@ -194,7 +194,7 @@ pub fn LockTable.weaken(edit self, ticket: Ticket, range: Range, how: Weakening)
     prove blocker_count(old @requests, slot) - blocker_count(@requests, slot) == Int(
       slot != ticket.slot and not in_conflict(@requests.spans(ticket.slot), @requests.spans(slot))
     )
-    if slot != ticket.slot and not @requests.conflict(ticket.slot, slot) {
+    if slot != ticket.slot and not @requests.conflict(ticket.slot, slot, range.start) {
       unblock(edit @blockers, slot, edit granted)
     }
   }
@@ -247,7 +247,7 @@ pub fn LockTable.split_off(edit self, ticket: Ticket, range: Range) -> Ticket {
         )
     }
 
-    if @requests.conflict(ticket.slot, slot) { @blockers[slot] += 1 }
+    if @requests.conflict(ticket.slot, slot, range.start) { @blockers[slot] += 1 }
   }
 
   part = @requests.add(moved, @requests.at(ticket.slot).arrival)

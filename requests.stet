@@ -3,7 +3,7 @@
 import ./footprint { Footprint, Replacement, Weakening, is_left }
 import ./interval_tree { Owner }
 import ./span_trees { SpanTrees }
-import ./spans { Mode, Range, Span, in_conflict, has_byte, is_in }
+import ./spans { Mode, Offset, Range, Span, in_conflict, has_byte, is_in }
 
 // Names a request. Slots are reused, but serial numbers aren't.
 pub type Ticket { pub readonly slot: Owner, serial: Int }
@@ -41,10 +41,11 @@ pub fn Requests.at(self, slot: Owner) -> read Request {
   @slots[slot] else panic("a slot that's in use has a request")
 }
 
-pub fn Requests.conflict(self, one: Owner, other: Owner) -> Bool {
+// It's quickest if they conflict close to the byte `near`.
+pub fn Requests.conflict(self, one: Owner, other: Owner, near: Offset) -> Bool {
   claim result == in_conflict(@spans(one), @spans(other))
 
-  @at(one).footprint.conflicts_with(@at(other).footprint)
+  @at(one).footprint.conflicts_with(@at(other).footprint, near)
 }
 
 pub fn Requests.is_empty(self) -> Bool { @vacant.size == @slots.size }
