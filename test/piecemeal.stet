@@ -1,24 +1,29 @@
-// A holder gives up its pages one at a time. Checks that this isn't slowed much by a waiter, as it
-// would be if each step went through the ranges of either of them.
+// A holder gives up its pages one at a time. Checks that this isn't slowed much by a waiter, or by
+// which end it starts from, as it would be if each step went through all of the ranges.
 
 import random
 import rangelock { Locks, Span, reading, writing }
 import tasks
 
 const page_size = 4096
-const page_count = 20_000
 const max_slowdown = 10
 
 type Shape = nothing | whole_file | every_page | every_other_page
 type Edit = release | downgrade | split_off
 type Order = forward | backward | from_both_ends | shuffled
 
-data Job { held: Shape, edit_made: Edit, order: Order, waited_for: Shape = :nothing }
+data Job {
+  held: Shape,
+  edit_made: Edit,
+  order: Order,
+  waited_for: Shape = :nothing,
+  page_count: Int = 20_000,
+}
 
 // There's a gap after each page, so that they stay separate ranges.
 fn page_start(page: Int) -> Int { 2 * page * page_size }
 
-fn Shape.spans(self, span_of: fn(Int, Int) -> Span) -> List<Span> {
+fn Shape.spans(self, page_count: Int, span_of: fn(Int, Int) -> Span) -> List<Span> {
   stride = match self {
     :nothing => return []
     :whole_file => return [span_of(0, page_start(page_count))]
@@ -32,7 +37,7 @@ fn Shape.spans(self, span_of: fn(Int, Int) -> Span) -> List<Span> {
   })
 }
 
-fn Order.pages(self) -> List<Int> {
+fn Order.pages(self, page_count: Int) -> List<Int> {
   var pages = List.filled_by(page_count, n => match self {
     :forward | :shuffled => n
     :backward => page_count - 1 - n
@@ -46,11 +51,11 @@ fn Order.pages(self) -> List<Int> {
 
 fn Job.time(self) -> Duration {
   with Locks = rangelock.new() {
-    var lock = rangelock.acquire(@held.spans(writing))
+    var lock = rangelock.acquire(@held.spans(@page_count, writing))
     (time, _) = tasks.all(
       () => {
         _ = tasks.sleep(1ms)  // Lets the waiter join the line.
-        (starts, began) = (@order.pages().map(page_start), Clock.monotonic())
+        (starts, began) = (@order.pages(@page_count).map(page_start), Clock.monotonic())
         for start in starts {
           match @edit_made {
             :release => lock.release(start, start + page_size)
@@ -63,7 +68,7 @@ fn Job.time(self) -> Duration {
         lock.release(0, Int.max_value())
         taken
       },
-      () => rangelock.acquire(@waited_for.spans(reading)).unlock(),
+      () => rangelock.acquire(@waited_for.spans(@page_count, reading)).unlock(),
     )
 
     time
@@ -96,6 +101,9 @@ fn main() -> u8 {
       }
     }
   }
+
+  forward = Job { held: :whole_file, edit_made: :release, order: :forward, page_count: 100_000 }
+  if not Job { ..forward, order: :backward }.keeps_up(forward.time()) { slow_jobs += 1 }
 
   Console.print("{slow_jobs} jobs were slow")
   if slow_jobs == 0 { 0 } else { 1 }
