@@ -50,7 +50,7 @@ pub fn writing(start: Offset, end: Offset) -> Span {
 // Provide this once, around the call that starts the threads.
 pub locked port Locks = Shard
 
-// The state behind `Locks`.
+// The state behind `Locks`. It can't be copied.
 pub type BufferLocks = List<Shard>
 
 // Returns the locks of a buffer in which nothing is held.

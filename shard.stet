@@ -7,8 +7,9 @@ part of rangelock
 // that others need. This shard is never edited, so any number of threads can be in it.
 const waker = central + 1
 
-// The central shard uses only its arbiter and signals, and each one before it only its stripe.
-pub port type Shard {
+// The central shard uses only its arbiter and signals, and each one before it only its stripe. It's
+// unique, since a copy would grant the same bytes again, and would accept the original's keys.
+pub unique port type Shard {
   stripe: Stripe,
   buffer: tasks.Notify,  // Nothing waits on this. It's here because no two buffers' are equal.
   arbiter: Arbiter,
