@@ -278,6 +278,29 @@ test "a waiter is woken if another request is the first to tell the arbiter of i
   expect Clock.monotonic() - start == 1s
 }
 
+test "a wake that comes late doesn't reach the next waiter" {
+  sim.set_max_delay(0ms)
+  held = arbitrate([writing(0, 10)], true)
+  first = held.0
+  var second = arbitrate([writing(20, 30)], true).0
+
+  // The first holder stalls before its wake, and its waiter sees the grant without it, and leaves.
+  (waiter, _) = arbitrate([writing(0, 10)], true)
+  late = Locks.end(central, first.key)
+  waiter.unlock()
+  _ = tasks.all(
+    () => {
+      _ = tasks.sleep(1s)
+      Locks.wake(waker, late)
+      _ = tasks.sleep(1s)
+      second.release(20, 30)
+    },
+    () => acquire([writing(20, 30)]).unlock(),
+  )
+
+  expect Locks.is_granted.calls.map(call => call.result) == [false, true]
+}
+
 type Counter { count: Int = 0 }
 
 locked port Ticks = Counter { next }
