@@ -13,7 +13,8 @@ pub unique port type Shard {
   stripe: Stripe,
   buffer: tasks.Notify,  // Nothing waits on this. It's here because no two buffers' are equal.
   arbiter: Arbiter,
-  // One for each slot of the arbiter's table, so that a grant wakes just its own thread.
+  // That of the waiter in each slot of the arbiter's table. Each waiter gets a new one, since a
+  // wake for the slot's last waiter may still be on its way.
   signals: List<tasks.Notify> = [],
 }
 
@@ -140,8 +141,10 @@ internal fn Shard.decide(
     else return :refused
   if @arbiter.is_granted(key.id) { return :granted }
 
-  while @signals.size <= ticket.slot { @signals.push(tasks.Notify.new()) }
-  :queued(@signals[ticket.slot])
+  signal = tasks.Notify.new()
+  @signals.grow_to(ticket.slot + 1, signal)
+  @signals[ticket.slot] = signal
+  :queued(signal)
 }
 
 internal fn Shard.is_granted(self, _at: Int, key: Key) -> Bool { @arbiter.is_granted(key.id) }
