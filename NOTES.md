@@ -8,6 +8,11 @@
 - **Does every range have to be in an interval tree?** Each stripe keeps its newest few in a short
   array, which most locks never leave. Older ranges are in trees, and so is every waiter and whatever
   blocks it.
+- **How many separate ranges may one lock have?** They're in a sorted list, so a release from the
+  middle takes time in proportion to their number: about 5 µs among 100,000. Locks with millions
+  would need a tree of their own.
+- **Should a `Lock` that's used under another buffer's `Locks` end the process?** It does, since the
+  check is inside an internal lock. It could instead report the mistake, and panic only in the caller.
 
 ## Rules that must always hold
 1. While I write a byte, nobody else holds it.
@@ -17,7 +22,8 @@
 4. When I release or downgrade some bytes, exactly those change. Releasing the middle of a range
    leaves me the two ends.
 5. A release wakes every thread that can now proceed, and no other.
-6. A thread that gives up waiting, fails or panics leaves nothing behind to block the others.
+6. A thread that gives up waiting, fails, panics or is stopped by a limit leaves nothing behind to
+   block the others.
 7. Finding my conflicts stays quick among many thousands of ranges that aren't in my way.
 
 ## Other rules
