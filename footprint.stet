@@ -1,5 +1,6 @@
 // The bytes that one request holds or waits for.
 
+import ./fence { hull_of_all }
 import ./span_list { SpanList }
 import ./spans { Mode, Offset, Range, Span, has_at_least, has_byte, is_in }
 
@@ -109,7 +110,8 @@ pub fn Footprint.covers(self, span: Span) -> Bool {
   }
 
   var reached = span.range.start
-  for own in @spans() {
+  (first, past) = window(@spans(), span.range)
+  for own in @spans()[first..past] {
     invariant every byte: Int {
       if span.range.start <= byte < reached { has_at_least(@spans(), byte, span.mode) }
     }
@@ -188,8 +190,29 @@ pub fn Footprint.weaken(edit self, range: Range, how: Weakening) -> Replacement 
   Replacement { removed, added }
 }
 
+// Gives each byte the stronger of its own mode and those that are wanted. It replaces every span
+// from the first wanted byte to the last.
+pub fn Footprint.strengthen(edit self, wanted: [Span]) -> Replacement {
+  claim is_joined(@spans(), old @spans(), wanted)
+
+  // Whoever has a copy of the spans can bring it up to date from the result.
+  claim every span: Span {
+    result.removed.count_of(span) <= (old self).spans().count_of(span)
+      and @spans().count_of(span)
+        == (old self).spans().count_of(span)
+          - result.removed.count_of(span)
+          + result.added.count_of(span)
+  }
+
+  (first, past) = window(@spans(), hull_of_all(wanted).range)
+  removed = copy @spans()[first..past]
+  added = copy Footprint(removed + wanted).spans()
+  @list.replace_range(first, past, added)
+  Replacement { removed, added }
+}
+
 // The positions of the spans that overlap `range` or touch it. One that touches may be joined to a
-// span that's downgraded.
+// span that's downgraded or gained.
 fn window(spans: [Span], range: Range) -> (Int, Int) {
   proved require is_ordered(spans)
   claim 0 <= result.0 <= result.1 <= spans.size
@@ -296,6 +319,14 @@ spec fn is_flattened_at(flat: [Span], wanted: [Span], byte: Int) -> Bool {
   has_byte(flat, byte, :exclusive) == has_byte(wanted, byte, :exclusive)
     and has_byte(flat, byte, :shared)
       == (has_byte(wanted, byte, :shared) and not has_byte(wanted, byte, :exclusive))
+}
+
+// Whether each byte has the stronger of its modes in the two lists.
+pub spec fn is_joined(joined: [Span], one: [Span], other: [Span]) -> Bool {
+  every byte: Int, mode: Mode {
+    has_at_least(joined, byte, mode)
+      == (has_at_least(one, byte, mode) or has_at_least(other, byte, mode))
+  }
 }
 
 // Whether a byte should be held in a mode, once `range` has been released or downgraded.

@@ -72,3 +72,15 @@ test "a run of releases and downgrades leaves what it would byte by byte" (
     expect byte_modes(footprint.spans()) == model.requests[0].bytes and is_tidy(footprint.spans())
   }
 }
+
+test "strengthening gives each byte its stronger mode, and reports the spans that it replaced" (
+  small: List<SmallSpan>,
+  gained: List<SmallSpan>,
+) {
+  (before, wanted) = (Footprint(small.map(SmallSpan.span)), gained.map(SmallSpan.span))
+  var after = copy before
+  change = after.strengthen(wanted)
+  expect byte_modes(after.spans()) == byte_modes(before.spans() + wanted) and is_tidy(after.spans())
+  expect before.spans().filter(span => not change.removed.has(span))
+    == after.spans().filter(span => not change.added.has(span))
+}
