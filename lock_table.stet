@@ -1,29 +1,36 @@
 // Decides who holds what and who waits. Nothing here waits or wakes a thread.
 //
 // Every request's spans are in the trees, whether it's granted or not. A request counts the earlier
-// ones that conflict with it, and is granted when that count is 0. No request ever grows, so a
-// count never rises from 0, and whatever conflicts with a holder is a later request that waits.
+// ones that conflict with it, and is granted when that count is 0. A count never rises from 0, and
+// whatever conflicts with a holder is its own growth, or a later request that waits.
+
+part chains, growth
 
 import ./footprint { Footprint, Weakening }
-import ./interval_tree { Owner }
+import ./interval_tree { Item, Owner }
 import ./line { blocker_count, blocks, count_by_list, must_wait, recount }
 import ./requests { Requests, Ticket, trees_show_conflicts }
 import ./search { Search }
-import ./spans { Mode, Range, has_byte, in_conflict, is_in }
+import ./span_trees { SpanTrees }
+import ./spans { Mode, Offset, Range, has_byte, in_conflict, is_in }
 
 pub type LockTable {
   pub readonly requests: Requests,
   blockers: List<Size> = [],  // The count for each request's slot.
+  first_arrival: Int = 0,
   last_arrival: Int = 0,
   search: Search,
+  partners: Partners = Map(),
 }
   claim every slot: Owner { @requests.get(slot) is none or slot < @blockers.size }
   // Each count is the number of earlier requests that conflict.
   claim every slot: Owner { count_at(@blockers, slot) == blocker_count(@requests, slot) }
-  // Of two requests that conflict, one came first.
+  // A growth has the same place in line as its lock.
+  claim are_paired(@requests, @partners)
+  // Of any other two requests that conflict, one came first.
   claim every one: Owner, other: Owner {
     if one != other and in_conflict(@requests.spans(one), @requests.spans(other)) {
-      @requests.arrival(one) != @requests.arrival(other)
+      @requests.arrival(one) != @requests.arrival(other) or @partners.get(one) == other
     }
   }
   // A request that no search has met blocks nobody.
@@ -31,6 +38,7 @@ pub type LockTable {
     if blocks(@requests, earlier, later) { @search.has_met(earlier) }
   }
   claim @last_arrival >= 0 and every slot: Owner { @requests.arrival(slot) <= @last_arrival }
+  claim @first_arrival <= 0 and every slot: Owner { @first_arrival <= @requests.arrival(slot) }
   // No call takes a grant back.
   claim every pub method {
     every slot: Owner {
@@ -40,7 +48,7 @@ pub type LockTable {
     }
   }
 
-// No byte has a writer together with another holder.
+// No byte has a writer together with another holder. A lock and its own growth are one holder.
 pub proof fn writers_are_alone(
   table: LockTable,
   writer: Ticket,
@@ -49,6 +57,7 @@ pub proof fn writers_are_alone(
   mode: Mode,
 ) {
   require writer != other, table.is_granted(writer), table.is_granted(other)
+  require table.partners.get(writer.slot) != other.slot
   claim not (has_byte(table.held(writer).spans(), byte, :exclusive)
     and has_byte(table.held(other).spans(), byte, mode))
 
@@ -133,6 +142,7 @@ pub fn LockTable.remove(edit self, ticket: Ticket) -> List<Owner> {
 
   removed = @requests.remove(ticket.slot)
   @blockers[ticket.slot] = 0
+  unpair(edit @partners, ticket.slot)
   proof recount(old @requests, @requests, ticket.slot)
   if not @search.has_met(ticket.slot) { return [] }
 
@@ -158,7 +168,7 @@ pub fn LockTable.remove(edit self, ticket: Ticket) -> List<Owner> {
 // Releases or downgrades whichever bytes of `range` a granted request holds, and returns the slots
 // of those that this lets in.
 pub fn LockTable.weaken(edit self, ticket: Ticket, range: Range, how: Weakening) -> List<Owner> {
-  require @is_granted(ticket)
+  require @is_granted(ticket), not @is_paired(ticket)
   claim @requests.is_weakened(old @requests, ticket.slot, range, how)
   claim are_let_in(result, old @requests, @requests, ticket)
 
@@ -204,7 +214,7 @@ pub fn LockTable.weaken(edit self, ticket: Ticket, range: Range, how: Weakening)
 
 // Moves whichever bytes of `range` a granted request holds to a new one, which is granted too.
 pub fn LockTable.split_off(edit self, ticket: Ticket, range: Range) -> Ticket {
-  require @is_granted(ticket)
+  require @is_granted(ticket), not @is_paired(ticket)
   claim @is_granted(ticket) and @is_granted(result) and (old @requests).get(result.slot) is none
   claim every byte: Int, mode: Mode {
     was_held = has_byte((old @requests).spans(ticket.slot), byte, mode)

@@ -61,6 +61,8 @@ type Step =
   | release(u8, SmallRange)
   | downgrade(u8, SmallRange)
   | split_off(u8, SmallRange)
+  | grow(u8, List<SmallSpan>, Bool)
+  | absorb(u8)
 
 // A table and a model that take the same steps. The tickets are in the model's order.
 type Pair { table: LockTable, model: Model = Model {}, tickets: List<Ticket> = [] }
@@ -96,18 +98,40 @@ fn Pair.take_step(edit self, step: Step) {
       @model.split_off(index, small.range())
       @tickets.insert(index + 1, @table.split_off(@tickets[index], small.range()))
     }
+    :grow(pick, small, may_wait) => if @holder(pick) is some(index) {
+      @grow(index, small.map(SmallSpan.span), may_wait)
+    }
+    :absorb(pick) => if @granted_growth(pick) is some(index) {
+      lock = @tickets[@model.partner(index) else panic("a growth has a lock")]
+      @model.absorb(index)
+      @table.absorb(lock, @tickets.remove(index))
+    }
   }
 
   @expect_agreement()
   @expect_writers_are_alone()
+  @expect_no_deadlock()
   let_in = was_waiting.filter(ticket => @table.is_granted(ticket))
   expect woken.sorted() == let_in.map(ticket => ticket.slot).sorted()
 }
 
-// Picks the position of a request that's granted.
-fn Pair.holder(self, pick: u8) -> Int? {
-  holders =
-    List.filled_by(@tickets.size, index => index).filter(index => @model.blockers(index) == 0)
+fn Pair.grow(edit self, index: Int, wanted: [Span], may_wait: Bool) {
+  growth = @table.grow(@tickets[index], Footprint(wanted), may_wait)
+  is_added = @model.grow(index, wanted)
+  expect (growth is not none) == (is_added and (may_wait or @model.blockers(@tickets.size) == 0))
+  if growth is some(ticket) { @tickets.push(ticket) } else if is_added { @model.requests.pop() }
+}
+
+// Picks the position of a lock that's granted, and isn't growing.
+fn Pair.holder(self, pick: u8) -> Int? { @granted(pick, index => @model.partner(index) is none) }
+
+fn Pair.granted_growth(self, pick: u8) -> Int? {
+  @granted(pick, index => @model.partner(index) is some(lock) and lock < index)
+}
+
+fn Pair.granted(self, pick: u8, test: fn(Int) -> Bool) -> Int? {
+  positions = List.filled_by(@tickets.size, index => index)
+  holders = positions.filter(index => @model.blockers(index) == 0 and test(index))
   if holders.is_empty() { none } else { holders[Int(pick) % holders.size] }
 }
 
@@ -125,13 +149,31 @@ fn Pair.expect_agreement(self) {
 fn Pair.expect_writers_are_alone(self) {
   holders = @tickets.filter(ticket => @table.is_granted(ticket))
   held = holders.map(ticket => byte_modes(@table.requests.at(ticket.slot).footprint.spans()))
-  for index, one in held { expect not held[..index].any(other => clash(one, other)) }
+  for index, one in held {
+    for at, other in held[..index] {
+      expect not clash(one, other) or @table.partners.get(holders[at].slot) == holders[index].slot
+    }
+  }
+}
+
+// If each thread that isn't waiting unlocks, they all get their turns. This ignores the model too.
+fn Pair.expect_no_deadlock(self) {
+  var table = copy @table, left = copy @tickets
+  while not left.is_empty() {
+    waiting = left.filter(ticket => not table.is_granted(ticket)).map(ticket => ticket.slot)
+    running = left.find_where(ticket => {
+      not waiting.has(ticket.slot)
+        and not (table.partners.get(ticket.slot) is some(growth) and waiting.has(growth))
+    })
+
+    _ = table.remove(left.remove(running else panic("every thread is waiting")))
+  }
 }
 
 fn Pair.end_all(edit self) {
   while not @tickets.is_empty() { @take_step(:end(0)) }
   expect not @table.requests.trees.has_conflict(writing(0, Int.max_value()))
-  expect @table.requests.is_empty()
+  expect @table.requests.is_empty() and @table.partners.is_empty()
 }
 
 test "it agrees with the model after every step" (steps: List<Step>) {
@@ -169,4 +211,50 @@ test "it agrees with the model through a long, busy run" (seed: u32) {
   }
 
   pair.end_all()
+}
+
+// Short ranges make long chains, where long ones would mostly conflict directly.
+test "it agrees with the model through a long run of growths" (seed: u32) {
+  var rng = random.new(seed), pair = Pair { table: LockTable() }
+  for _ in 0..150 {
+    pick = u8(rng.below(256))
+    wanted = random_spans(edit rng).first_items(2).map(span => SmallSpan {
+      edges: SmallRange {
+        ..span.edges,
+        other: min(span.edges.other, span.edges.one + 1 + seed % 3),
+      },
+      mode: Mode.all[rng.below(2)],
+    })
+
+    pair.take_step(match rng.below(12) {
+      _ if pair.tickets.size > 12 => :end(pick)
+      0..=2 => :ask(wanted)
+      3..=6 => :grow(pick, wanted, rng.below(4) > 0)
+      7 => :absorb(pick)
+      8 => :release(pick, random_range(edit rng))
+      9 => :downgrade(pick, random_range(edit rng))
+      10 => :split_off(pick, random_range(edit rng))
+      else => :end(pick)
+    })
+  }
+
+  pair.end_all()
+}
+
+test "a lock absorbs thousands of ranges that lie among its own" {
+  count = each(1000, 3000)
+  var table = LockTable()
+  lock = table.ask(List.filled_by(count, n => reading(4 * n, 4 * n + 2)))
+  gained = List.filled_by(count, n => writing(4 * n + 1, 4 * n + 3))
+  table.absorb(lock, try table.grow(lock, Footprint(gained), false))
+  expect table.held(lock).spans()
+    == gained.flat_map(span => [reading(span.range.start - 1, span.range.start), span])
+}
+
+test "a growth passes a chain that leads through a request for thousands of ranges" {
+  var table = LockTable()
+  lock = table.ask([writing(0, 1)])
+  _ = table.ask(List.filled_by(max_copied_spans + 1, n => writing(2 * n, 2 * n + 1)))
+  _ = table.ask([writing(2 * each(1, max_copied_spans), 10_000)])
+  expect table.grow(lock, Footprint([writing(9000, 9001)]), false) is not none
 }

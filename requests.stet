@@ -1,9 +1,12 @@
 // The requests in a lock table, whether they hold or wait, and the trees that index their spans.
 
-import ./footprint { Footprint, Replacement, Weakening, is_left }
+import ./footprint { Footprint, Replacement, Weakening, is_joined, is_left }
 import ./interval_tree { Owner }
 import ./span_trees { SpanTrees }
 import ./spans { Mode, Offset, Range, Span, in_conflict, has_byte, is_in }
+
+// Adding a span may move half of a request's list, so past this many it's quicker to rebuild that.
+const max_added_singly = 1000
 
 // Names a request. Slots are reused, but serial numbers aren't.
 pub type Ticket { pub readonly slot: Owner, serial: Int }
@@ -91,6 +94,32 @@ pub fn Requests.weaken(edit self, slot: Owner, range: Range, how: Weakening) -> 
   change
 }
 
+// Gives each of a request's bytes the stronger of its own mode and those that are wanted.
+pub fn Requests.strengthen(edit self, slot: Owner, wanted: [Span]) {
+  claim @is_strengthened(old self, slot, wanted)
+
+  if wanted.size > max_added_singly { return @strengthen_between(slot, wanted) }
+
+  for span in wanted { @strengthen_between(slot, [span]) }
+}
+
+// Takes time for each span that the request has between the first wanted byte and the last.
+fn Requests.strengthen_between(edit self, slot: Owner, wanted: [Span]) {
+  claim @is_strengthened(old self, slot, wanted)
+
+  edit request = @slots[slot] else panic("a slot that's in use has a request")
+  change = request.footprint.strengthen(wanted)
+  @trees.remove(change.removed, slot)
+  @trees.insert(change.added, slot)
+}
+
+pub fn Requests.move(edit self, slot: Owner, arrival: Int) {
+  claim @has_same_as(old self) and @differs_only_at(old self, slot) and @arrival(slot) == arrival
+
+  edit request = @slots[slot] else panic("a slot that's in use has a request")
+  request.arrival = arrival
+}
+
 // The claims above are written in these terms.
 
 pub spec fn Requests.slot_count(self) -> Int { @slots.size }
@@ -123,6 +152,21 @@ pub spec fn Requests.is_weakened(
     and every byte: Int, mode: Mode {
       has_byte(@spans(slot), byte, mode) == is_left(before.spans(slot), range, how, byte, mode)
     }
+}
+
+// Whether the only change is that one request has gained exactly these bytes.
+pub spec fn Requests.is_strengthened(self, before: Requests, slot: Owner, wanted: [Span]) -> Bool {
+  @differs_only_at(before, slot)
+    and @arrival(slot) == before.arrival(slot)
+    and @get(slot)?.serial == before.get(slot)?.serial
+    and is_joined(@spans(slot), before.spans(slot), wanted)
+}
+
+// Whether it has the same requests, with the same bytes, though perhaps in another order.
+pub spec fn Requests.has_same_as(self, before: Requests) -> Bool {
+  every slot: Owner {
+    @get(slot)?.serial == before.get(slot)?.serial and @spans(slot) == before.spans(slot)
+  }
 }
 
 // A search of the trees finds the requests that conflict, and no others.
