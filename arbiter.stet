@@ -72,7 +72,8 @@ fn Arbiter.move_fence(edit self, span: Span) {
 }
 
 // Admits a request's rivals, and puts it in line behind them. If it would have to wait and may not,
-// this returns none, and its caller has to end it.
+// this returns none, and its caller has to end it. The same goes for a deadlock, if it `grows` a
+// lock.
 pub fn Arbiter.decide(
   edit self,
   id: RequestId,
@@ -80,6 +81,7 @@ pub fn Arbiter.decide(
   rivals: [Rival],
   may_wait: Bool,
   on_grant: fn(Owner),
+  grows: RequestId? = none,
 ) -> Ticket? {
   inquiry = @take_inquiry(id) else panic("a request is begun before it's decided")
   if not inquiry.unswept.is_empty() {
@@ -96,10 +98,23 @@ pub fn Arbiter.decide(
     }
   }
 
-  placed = if may_wait { @table.enqueue(footprint) } else { @table.grant_if_free(footprint) }
+  placed = match grows {
+    some(lock) => @table.grow(@ticket(lock), footprint, may_wait)
+    none => if may_wait { @table.enqueue(footprint) } else { @table.grant_if_free(footprint) }
+  }
+
   ticket = try placed
   @tickets[id] = ticket
   ticket
+}
+
+// Gives a granted growth's bytes to its lock, along with its part of the fence.
+pub fn Arbiter.absorb(edit self, lock: RequestId, growth: RequestId) {
+  @table.absorb(@ticket(lock), @ticket(growth))
+  _ = @tickets.swap_remove(growth)
+  if @fenced.get(growth) is some(span) {
+    @fenced[lock] = hull(@fenced.get(lock) else no_bytes, span)
+  }
 }
 
 // Adds a holder that the stripes granted, unless it's here already.

@@ -59,12 +59,16 @@ pub fn new() -> BufferLocks uses tasks { new_shards() }
 // What a request was granted. It's given up when it's dropped, however its block ends.
 pub unique type Lock { key: Key } cleanup end_request(key)
 
+// A growth was refused, since a lock that holds bytes in its way is waiting for this one.
+pub data Deadlock {}
+
 // Waits until no earlier request conflicts with any of the spans, and then holds them all.
 //
 // If `timeout` passes first, or the task is canceled, this fails and the request leaves the line.
 //
 // Careful: the caller's own locks count as earlier requests, and two threads that each hold one
-// lock and ask for another can wait for each other forever. Ask for everything in one call.
+// lock and ask for another can wait for each other forever. Ask for everything in one call, or
+// `grow` the first lock.
 pub fn acquire(wanted: [Span], timeout: Duration = forever) -> Lock fails tasks.CancelReason
     uses Locks, tasks {
   for _ in 0..max_tries {
@@ -75,11 +79,7 @@ pub fn acquire(wanted: [Span], timeout: Duration = forever) -> Lock fails tasks.
 
   // The lock exists before the wait, so that its cleanup also withdraws a request that's abandoned.
   (lock, decision) = arbitrate(wanted, true)
-  if decision is :queued(signal)
-      and not signal.wait_until(timeout, () => Locks.is_granted(central, lock.key)) {
-    fail tasks.cancel_reason() else :timed_out
-  }
-
+  wait_for_grant(lock.key, decision, timeout)
   lock
 }
 
@@ -93,6 +93,34 @@ pub fn try_acquire(wanted: [Span]) -> Lock? uses Locks {
     if decision is :refused { return none }
     lock
   }
+}
+
+// Adds all of the spans to the lock, which keeps what it holds meanwhile. Each byte then has the
+// stronger of its old and asked modes.
+//
+// It waits as `acquire` does, but never for this lock, or for a request that this lock holds up.
+// It fails at once with `Deadlock` if a lock in its way is waiting for this one. Asking again won't
+// help while both are held, so unlock and start over. After any failure, the lock is as it was.
+pub fn Lock.grow(edit self, wanted: [Span], timeout: Duration = forever)
+    fails Deadlock | tasks.CancelReason uses Locks, tasks {
+  hand_over(@key)
+  (growth, decision) = arbitrate(wanted, true, @key)
+  if decision is :refused { fail Deadlock {} }
+
+  wait_for_grant(growth.key, decision, timeout)
+  absorb(edit self, growth)
+}
+
+// Grows the lock if `grow` would do so at once. Otherwise it returns false, and changes nothing.
+pub fn Lock.try_grow(edit self, wanted: [Span]) -> Bool uses Locks {
+  hand_over(@key)  // After this, the stripes don't take the lock itself for a holder in its way.
+  if is_surely_blocked(wanted) { return false }
+
+  (growth, decision) = arbitrate(wanted, false, @key)
+  if decision is :refused { return false }
+
+  absorb(edit self, growth)
+  true
 }
 
 // Gives up everything that the lock holds, without waiting for the end of its block.

@@ -111,6 +111,10 @@ internal fn Shard.split_marks(edit self, _at: Int, key: Key, range: Range, part:
   @stripe.split_marks(key.id, range, part)
 }
 
+internal fn Shard.copy_marks(edit self, _at: Int, growth: Key, key: Key) {
+  @stripe.copy_marks(growth.id, key.id)
+}
+
 internal fn Shard.unmark(edit self, _at: Int, key: Key) { @stripe.unmark(key.id, key.start) }
 
 // The arbiter's operations, which arbiter.stet describes.
@@ -136,15 +140,26 @@ internal fn Shard.decide(
   take footprint: Footprint,
   rivals: [Rival],
   may_wait: Bool,
+  grows: Key?,
 ) -> Decision uses tasks {
-  ticket = @arbiter.decide(key.id, footprint, rivals, may_wait, slot => @signals[slot].wake_all())
-    else return :refused
+  ticket = @arbiter.decide(
+    key.id,
+    footprint,
+    rivals,
+    may_wait,
+    slot => @signals[slot].wake_all(),
+    grows.map(lock => @id_of(lock)),
+  ) else return :refused
   if @arbiter.is_granted(key.id) { return :granted }
 
   signal = tasks.Notify.new()
   @signals.grow_to(ticket.slot + 1, signal)
   @signals[ticket.slot] = signal
   :queued(signal)
+}
+
+internal fn Shard.absorb(edit self, _at: Int, key: Key, growth: Key) {
+  @arbiter.absorb(key.id, growth.id)
 }
 
 internal fn Shard.is_granted(self, _at: Int, key: Key) -> Bool { @arbiter.is_granted(key.id) }

@@ -87,7 +87,10 @@ fn claim_rest(key: Key, wanted: [Span], edit stripes: StripeSet) fails Refusal {
 }
 
 // Marks a request's pieces, and has the arbiter decide it along with the holders that they met.
-fn arbitrate(wanted: [Span], may_wait: Bool) -> (Lock, Decision) {
+//
+// If it `grows` a lock, that has to have been handed over. The growth is a Lock of its own until
+// it's absorbed, so dropping it withdraws it.
+fn arbitrate(wanted: [Span], may_wait: Bool, grows: Key? = none) -> (Lock, Decision) {
   footprint = Footprint(wanted)
   spread = Spread(footprint.spans())
   (key, fence, unswept) = Locks.begin(central, spread.stripes, spread.wide)
@@ -109,9 +112,25 @@ fn arbitrate(wanted: [Span], may_wait: Bool) -> (Lock, Decision) {
   met.dedup()
   rivals =
     met.chunks_by(((id, _)) => id).map(same => Rival { id: same[0].0, held: freeze(same[0].0) })
-  decision = Locks.decide(central, key, footprint, rivals, may_wait)
+  decision = Locks.decide(central, key, footprint, rivals, may_wait, grows)
   for (id, at) in met { Locks.note_known(at, id) }
   (lock, decision)
+}
+
+fn wait_for_grant(key: Key, decision: Decision, timeout: Duration) {
+  if decision is :queued(signal)
+      and not signal.wait_until(timeout, () => Locks.is_granted(central, key)) {
+    fail tasks.cancel_reason() else :timed_out
+  }
+}
+
+// A stop drops the lock and its growth in either order. So both have the marks before the arbiter
+// moves the bytes, and the lock's key names the new stripes before it has marks there.
+fn absorb(edit lock: Lock, take growth: Lock) {
+  key = Key { ..lock.key, stripes: lock.key.stripes.union(growth.key.stripes) }
+  replace(edit lock, Lock { key }).cancel_cleanup()
+  for at in growth.key.stripes.numbers() { Locks.copy_marks(at, growth.key, key) }
+  Locks.absorb(central, key, growth.key)
 }
 
 // Freezes a request in all of its stripes, and returns what it holds, or none if it has ended.

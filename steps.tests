@@ -271,7 +271,8 @@ test "a waiter is woken if another request is the first to tell the arbiter of i
       _ = tasks.sleep(1s)
       expect not Locks.try_end(stripe_of(0), holder.key)
       rival = Rival { id: holder.key.id, held: freeze(holder.key.id) }
-      expect Locks.decide(central, key, Footprint([writing(10, 20)]), [rival], true) is :granted
+      expect Locks.decide(central, key, Footprint([writing(10, 20)]), [rival], true, none)
+        is :granted
     },
   )
 

@@ -306,6 +306,26 @@ pub fn Stripe.split_marks(edit self, id: RequestId, range: Range, part: RequestI
   @weaken_marks(id, range, :release)
 }
 
+// Gives a lock the marks of its growth as well, which keeps them too.
+pub fn Stripe.copy_marks(edit self, growth: RequestId, lock: RequestId) {
+  claim @keeps_marks_except(old self, [lock])
+
+  pieces = @marks_of(growth)
+  if @recent.find(lock) is some(piece) { @settle_request(lock, piece.stripes, piece.state) }
+  if not @records.has(lock) { return @mark(lock, pieces) }
+
+  for span in pieces { @add_to_record(lock, span) }
+}
+
+fn Stripe.add_to_record(edit self, id: RequestId, span: Span) {
+  claim @keeps_marks_except(old self, [id])
+
+  edit record = @record(id)
+  (change, state) = (record.footprint.strengthen([span]), record.state)
+  @trees(state).remove(change.removed, id)
+  @trees(state).insert(change.added, id)
+}
+
 pub fn Stripe.move_fence(edit self, fence: Fence) {
   if fence.version > @fence.version { @fence = fence }
 }

@@ -126,6 +126,14 @@ pub fn StripeSet.without(self, stripe: StripeNumber) -> StripeSet {
   StripeSet { bits: @bits & ~(u64(1) << stripe) }
 }
 
+pub fn StripeSet.union(self, other: StripeSet) -> StripeSet {
+  claim every each: StripeNumber {
+    result.includes(each) == (@includes(each) or other.includes(each))
+  }
+
+  StripeSet { bits: @bits | other.bits }
+}
+
 pub fn StripeSet.intersection(self, other: StripeSet) -> StripeSet {
   claim every each: StripeNumber {
     result.includes(each) == (@includes(each) and other.includes(each))

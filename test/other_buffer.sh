@@ -21,6 +21,8 @@ fn main() {
           _part = lock.split_off(0, 5)
           panic("the split was made")
         }
+        "grow" => lock.grow([writing(0, 5)])
+        "try_grow" => _ = lock.try_grow([writing(0, 5)])
         "held" => _ = lock.held()
         "unlock" => lock.unlock()
         else => {}
@@ -34,7 +36,7 @@ stet build tmp/other_buffer.stet --dev -o tmp/other_buffer
 # A stripe grants the first size, and the arbiter the second.
 for size in 10 1000000000; do
   tmp/other_buffer nothing $size
-  for call in release shrink_to downgrade split_off held unlock; do
+  for call in release shrink_to downgrade split_off grow try_grow held unlock; do
     if output=$(tmp/other_buffer $call $size 2>&1) ||
       ! echo "$output" | grep -q "under the Locks of another buffer"; then
       echo "$call accepted another buffer's lock of $size bytes: $output"
