@@ -123,7 +123,7 @@ test "a holder that's near its memory limit as it unlocks still wakes its 5,000 
   expect granted_at.all(second => second == 2)
 }
 
-type WayOut = unlock | drop | release | shrink | downgrade | split_off | time_out
+type WayOut = unlock | drop | release | shrink | downgrade | split_off | time_out | grow
 
 // The ballast has the holder stopped before its call, at some step of it, or not at all.
 test "however a thread lets go, and wherever a limit stops it, all of its waiters are woken" (
@@ -148,6 +148,7 @@ test "however a thread lets go, and wherever a limit stops it, all of its waiter
         :shrink => lock.shrink_to(5, 10)
         :downgrade => lock.downgrade(0, 10)
         :split_off => lock.split_off(0, 5).unlock()
+        :grow => lock.grow([writing(0, 10), writing(20, 1 << 20)])
         :drop | :time_out => {}
       }
 
@@ -329,6 +330,32 @@ test "on several cores, no writer has company and nobody is left waiting" (jobs:
     Watching.enter(core, byte_modes(moved.held()))
     lock.unlock()
     _ = tasks.sleep(5ms)
+    Watching.leave(core)
+  }))
+
+  expect is_all_free()
+}
+
+data Growing { held: SmallSpan, growths: [(SmallSpan, Bool); 2] }
+
+test "on several cores, growing locks keep their bytes and never deadlock" (jobs: [Growing; 4])
+    with Watching = Referee {} {
+  simulate(only: [], () => cores.each(jobs.size, core => {
+    var held: List<Span> = [jobs[core].held.span()], lock = acquire(held)
+    Watching.enter(core, byte_modes(held))
+    for (wanted, is_patient) in jobs[core].growths {
+      _ = tasks.sleep(5ms)
+      {
+        lock.grow([wanted.span()], if is_patient { forever } else { 5ms })
+        held.push(wanted.span())
+      } catch why {
+        expect why is Deadlock(_) or not is_patient
+      }
+
+      expect byte_modes(lock.held()) == byte_modes(held)
+      Watching.enter(core, byte_modes(held))
+    }
+
     Watching.leave(core)
   }))
 

@@ -37,25 +37,41 @@ type Call =
   | shrink(Range)
   | split_off(Range, Int)
   | held(List<Mode?>)
+  | grow(List<Span>, Int?, Bool)  // It has the growth's name, or none for a deadlock.
+  | try_to_grow(List<Span>, Bool)
+  | absorb
   | unlock
 
 data Event { name: Int, call: Call }
 
-type Named { name: Int, lock: Lock, is_granted: Bool }
-type Caller { rng: Rng, unit: Int, is_crowded: Bool, last_name: Int, requests: List<Named> = [] }
+type Named { name: Int, lock: Lock, is_granted: Bool, grows: Int? = none }
+
+type Caller {
+  rng: Rng,
+  unit: Int,
+  is_crowded: Bool,
+  may_grow: Bool,
+  last_name: Int,
+  requests: List<Named> = [],
+}
 
 // Makes a random call. It never waits, but asks later whether a request has been granted.
 fn Caller.call(edit self, most_requests: Int, may_shrink: Bool) -> Event {
   if @rng.below(most_requests) >= @requests.size { return @ask() }
 
-  index = @rng.below(@requests.size)
+  (picked, choice) = (@rng.below(@requests.size), @rng.below(7))
+
+  // A growing lock can only be dropped, as it would be by a stop.
+  growth = @requests.find_where(each => each.grows == @requests[picked].name)
+  index = if choice > 0 { growth else picked } else { picked }
   name = @requests[index].name
-  choice = @rng.below(7)
   call = if choice < 2 {
     _ = @requests.remove(index)
     Call.unlock
+  } else if @requests[index].is_granted and @requests[index].grows is not none {
+    @finish_growth(index)
   } else if @requests[index].is_granted {
-    @use_lock(index, may_shrink)
+    if @may_grow and choice > 3 { @grow(index) } else { @use_lock(index, may_shrink) }
   } else {
     @requests[index].is_granted = Locks.is_granted(central, @requests[index].lock.key)
     :is_granted(@requests[index].is_granted)
@@ -80,6 +96,27 @@ fn Caller.ask(edit self) -> Event {
 
   (lock, decision) = (claim_pieces(wanted), Decision.granted) catch _ { arbitrate(wanted, true) }
   Event { name: @keep(lock, decision is :granted), call: :ask(small, decision is :granted) }
+}
+
+fn Caller.grow(edit self, index: Int) -> Call {
+  small = random_spans(edit @rng)
+  wanted = small.map(span => Span { ..span, range: scale(span.range, @unit) })
+  if @rng.below(3) == 0 {
+    return :try_to_grow(small, @requests[index].lock.try_grow(wanted))
+  }
+
+  hand_over(@requests[index].lock.key)
+  (growth, decision) = arbitrate(wanted, true, @requests[index].lock.key)
+  if decision is :refused { return :grow(small, none, false) }
+
+  :grow(small, @keep(growth, decision is :granted, @requests[index].name), decision is :granted)
+}
+
+fn Caller.finish_growth(edit self, index: Int) -> Call {
+  var growth = @requests.remove(index)
+  edit named = @requests.first_where(each => each.name == growth.grows) else return :unlock
+  absorb(edit named.lock, take growth.lock)
+  :absorb
 }
 
 fn settle_stripe_of(byte: Int) {
@@ -121,9 +158,9 @@ fn Caller.use_lock(edit self, index: Int, may_shrink: Bool) -> Call {
   }
 }
 
-fn Caller.keep(edit self, take lock: Lock, is_granted: Bool) -> Int {
+fn Caller.keep(edit self, take lock: Lock, is_granted: Bool, grows: Int? = none) -> Int {
   @last_name += 1
-  @requests.push(Named { name: @last_name, lock, is_granted })
+  @requests.push(Named { name: @last_name, lock, is_granted, grows })
   @last_name
 }
 
@@ -157,6 +194,23 @@ fn Replay.agrees_with(edit self, event: Event) -> Bool {
       @model.split_off(index, range)
       @names.insert(index + 1, part)
     }
+    :grow(wanted, name, is_granted) => {
+      if not @model.grow(index, wanted) { return name is none }
+
+      @names.push(name else return false)
+      return is_granted == (@model.blockers(@names.size - 1) == 0)
+    }
+    :try_to_grow(wanted, has_grown) => {
+      if not @model.grow(index, wanted) { return not has_grown }
+
+      is_free = @model.blockers(@names.size) == 0
+      if is_free { @model.absorb(@names.size) } else { _ = @model.requests.pop() }
+      return has_grown == is_free
+    }
+    :absorb => {
+      @model.absorb(index)
+      @names.remove(index)
+    }
     :unlock => {
       @model.requests.remove(index)
       @names.remove(index)
@@ -180,6 +234,7 @@ test "every call gives the model's answer" (seed: u32) {
     rng: random.new(seed),
     unit: units[seed % 3],
     is_crowded: each(false, true),
+    may_grow: each(false, true),
     last_name: 0,
   }
 
@@ -332,18 +387,19 @@ fn has_an_order(replay: Replay, histories: [List<Timed>], done: List<Int>) -> Bo
 // A shrink is left out, since it's several releases.
 test "calls on several cores give the model's answers for some order of them" (seed: u32)
     with Ticks = Counter {} {
-  (unit, is_crowded) = (units[seed % 3], each(false, true))
+  (unit, is_crowded, may_grow) = (units[seed % 3], each(false, true), each(false, true))
   simulate(only: [], () => {
     histories = cores.map([0, 1, 2], core => {
       var caller = Caller {
         rng: random.stream(seed, core),
         unit,
         is_crowded,
+        may_grow,
         last_name: 100 * core,
       }
 
       var history = List<Timed>()
-      for _ in 0..5 {
+      for _ in 0..if may_grow { 8 } else { 5 } {
         history.push(Timed { start: Ticks.next(), event: caller.call(2, false), end: Ticks.next() })
       }
 

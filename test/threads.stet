@@ -6,7 +6,7 @@
 
 import cores
 import random
-import rangelock { Locks, Span, reading, writing }
+import rangelock { Deadlock, Lock, Locks, Span, reading, writing }
 
 const buffer_size = 256
 const thread_count = 6
@@ -33,12 +33,31 @@ fn random_range(edit rng: random.Rng, unit: Int) -> (Int, Int) {
   (start * unit, min(start + rng.below(64), buffer_size) * unit)
 }
 
-fn take_turn(edit rng: random.Rng, unit: Int) {
-  wanted = List.filled_by(1 + rng.below(3), _ => {
+fn random_spans(edit rng: random.Rng, unit: Int) -> List<Span> {
+  List.filled_by(1 + rng.below(3), _ => {
     (start, end) = random_range(edit rng, unit)
     if rng.below(2) == 0 { writing(start, end) } else { reading(start, end) }
   })
+}
 
+// The lock's bytes stay on the board while it grows. A deadlock that's missed shows as a timeout.
+fn grow(edit lock: Lock, edit rng: random.Rng, unit: Int) {
+  (held, wanted, choice) = (lock.held(), random_spans(edit rng, unit), rng.below(4))
+  Marks.mark(held, unit, 1)
+  if choice == 0 {
+    _ = lock.try_grow(wanted)
+  } else {
+    lock.grow(wanted, if choice == 1 { 20us } else { 60s }) catch why {
+      if choice > 1 and why is not Deadlock(_) { panic("a growth waited for a minute") }
+      if lock.held() != held { panic("a growth that failed changed its lock") }
+    }
+  }
+
+  Marks.mark(held, unit, -1)
+}
+
+fn take_turn(edit rng: random.Rng, unit: Int, may_grow: Bool) {
+  wanted = random_spans(edit rng, unit)
   is_patient = rng.below(8) > 0
   var lock = rangelock.acquire(wanted, if is_patient { 60s } else { 20us }) catch why {
     if is_patient { fail why }
@@ -46,6 +65,8 @@ fn take_turn(edit rng: random.Rng, unit: Int) {
   }
 
   for _ in 0..3 {
+    if may_grow and rng.below(2) == 0 { grow(edit lock, edit rng, unit) }
+
     held = lock.held()
     Marks.mark(held, unit, 1)
     Marks.mark(held, unit, -1)
@@ -59,14 +80,14 @@ fn take_turn(edit rng: random.Rng, unit: Int) {
   }
 }
 
-fn run(unit: Int) {
+fn run(unit: Int, may_grow: Bool) {
   board = Board { readers: [0; buffer_size], writers: [0; buffer_size] }
   with Marks = board, Locks = rangelock.new() {
     _bystanders =
       List.filled_by(5000, n => rangelock.acquire([writing((1000 + n) * unit, (1001 + n) * unit)]))
     cores.each(thread_count, thread => {
       var rng = random.new(thread)
-      for _ in 0..rounds { take_turn(edit rng, unit) }
+      for _ in 0..rounds { take_turn(edit rng, unit, may_grow) }
     })
 
     if rangelock.try_acquire([writing(0, buffer_size * unit)]) is none {
@@ -76,5 +97,7 @@ fn run(unit: Int) {
 }
 
 fn main() {
-  for unit in [1, 5000, 35_000] { run(unit) }
+  for unit in [1, 5000, 35_000] {
+    for may_grow in [false, true] { run(unit, may_grow) }
+  }
 }
