@@ -1,0 +1,115 @@
+// Checks that growths stay quick among holders and waiters that have nothing to do with them, and
+// that passing a line or a chain of waiters doesn't take time for each pair of them.
+
+import rangelock { Locks, Span, reading, writing }
+import tasks
+
+const time_limit = 2s
+const page_size = 4096
+const page_count = 100_000
+const holder_count = 200_000
+const waiter_count = 1000
+const crowd_size = 10_000
+
+// There's a gap after each page, so that they stay separate ranges. The others' ranges are there.
+fn page(n: Int) -> Span { writing(2 * n * page_size, (2 * n + 1) * page_size) }
+
+fn small_range(n: Int) -> Span {
+  start = page(n / 2).range.end + 100 * (1 + n % 2)
+  writing(start, start + 10)
+}
+
+// Times `work` while there's a waiter for each of the requests, in their order.
+fn time_with_waiters<E>(requests: [List<Span>], work: fn() -> () fails E) -> Duration {
+  tasks.cancel_when(
+    () => {
+      _ = tasks.sleep(1ms)  // Lets the waiters join the line.
+      start = Clock.monotonic()
+      work()
+      Clock.monotonic() - start
+    },
+    () => tasks.each_index(requests.size, n => rangelock.acquire(requests[n]).unlock() catch _ {}),
+  )
+}
+
+// A `saver` waits for all of the bytes, so each growth has to pass it.
+fn page_by_page(is_backward: Bool, has_saver: Bool) -> Duration {
+  with Locks = rangelock.new() {
+    var lock = rangelock.acquire([page(if is_backward { page_count - 1 } else { 0 })])
+    _others = List.filled_by(holder_count, n => rangelock.acquire([small_range(n)]))
+    var requests: List<List<Span>> =
+      List.filled_by(waiter_count, n => [small_range(n * holder_count / waiter_count)])
+    if has_saver { requests.push([reading(0, Int.max_value())]) }
+
+    time = time_with_waiters(
+      requests,
+      () => for n in 0..page_count {
+        lock.grow([page(if is_backward { page_count - 1 - n } else { n })])
+      },
+    )
+
+    if lock.held().size != page_count { panic("the lock doesn't list its pages") }
+    time
+  }
+}
+
+// A large lock holds up a crowd, and each growth meets a waiter that it doesn't hold up.
+fn past_new_rivals() -> Duration {
+  with Locks = rangelock.new() {
+    var lock = rangelock.acquire(List.filled_by(page_count, page))
+    _others = List.filled_by(waiter_count, n => rangelock.acquire([small_range(2 * n)]))
+    crowd: List<List<Span>> = List.filled_by(crowd_size, n => [page(n)])
+    rivals: List<List<Span>> =
+      List.filled_by(waiter_count, n => [small_range(2 * n), small_range(2 * n + 1)])
+    time_with_waiters(
+      crowd + rivals,
+      () => for n in 0..waiter_count {
+        if lock.try_grow([small_range(2 * n + 1)]) { panic("a growth passed a waiter") }
+      },
+    )
+  }
+}
+
+// The lock holds up the first request, and through it all of the others.
+fn past_a_crowd(span_of: fn(Int) -> Span) -> Duration {
+  with Locks = rangelock.new() {
+    var lock = rangelock.acquire([writing(0, 1)])
+    requests: List<List<Span>> =
+      List.filled_by(crowd_size, n => [if n == 0 { writing(0, 3) } else { span_of(n) }])
+    time_with_waiters(requests, () => lock.grow([writing(2, 2 * crowd_size)], 0s))
+  }
+}
+
+fn between_its_own_pages() -> Duration {
+  with Locks = rangelock.new() {
+    var lock = rangelock.acquire(List.filled_by(page_count, page))
+    wanted = List.filled_by(holder_count, small_range)
+    time_with_waiters([], () => lock.grow(wanted))
+  }
+}
+
+// A job that's slow gets more tries, so that a busy machine doesn't fail the test.
+fn is_quick<E>(label: Str, job: fn() -> Duration fails E) -> Bool {
+  for _ in 0..3 {
+    time = job()
+    Console.print("{label}: {time}")
+    if time < time_limit { return true }
+  }
+
+  false
+}
+
+fn main() -> u8 {
+  results = [
+    is_quick("from the lowest page", () => page_by_page(false, false)),
+    is_quick("from the highest page", () => page_by_page(true, false)),
+    is_quick("past a saver", () => page_by_page(false, true)),
+    is_quick("up to new rivals", () => past_new_rivals()),
+    is_quick("past readers", () => past_a_crowd(_ => reading(2, 3))),
+    is_quick("past a line of writers", () => past_a_crowd(_ => writing(2, 3))),
+    is_quick("past a long chain", () => past_a_crowd(n => writing(n + 1, n + 3))),
+    is_quick("between its own pages", () => between_its_own_pages()),
+  ]
+
+  if results.has(false) { 1 } else { 0 }
+}
