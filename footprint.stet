@@ -206,9 +206,27 @@ pub fn Footprint.strengthen(edit self, wanted: [Span]) -> Replacement {
 
   (first, past) = window(@spans(), hull_of_all(wanted).range)
   removed = copy @spans()[first..past]
-  added = copy Footprint(removed + wanted).spans()
+  added = join(removed, wanted)
+  prove every span in @spans()[..first] {
+    every each in added { span.range.end <= each.range.start }
+  } by {
+    prove has_at_least(added, each.range.start, :shared)
+  }
+
+  prove every span in @spans()[past..] {
+    every each in added { each.range.end <= span.range.start }
+  } by {
+    prove has_at_least(added, each.range.end - 1, :shared)
+  }
+
   @list.replace_range(first, past, added)
   Replacement { removed, added }
+}
+
+fn join(one: [Span], other: [Span]) -> List<Span> {
+  claim is_ordered(result) and is_joined(result, one, other)
+
+  Footprint(one + other).spans()
 }
 
 // The positions of the spans that overlap `range` or touch it. One that touches may be joined to a
