@@ -110,6 +110,12 @@ pub fn Arbiter.decide(
 
 // Gives a granted growth's bytes to its lock, along with its part of the fence.
 pub fn Arbiter.absorb(edit self, lock: RequestId, growth: RequestId) {
+  claim every id in [lock, growth] {
+    if (old @fenced).get(id) is some(span) {
+      @fenced.get(lock) is some(whole) and encloses(whole, span)
+    }
+  }
+
   @table.absorb(@ticket(lock), @ticket(growth))
   _ = @tickets.swap_remove(growth)
   if @fenced.get(growth) is some(span) {

@@ -194,6 +194,7 @@ pub fn Footprint.weaken(edit self, range: Range, how: Weakening) -> Replacement 
 // from the first wanted byte to the last.
 pub fn Footprint.strengthen(edit self, wanted: [Span]) -> Replacement {
   claim is_joined(@spans(), old @spans(), wanted)
+  claim is_joined(result.added, result.removed, wanted)
 
   // Whoever has a copy of the spans can bring it up to date from the result.
   claim every span: Span {

@@ -19,30 +19,76 @@ pub fn LockTable.grow(
   may_wait: Bool,
 ) -> Ticket? {
   require @is_granted(lock), not @is_paired(lock)
+  claim (result is none) == any slot: Owner {
+    (old self).is_rival(slot, lock.slot, footprint)
+      and if holds_up(old @requests, old @partners, lock.slot, slot) {
+        not must_wait(old @requests, slot)
+      } else {
+        not may_wait
+      }
+  }
 
-  @search.run(@requests.trees, footprint.spans())
-  rivals = @search.found.filter(slot => slot != lock.slot)
+  claim if result is some(growth) {
+    @has_growth(old self, lock.slot, growth, footprint)
+  } else {
+    @is_rearranged(old self)
+  }
+
+  // It passes the rivals that the lock holds up, and waits for the others.
+  claim if result is some(growth) {
+    every slot: Owner {
+      is_rival = (old self).is_rival(slot, lock.slot, footprint)
+      is_held_up = holds_up(old @requests, old @partners, lock.slot, slot)
+      blocks(@requests, growth.slot, slot) == (is_rival and is_held_up)
+        and blocks(@requests, slot, growth.slot) == (is_rival and not is_held_up)
+    }
+  }
+
+  rivals = @rivals(lock.slot, footprint)
   if not may_wait and rivals.any(slot => @blockers[slot] == 0) { return none }
 
   @sort_out(lock.slot, rivals, start_of(footprint))
-  arrival = @requests.at(lock.slot).arrival
-  ahead = rivals.filter(slot => @requests.at(slot).arrival < arrival)
-  passed = rivals.filter(slot => @requests.at(slot).arrival > arrival)
+  (ahead, passed) = @divide(rivals, lock.slot)
   if passed.any(slot => @blockers[slot] == 0) or not (may_wait or ahead.is_empty()) { return none }
 
   @add_growth(lock.slot, footprint, ahead, passed)
 }
 
-// Gives a granted growth's bytes to its lock, and ends the growth. That lets nobody in.
+// Gives a granted growth's bytes to its lock, and ends the growth.
 pub fn LockTable.absorb(edit self, lock: Ticket, growth: Ticket) {
   require @is_granted(lock), @is_granted(growth), @partners.get(lock.slot) == growth.slot
+  claim @is_granted(lock) and not @is_paired(lock) and @requests.get(growth.slot) is none
+  claim is_joined(
+    @requests.spans(lock.slot),
+    (old @requests).spans(lock.slot),
+    (old @requests).spans(growth.slot),
+  )
+
+  // The other requests stay as they were, and none gets in.
+  claim every slot: Owner {
+    if slot != lock.slot and slot != growth.slot {
+      @requests.get(slot) == (old @requests).get(slot)
+        and must_wait(@requests, slot) == must_wait(old @requests, slot)
+    }
+  }
 
   gained = @requests.remove(growth.slot).footprint
+  spec rest = @requests
   unpair(edit @partners, growth.slot)
 
   // A waiter's count changes only if both were in its way.
   @search.run(@requests.trees, gained.spans())
-  for slot in @search.found {
+  proof trees_show_conflicts(rest, gained.spans())
+  for index, slot in @search.found {
+    invariant every each: Owner {
+      count_at(@blockers, each)
+        == count_at(old @blockers, each) - Int(
+          @search.found[..index].has(each)
+            and each != lock.slot
+            and in_conflict(rest.spans(lock.slot), rest.spans(each))
+        )
+    }
+
     if slot != lock.slot and @requests.conflict(lock.slot, slot, start_of(gained)) {
       @blockers[slot] -= 1
     }
@@ -50,32 +96,102 @@ pub fn LockTable.absorb(edit self, lock: Ticket, growth: Ticket) {
 
   @requests.strengthen(lock.slot, gained.spans())
   @search.enroll(lock.slot, true)
+  proof line.absorbing_joins_counts(old @requests, rest, @requests, lock.slot, growth.slot)
 }
 
 // Whether it's a growing lock, or a growth.
 pub fn LockTable.is_paired(self, ticket: Ticket) -> Bool { @partners.has(ticket.slot) }
 
-// Leaves the rivals that the lock holds up behind it in line, and moves the others ahead of it.
-fn LockTable.sort_out(edit self, lock: Owner, rivals: [Owner], near: Offset) {
-  unsure = rivals.filter(slot => {
-    @requests.at(slot).arrival >= @requests.at(lock).arrival
-      and not @requests.conflict(lock, slot, near)
-  })
+// Lists the requests that conflict with a growth, apart from its lock.
+fn LockTable.rivals(edit self, lock: Owner, footprint: Footprint) -> List<Owner> {
+  claim identical(self, LockTable { ..old self, search: @search }) and is_distinct(result)
+  claim every slot: Owner { result.has(slot) == @is_rival(slot, lock, footprint) }
+  claim every slot in result { @search.has_met(slot) }
 
-  if unsure.is_empty() { return }
-
-  @move_to_front(@not_held_up(@follow_chains(unsure, lock, near), lock, near))
+  proof trees_show_conflicts(@requests, footprint.spans())
+  @search.run(@requests.trees, footprint.spans())
+  @search.found.filter(slot => slot != lock)
 }
 
-// Takes some requests in their order in line, along with everything that they wait for.
-fn LockTable.move_to_front(edit self, slots: [Owner]) {
-  var previous: Int? = none
-  for slot in reverse slots {
-    arrival = @requests.at(slot).arrival
-    if previous != arrival { @first_arrival -= 1 }
-    previous = arrival
-    @requests.move(slot, @first_arrival)
+// Leaves the rivals that the lock holds up behind it in line, and moves the others ahead of it.
+fn LockTable.sort_out(edit self, lock: Owner, rivals: [Owner], near: Offset) {
+  proved require @is_idle(lock) and every slot in rivals { @is_other(slot, lock) }
+  claim @is_rearranged(old self) and identical(@search, old @search)
+  claim every slot in rivals {
+    @requests.arrival(slot) != @requests.arrival(lock)
+      and (@requests.arrival(slot) > @requests.arrival(lock))
+        == holds_up(old @requests, old @partners, lock, slot)
   }
+
+  // One that conflicts with the lock itself is held up, and is behind it already.
+  (_, behind) = @divide(rivals, lock)
+  unsure = behind.filter(slot => not @requests.conflict(lock, slot, near))
+  if unsure.is_empty() { return }
+
+  prove every slot in rivals {
+    if not unsure.has(slot) {
+      holds_up(@requests, @partners, lock, slot) == behind.has(slot)
+        and behind.has(slot) == (@requests.arrival(slot) > @requests.arrival(lock))
+        and @requests.arrival(slot) != @requests.arrival(lock)
+    }
+  }
+
+  others = @not_held_up(@follow_chains(unsure, lock, near), lock, near)
+  prove not others.has(lock)
+  prove every slot in rivals {
+    if holds_up(@requests, @partners, lock, slot) {
+      not others.has(slot) and @requests.arrival(slot) > @requests.arrival(lock)
+    } else {
+      others.has(slot) or @requests.arrival(slot) < @requests.arrival(lock)
+    }
+  }
+
+  @move_to_front(others)
+}
+
+// Returns those that are ahead of the lock in line, and then the rest.
+fn LockTable.divide(self, slots: [Owner], lock: Owner) -> (List<Owner>, List<Owner>) {
+  claim if is_distinct(slots) { is_distinct(result.0) and is_distinct(result.1) }
+  claim every slot: Owner {
+    is_ahead = @requests.arrival(slot) < @requests.arrival(lock)
+    result.0.has(slot) == (slots.has(slot) and is_ahead)
+      and result.1.has(slot) == (slots.has(slot) and not is_ahead)
+  }
+
+  arrival = @requests.at(lock).arrival
+  var ahead = List<Owner>(), rest = List<Owner>()
+  for index, slot in slots {
+    invariant if is_distinct(slots) { is_distinct(ahead) and is_distinct(rest) }
+    invariant every each: Owner {
+      ahead.has(each) == (slots[..index].has(each) and @requests.arrival(each) < arrival)
+        and rest.has(each) == (slots[..index].has(each) and @requests.arrival(each) >= arrival)
+    }
+
+    if @requests.at(slot).arrival < arrival { ahead.push(slot) } else { rest.push(slot) }
+  }
+
+  (ahead, rest)
+}
+
+// Takes some requests in their order in line, along with their partners and their blockers.
+fn LockTable.move_to_front(edit self, slots: [Owner]) {
+  proved require is_earliest_first(@requests, slots) and every slot in slots {
+    @requests.get(slot) is not none and every other: Owner {
+      if @partners.get(slot) == other or blocks(@requests, other, slot) { slots.has(other) }
+    }
+  }
+
+  claim @is_rearranged(old self) and identical(@search, old @search)
+  claim every slot: Owner {
+    if slots.has(slot) {
+      @requests.arrival(slot) < old @first_arrival
+    } else {
+      @requests.arrival(slot) == (old @requests).arrival(slot)
+    }
+  }
+
+  @first_arrival = @requests.move_before(slots, @first_arrival)
+  proof line.same_blockers_same_counts(old @requests, @requests)
 }
 
 // Adds a growth at its lock's place, which is behind some of its rivals and ahead of the rest.
@@ -86,14 +202,42 @@ fn LockTable.add_growth(
   ahead: [Owner],
   passed: [Owner],
 ) -> Ticket {
-  for slot in passed { @blockers[slot] += 1 }
+  proved require @is_idle(lock) and is_distinct(ahead) and is_distinct(passed)
+  proved require every slot: Owner {
+    is_rival = @is_rival(slot, lock, footprint)
+    ahead.has(slot) == (is_rival and @requests.arrival(slot) < @requests.arrival(lock))
+      and passed.has(slot) == (is_rival and @requests.arrival(slot) > @requests.arrival(lock))
+      and if is_rival { @requests.arrival(slot) != @requests.arrival(lock) }
+  }
+
+  proved require every slot in ahead { @search.has_met(slot) }
+  claim @has_growth(old self, lock, result, footprint)
+  claim every slot: Owner {
+    blocks(@requests, slot, result.slot) == ahead.has(slot)
+      and blocks(@requests, result.slot, slot) == passed.has(slot)
+  }
+
+  for index, slot in passed {
+    invariant every each: Owner {
+      count_at(@blockers, each) == count_at(old @blockers, each) + Int(passed[..index].has(each))
+    }
+
+    @blockers[slot] += 1
+  }
 
   growth = @requests.add(footprint, @requests.at(lock).arrival)
+  prove every slot: Owner {
+    blocks(@requests, slot, growth.slot) == ahead.has(slot)
+      and blocks(@requests, growth.slot, slot) == passed.has(slot)
+  }
+
   @search.enroll(growth.slot, true)
   @blockers.grow_to(growth.slot + 1, 0)
   @blockers[growth.slot] = ahead.size
   @partners[lock] = growth.slot
   @partners[growth.slot] = lock
+  proof recount(old @requests, @requests, growth.slot)
+  proof count_by_list(@requests, growth.slot, ahead)
   growth
 }
 
@@ -114,5 +258,48 @@ spec fn are_paired(all: Requests, partners: Partners) -> Bool {
         and all.get(slot) is not none
         and all.arrival(slot) == all.arrival(partner)
     }
+  }
+}
+
+// Whether nothing has changed but the order, and the same requests block each other.
+spec fn LockTable.is_rearranged(self, before: LockTable) -> Bool {
+  @requests.has_same_as(before.requests)
+    and identical(@partners, before.partners)
+    and every one: Owner, other: Owner {
+      blocks(@requests, one, other) == blocks(before.requests, one, other)
+    }
+}
+
+// Whether it's another request than the lock, and conflicts with the lock's growth.
+spec fn LockTable.is_rival(self, slot: Owner, lock: Owner, footprint: Footprint) -> Bool {
+  slot != lock and in_conflict(@requests.spans(slot), footprint.spans())
+}
+
+// Whether the lock has a new growth, with the whole footprint. Every other request, the lock among
+// them, has the same bytes as before, and they block each other as they did.
+spec fn LockTable.has_growth(
+  self,
+  before: LockTable,
+  lock: Owner,
+  growth: Ticket,
+  footprint: Footprint,
+) -> Bool {
+  @requests.has(growth)
+    and before.requests.get(growth.slot) is none
+    and @requests.spans(growth.slot) == footprint.spans()
+    and @partners.get(lock) == growth.slot
+    and every slot: Owner {
+      if slot != growth.slot {
+        @requests.is_same_at(before.requests, slot) and every other: Owner {
+          other == growth.slot
+            or blocks(@requests, slot, other) == blocks(before.requests, slot, other)
+        }
+      }
+    }
+}
+
+spec fn is_distinct(slots: [Owner]) -> Bool {
+  every j in 0..slots.size {
+    every i in 0..j { slots[i] != slots[j] }
   }
 }

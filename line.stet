@@ -1,6 +1,6 @@
 // Who has to wait for whom, as the spec says it, and the lemmas that tie that to a count.
 
-import ./footprint { Footprint, Weakening, is_left }
+import ./footprint { Footprint, Weakening, is_joined, is_left }
 import ./interval_tree { Owner }
 import ./requests { Requests }
 import ./spans { Mode, Range, Span, in_conflict, has_at_least, has_byte, is_in }
@@ -125,6 +125,53 @@ pub proof fn parts_have_same_conflicts(
 
   claim how is :downgrade or not in_conflict(after.spans(slot), inside) by {
     conflict_by_bytes(after.spans(slot), inside)
+  }
+}
+
+pub proof fn same_blockers_same_counts(before: Requests, after: Requests) {
+  require every one: Owner, other: Owner { blocks(after, one, other) == blocks(before, one, other) }
+  claim every slot: Owner { blocker_count(after, slot) == blocker_count(before, slot) } by {
+    limit = max(before.slot_count(), after.slot_count())
+    prove every below in 0..limit + 1 {
+      count_below(after, slot, below) == count_below(before, slot, below)
+    }
+
+    nobody_is_past_the_end(before, slot, limit)
+    nobody_is_past_the_end(after, slot, limit)
+  }
+}
+
+// When a lock absorbs its growth, it blocks just those that either did, and counts once for each.
+pub proof fn absorbing_joins_counts(
+  before: Requests,
+  rest: Requests,
+  after: Requests,
+  lock: Owner,
+  growth: Owner,
+) {
+  require lock != growth, before.arrival(lock) == before.arrival(growth)
+  require not must_wait(before, lock), not must_wait(before, growth)
+  require rest.differs_only_at(before, growth), rest.get(growth) is none
+  require after.is_strengthened(rest, lock, before.spans(growth))
+  claim every slot: Owner {
+    if slot != lock and slot != growth {
+      in_conflict(after.spans(lock), after.spans(slot))
+        == (in_conflict(before.spans(lock), before.spans(slot))
+          or in_conflict(before.spans(growth), before.spans(slot)))
+    }
+  } by {
+    conflict_by_bytes(after.spans(lock), after.spans(slot))
+    conflict_by_bytes(before.spans(lock), before.spans(slot))
+    conflict_by_bytes(before.spans(growth), before.spans(slot))
+  }
+
+  claim every slot: Owner {
+    blocker_count(after, slot)
+      == blocker_count(before, slot)
+        - Int(blocks(before, lock, slot) and blocks(before, growth, slot))
+  } by {
+    recount(before, rest, growth)
+    recount(rest, after, lock)
   }
 }
 

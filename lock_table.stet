@@ -6,13 +6,13 @@
 
 part chains, growth
 
-import ./footprint { Footprint, Weakening }
+import ./footprint { Footprint, Weakening, is_joined }
 import ./interval_tree { Item, Owner }
 import ./line { blocker_count, blocks, count_by_list, must_wait, recount }
-import ./requests { Requests, Ticket, trees_show_conflicts }
+import ./requests { Requests, Ticket, is_earliest_first, trees_show_conflicts }
 import ./search { Search }
-import ./span_trees { SpanTrees }
-import ./spans { Mode, Offset, Range, has_byte, in_conflict, is_in }
+import ./span_trees { SpanTrees, in_way_by_bytes, lists }
+import ./spans { Mode, Offset, Range, Span, has_at_least, has_byte, in_conflict, is_in }
 
 pub type LockTable {
   pub readonly requests: Requests,
@@ -62,6 +62,24 @@ pub proof fn writers_are_alone(
     and has_byte(table.held(other).spans(), byte, mode))
 
   line.conflict_by_bytes(table.requests.spans(writer.slot), table.requests.spans(other.slot))
+}
+
+// There's no deadlock: whoever waits is held up by some lock that waits for nothing.
+pub proof fn every_wait_can_end(table: LockTable, slot: Owner) {
+  decreases table.requests.arrival(slot) - table.first_arrival
+  claim table.is_running(slot) or any lock: Owner {
+    table.is_running(lock) and holds_up(table.requests, table.partners, lock, slot)
+  }
+
+  prove every ahead: Owner {
+    if waits_for(table.requests, table.partners, slot, ahead) {
+      any lock: Owner {
+        table.is_running(lock) and holds_up(table.requests, table.partners, lock, slot)
+      }
+    }
+  } by {
+    every_wait_can_end(table, ahead)
+  }
 }
 
 pub fn LockTable.new() -> LockTable { LockTable { requests: Requests(), search: Search() } }
@@ -294,6 +312,11 @@ fn unblock(edit blockers: List<Size>, slot: Owner, edit granted: List<Owner>) {
 
 spec fn count_at(blockers: [Size], slot: Int) -> Int {
   if 0 <= slot < blockers.size { blockers[slot] } else { 0 }
+}
+
+// Whether a request waits for nothing, and neither does its growth.
+spec fn LockTable.is_running(self, slot: Owner) -> Bool {
+  every ahead: Owner { not waits_for(@requests, @partners, slot, ahead) }
 }
 
 // Whether the only change is a new request, which has the whole footprint and is behind all others.

@@ -113,7 +113,26 @@ fn Requests.strengthen_between(edit self, slot: Owner, wanted: [Span]) {
   @trees.insert(change.added, slot)
 }
 
-pub fn Requests.move(edit self, slot: Owner, arrival: Int) {
+// Gives these requests new places in line before `front`, in the same order and with the same ties.
+// Returns the first of those places.
+pub fn Requests.move_before(edit self, slots: [Owner], front: Int) -> Int {
+  proved require is_earliest_first(self, slots)
+  claim result <= front and @is_moved(old self, slots, result, front)
+
+  arrivals = slots.map(slot => @at(slot).arrival)
+  var place = front
+  for index, slot in reverse slots {
+    invariant place <= front and @is_moved(old self, slots[index..], place, front)
+    invariant index == slots.size or @arrival(slots[index]) == place
+
+    if arrivals.get(index + 1) != arrivals[index] { place -= 1 }
+    @move(slot, place)
+  }
+
+  place
+}
+
+fn Requests.move(edit self, slot: Owner, arrival: Int) {
   claim @has_same_as(old self) and @differs_only_at(old self, slot) and @arrival(slot) == arrival
 
   edit request = @slots[slot] else panic("a slot that's in use has a request")
@@ -164,8 +183,39 @@ pub spec fn Requests.is_strengthened(self, before: Requests, slot: Owner, wanted
 
 // Whether it has the same requests, with the same bytes, though perhaps in another order.
 pub spec fn Requests.has_same_as(self, before: Requests) -> Bool {
-  every slot: Owner {
-    @get(slot)?.serial == before.get(slot)?.serial and @spans(slot) == before.spans(slot)
+  every slot: Owner { @is_same_at(before, slot) }
+}
+
+pub spec fn Requests.is_same_at(self, before: Requests, slot: Owner) -> Bool {
+  @get(slot)?.serial == before.get(slot)?.serial and @spans(slot) == before.spans(slot)
+}
+
+// Whether just these requests have moved, to places from `first` up to `past`, keeping their order.
+pub spec fn Requests.is_moved(
+  self,
+  before: Requests,
+  slots: [Owner],
+  first: Int,
+  past: Int,
+) -> Bool {
+  @has_same_as(before)
+    and (every slot: Owner {
+      if slots.has(slot) {
+        first <= @arrival(slot) < past
+      } else {
+        @arrival(slot) == before.arrival(slot)
+      }
+    })
+    and every one in slots {
+      every other in slots {
+        (@arrival(one) < @arrival(other)) == (before.arrival(one) < before.arrival(other))
+      }
+    }
+}
+
+pub spec fn is_earliest_first(all: Requests, slots: [Owner]) -> Bool {
+  every j in 0..slots.size {
+    every i in 0..j { all.arrival(slots[i]) <= all.arrival(slots[j]) }
   }
 }
 

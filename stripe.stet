@@ -308,17 +308,21 @@ pub fn Stripe.split_marks(edit self, id: RequestId, range: Range, part: RequestI
 
 // Gives a lock the marks of its growth as well, which keeps them too.
 pub fn Stripe.copy_marks(edit self, growth: RequestId, lock: RequestId) {
-  claim @keeps_marks_except(old self, [lock])
+  claim @has_gained(old self, lock, (old self).marks_of(growth))
 
   pieces = @marks_of(growth)
   if @recent.find(lock) is some(piece) { @settle_request(lock, piece.stripes, piece.state) }
   if not @records.has(lock) { return @mark(lock, pieces) }
 
-  for span in pieces { @add_to_record(lock, span) }
+  for index, span in pieces {
+    invariant @has_gained(old self, lock, pieces[..index])
+
+    @add_to_record(lock, span)
+  }
 }
 
 fn Stripe.add_to_record(edit self, id: RequestId, span: Span) {
-  claim @keeps_marks_except(old self, [id])
+  claim @has_gained(old self, id, [span])
 
   edit record = @record(id)
   (change, state) = (record.footprint.strengthen([span]), record.state)
