@@ -175,7 +175,6 @@ fn Frontier.add_earlier(edit self, requests: Requests, span: Span, arrival: Int)
   var items = List<Item>()
   requests.trees.find_conflicts(span, edit items)
   for index, item in items {
-    invariant @extends(old self, requests) and identical(@searched, old @searched)
     invariant every each: Owner {
       @found.has(each)
         == ((old @found).has(each)
@@ -272,6 +271,19 @@ proof fn earlier_ones_decide(table: LockTable, line: [Owner], index: Int, lock: 
     (own == line[index] or table.partners.get(line[index]) == own)
       and must_wait(table.requests, own)
       and table.conflicts_with_held_up(line[index + 1..], lock, own)
+  }
+}
+
+// A request that the lock doesn't hold up has no partner or blocker that the lock does.
+proof fn others_wait_for_others(table: LockTable, line: [Owner], lock: Owner) {
+  require table.is_idle(lock), table.are_chains(line, lock)
+  claim every slot in line {
+    every other: Owner {
+      if not holds_up(table.requests, table.partners, lock, slot)
+          and (table.partners.get(slot) == other or blocks(table.requests, other, slot)) {
+        line.has(other) and not holds_up(table.requests, table.partners, lock, other)
+      }
+    }
   }
 }
 

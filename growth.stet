@@ -49,6 +49,15 @@ pub fn LockTable.grow(
 
   @sort_out(lock.slot, rivals, start_of(footprint))
   (ahead, passed) = @divide(rivals, lock.slot)
+  prove every slot: Owner {
+    is_rival = (old self).is_rival(slot, lock.slot, footprint)
+    is_held_up = holds_up(old @requests, old @partners, lock.slot, slot)
+    passed.has(slot) == (is_rival and is_held_up)
+      and ahead.has(slot) == (is_rival and not is_held_up)
+      and must_wait(@requests, slot) == must_wait(old @requests, slot)
+  }
+
+  prove ahead.is_empty() or ahead.has(ahead[0])
   if passed.any(slot => @blockers[slot] == 0) or not (may_wait or ahead.is_empty()) { return none }
 
   @add_growth(lock.slot, footprint, ahead, passed)
@@ -136,7 +145,9 @@ fn LockTable.sort_out(edit self, lock: Owner, rivals: [Owner], near: Offset) {
     }
   }
 
-  others = @not_held_up(@follow_chains(unsure, lock, near), lock, near)
+  chains = @follow_chains(unsure, lock, near)
+  others = @not_held_up(chains, lock, near)
+  proof others_wait_for_others(self, chains, lock)
   prove not others.has(lock)
   prove every slot in rivals {
     if holds_up(@requests, @partners, lock, slot) {
@@ -161,7 +172,6 @@ fn LockTable.divide(self, slots: [Owner], lock: Owner) -> (List<Owner>, List<Own
   arrival = @requests.at(lock).arrival
   var ahead = List<Owner>(), rest = List<Owner>()
   for index, slot in slots {
-    invariant if is_distinct(slots) { is_distinct(ahead) and is_distinct(rest) }
     invariant every each: Owner {
       ahead.has(each) == (slots[..index].has(each) and @requests.arrival(each) < arrival)
         and rest.has(each) == (slots[..index].has(each) and @requests.arrival(each) >= arrival)
