@@ -127,6 +127,12 @@ fn wait_for_grant(key: Key, decision: Decision, timeout: Duration) {
 // A stop drops the lock and its growth in either order. So both have the marks before the arbiter
 // moves the bytes, and the lock's key names the new stripes before it has marks there.
 fn absorb(edit lock: Lock, take growth: Lock) {
+  claim before Locks.absorb(_, _, _) {
+    every at: StripeNumber {
+      if (old growth).key.stripes.includes(at) { Locks.copy_marks(at, _, _) returned _ }
+    }
+  }
+
   key = Key { ..lock.key, stripes: lock.key.stripes.union(growth.key.stripes) }
   replace(edit lock, Lock { key }).cancel_cleanup()
   for at in growth.key.stripes.numbers() { Locks.copy_marks(at, growth.key, key) }
