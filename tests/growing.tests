@@ -1,5 +1,6 @@
 // Growing a lock, through the calls that a user has. The numbered cases are the ticket's.
 
+import cores
 import rangelock { Deadlock, Lock, Locks, Span, acquire, reading, try_acquire, writing }
 import sim
 import tasks
@@ -278,4 +279,35 @@ test "a lock can grow in a shared type, and in an atomic block" with Sessions = 
   Sessions.close()
   lock.unlock()
   expect is_all_free()
+}
+
+type Record { count: Int }
+
+locked port Seats = Record { left, set_left }
+
+fn Record.left(self) -> Int { @count }
+
+fn Record.set_left(edit self, count: Int) { @count = count }
+
+// This is the example in README.md.
+fn book() -> Bool {
+  var lock = rangelock.acquire([reading(0, 8)])
+  if Seats.left() == 0 { return false }
+
+  lock.grow([writing(0, 8)]) catch Deadlock(_) {
+    // Another reader is waiting to write, and can't until this one lets go.
+    lock.unlock()
+    lock = rangelock.acquire([writing(0, 8)])
+    if Seats.left() == 0 { return false }  // What was read before is out of date.
+  }
+
+  Seats.set_left(Seats.left() - 1)
+  true
+}
+
+test "threads that read, check and write never sell a seat twice" with Seats = Record { count: 2 } {
+  simulate(only: [], () => {
+    expect cores.map([0, 1, 2, 3], _ => book()).count(is_booked => is_booked) == 2
+    expect Seats.left() == 0 and is_all_free()
+  })
 }
