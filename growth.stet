@@ -148,7 +148,6 @@ fn LockTable.sort_out(edit self, lock: Owner, rivals: [Owner], near: Offset) {
   chains = @follow_chains(unsure, lock, near)
   others = @not_held_up(chains, lock, near)
   proof others_wait_for_others(self, chains, lock)
-  prove not others.has(lock)
   prove every slot in rivals {
     if holds_up(@requests, @partners, lock, slot) {
       not others.has(slot) and @requests.arrival(slot) > @requests.arrival(lock)

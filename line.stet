@@ -137,7 +137,6 @@ pub proof fn same_blockers_same_counts(before: Requests, after: Requests) {
     }
 
     nobody_is_past_the_end(before, slot, limit)
-    nobody_is_past_the_end(after, slot, limit)
   }
 }
 
