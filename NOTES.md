@@ -1,13 +1,17 @@
 # Notes
 
 ## Open questions
-None.
+- **Should `acquire_free` take bytes that nobody holds, but that a conflicting request is waiting for?**
+  Its ticket calls a byte busy only if a lock holds it. But taking those would break rule 2, and savers
+  that overlap could keep a writer waiting forever. So it skips them too. If A reads 20–30 and W waits
+  to write 0–50, a reader that takes what's free of 0–100 gets just 50–100.
 
 ## Rules that must always hold
 1. While I write a byte, nobody else holds it.
 2. I get my bytes as soon as nothing is in my way, and a later conflicting request gets in first only
    if it grows a lock that was already holding me up.
-3. I get all of my ranges together, or none of them, whether I ask for a lock or grow one.
+3. I get all of my ranges together, or none of them, whether I ask for a lock or grow one. Only
+   `acquire_free` gives me a part.
 4. When I release or downgrade some bytes, exactly those change. Releasing the middle of a range
    leaves me the two ends.
 5. A release wakes every thread that can now proceed, and no other.
@@ -18,6 +22,7 @@ None.
    canceled, I hold exactly what I did.
 9. Threads that each use one lock at a time never deadlock, however they grow it, and I'm refused only
    when my waiting would close a circle.
+10. Nobody waits for my lock, or is refused because of it, over bytes that it skipped.
 
 ## Other rules
 - A request's own ranges may overlap and come in any order. A byte that it both reads and writes is exclusive.
@@ -33,6 +38,7 @@ None.
 - A growth is refused at once, whatever its timeout, if a lock that holds bytes in its way is waiting for its lock, directly or through a chain.
 - The form of growth that doesn't wait succeeds just when the other would succeed at once.
 - A request or a growth that needn't wait is granted even with a timeout of 0, or in a canceled task.
+- `acquire_free` skips just the bytes that another lock holds, or a request or a growth waits for, in a conflicting mode. So a reader takes bytes that only readers hold or wait for.
 - `shrink_to` is a series of releases, so other threads may get some of the bytes before the rest. Every other call takes effect all at once.
 - The calls that don't wait work inside a shared type's method or `atomic Locks`, and need only `uses Locks`.
 - Each stripe's newest few ranges may stay outside the interval trees.
