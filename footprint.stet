@@ -56,6 +56,18 @@ pub fn Footprint.within(self, range: Range) -> Footprint {
   Footprint { list: SpanList(inside) }
 }
 
+// Returns the part of `span` whose bytes this footprint doesn't have, in either mode.
+pub fn Footprint.gaps_in(self, span: Span) -> Footprint {
+  var gaps = List<Span>(), reached = span.range.start
+  for own in @spans() {
+    append(edit gaps, reached, min(own.range.start, span.range.end), span.mode)
+    reached = max(reached, own.range.end)
+  }
+
+  append(edit gaps, reached, span.range.end, span.mode)
+  Footprint { list: SpanList(gaps) }
+}
+
 // Whether some byte is in both footprints, and exclusive in at least one.
 //
 // The search widens from the byte `near`. A holder that gives up its spans one by one then reads

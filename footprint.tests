@@ -84,3 +84,15 @@ test "strengthening gives each byte its stronger mode, and reports the spans tha
   expect before.spans().filter(span => not change.removed.has(span))
     == after.spans().filter(span => not change.added.has(span))
 }
+
+test "the gaps in a span are its bytes that the footprint doesn't have" (
+  held: List<SmallSpan>,
+  wanted: SmallSpan,
+) {
+  gaps = Footprint(held.map(SmallSpan.span)).gaps_in(wanted.span())
+  (had, left) = (byte_modes(held.map(SmallSpan.span)), byte_modes(gaps.spans()))
+  expect is_tidy(gaps.spans())
+  for byte, mode in byte_modes([wanted.span()]) {
+    expect left[byte] == if had[byte] is none { mode } else { none }
+  }
+}

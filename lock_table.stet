@@ -109,6 +109,13 @@ pub fn LockTable.grant_if_free(edit self, take footprint: Footprint) -> Ticket? 
   @add(footprint, 0, proof_only([]))
 }
 
+// Grants the bytes of a span that no request conflicts with, whether that holds or waits. Also
+// returns the bytes that it skipped.
+pub fn LockTable.grant_free_part(edit self, wanted: Span) -> (Ticket, Footprint) {
+  skipped = Footprint(@requests.trees.busy_parts(wanted))
+  (@add(skipped.gaps_in(wanted), 0, proof_only([])), skipped)
+}
+
 // Adds a request behind all of the others. `in_way` lists its blockers, for the proof of its count.
 fn LockTable.add(
   edit self,

@@ -53,10 +53,21 @@ test "a waiter is let in when the last byte in its way is released, and only onc
   expect woken == [waiter.slot] and table.remove(holder).is_empty()
 }
 
+test "the free part of a span leaves out what others hold or wait for, and delays none of them" {
+  var table = LockTable()
+  holder = table.ask([writing(20, 30)])
+  waiter = table.ask([writing(25, 40), reading(50, 60)])
+  (saver, skipped) = table.grant_free_part(reading(0, 100))
+  expect table.held(saver).spans() == [reading(0, 20), reading(40, 100)]
+  expect skipped.spans() == [reading(20, 40)]
+  expect table.remove(holder) == [waiter.slot]
+}
+
 // A step's number picks one of the requests that haven't ended.
 type Step =
   | ask(List<SmallSpan>)
   | ask_if_free(List<SmallSpan>)
+  | ask_for_free_part(SmallSpan)
   | end(u8)
   | release(u8, SmallRange)
   | downgrade(u8, SmallRange)
@@ -81,6 +92,7 @@ fn Pair.take_step(edit self, step: Step) {
       expect (ticket is not none) == (@model.blockers(@tickets.size) == 0)
       if ticket is some(granted) { @tickets.push(granted) } else { @model.requests.pop() }
     }
+    :ask_for_free_part(small) => @ask_for_free_part(small.span())
     :end(pick) => if not @tickets.is_empty() {
       index = Int(pick) % @tickets.size
       @model.requests.remove(index)
@@ -113,6 +125,17 @@ fn Pair.take_step(edit self, step: Step) {
   @expect_no_deadlock()
   let_in = was_waiting.filter(ticket => @table.is_granted(ticket))
   expect woken.sorted() == let_in.map(ticket => ticket.slot).sorted()
+}
+
+fn Pair.ask_for_free_part(edit self, wanted: Span) {
+  @model.add_free(wanted)
+  (ticket, skipped) = @table.grant_free_part(wanted)
+  @tickets.push(ticket)
+
+  (got, left) = (byte_modes(@table.held(ticket).spans()), byte_modes(skipped.spans()))
+  for byte, mode in byte_modes([wanted]) {
+    expect left[byte] == if got[byte] is none { mode } else { none }
+  }
 }
 
 fn Pair.grow(edit self, index: Int, wanted: [Span], may_wait: Bool) {
@@ -197,10 +220,12 @@ fn random_spans(edit rng: random.Rng) -> List<SmallSpan> {
 // Generated lists of steps are short, so this one keeps a line of waiters going for longer.
 test "it agrees with the model through a long, busy run" (seed: u32) {
   var rng = random.new(seed), pair = Pair { table: LockTable() }
+  may_skip = each(false, true)
   for _ in 0..200 {
     pick = u8(rng.below(256))
     pair.take_step(match rng.below(9) {
       _ if pair.tickets.size > 10 => :end(pick)
+      _ if may_skip and rng.below(5) == 0 => :ask_for_free_part(random_spans(edit rng)[0])
       0 | 1 => :ask(random_spans(edit rng))
       2 => :ask_if_free(random_spans(edit rng))
       3 | 4 => :release(pick, random_range(edit rng))

@@ -20,6 +20,24 @@ pub fn Model.add(edit self, wanted: [Span]) {
   @requests.push(ModelRequest { name: @last_name, bytes: byte_modes(wanted) })
 }
 
+// Adds a lock on the span's free bytes. For a reader, a byte is busy if another request writes it,
+// and for a writer, if another has it at all. Those that wait count too, by rule 2 in NOTES.md.
+pub fn Model.add_free(edit self, wanted: Span) {
+  var free = List<Span>()
+  for byte in wanted.range.start..wanted.range.end {
+    is_busy = @requests.any(other => match wanted.mode {
+      :shared => other.bytes[byte] == :exclusive
+      :exclusive => other.bytes[byte] is not none
+    })
+
+    if not is_busy {
+      free.push(Span { ..wanted, range: Range { start: byte, end: byte + 1 } })
+    }
+  }
+
+  @add(free)
+}
+
 // Adds a growth of the lock at `index`. Returns false, and adds nothing, if that's a deadlock.
 pub fn Model.grow(edit self, index: Int, wanted: [Span]) -> Bool {
   held_up = @held_up_by(index)

@@ -59,6 +59,16 @@ pub fn SpanTrees.find_conflicts(self, span: Span, edit found: List<Item>) {
   if span.mode is :exclusive { @shared.find_overlaps(span.range, edit found) }
 }
 
+// Returns the parts of `span` that something here conflicts with. They may overlap.
+pub fn SpanTrees.busy_parts(self, span: Span) -> List<Span> {
+  var found = List<Item>()
+  @find_conflicts(span, edit found)
+  found.map(item => Span {
+    ..span,
+    range: Range { start: max(item.start, span.range.start), end: min(item.end, span.range.end) },
+  })
+}
+
 fn SpanTrees.of_mode(self, mode: Mode) -> edit IntervalTree {
   match mode {
     :shared => @shared
