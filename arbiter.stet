@@ -83,6 +83,34 @@ pub fn Arbiter.decide(
   on_grant: fn(Owner),
   grows: RequestId? = none,
 ) -> Ticket? {
+  @close_inquiry(id, rivals, on_grant)
+  placed = match grows {
+    some(lock) => @table.grow(@ticket(lock), footprint, may_wait)
+    none => if may_wait { @table.enqueue(footprint) } else { @table.grant_if_free(footprint) }
+  }
+
+  ticket = try placed
+  @tickets[id] = ticket
+  ticket
+}
+
+// Admits a request's rivals, and grants it whichever bytes are free. Returns those that it skipped.
+pub fn Arbiter.grant_free_part(
+  edit self,
+  id: RequestId,
+  wanted: Span,
+  rivals: [Rival],
+  on_grant: fn(Owner),
+) -> Footprint {
+  @close_inquiry(id, rivals, on_grant)
+  (ticket, skipped) = @table.grant_free_part(wanted)
+  @tickets[id] = ticket
+  @trim_fenced(id)
+  skipped
+}
+
+// Notes what a request has swept, and admits its rivals.
+inline fn Arbiter.close_inquiry(edit self, id: RequestId, rivals: [Rival], on_grant: fn(Owner)) {
   inquiry = @take_inquiry(id) else panic("a request is begun before it's decided")
   if not inquiry.unswept.is_empty() {
     kept = if @swept.spans().size < max_swept { @swept.spans() } else { [] }
@@ -97,15 +125,6 @@ pub fn Arbiter.decide(
       some(held) => if not ended.has(rival.id) { @admit(rival.id, held) }
     }
   }
-
-  placed = match grows {
-    some(lock) => @table.grow(@ticket(lock), footprint, may_wait)
-    none => if may_wait { @table.enqueue(footprint) } else { @table.grant_if_free(footprint) }
-  }
-
-  ticket = try placed
-  @tickets[id] = ticket
-  ticket
 }
 
 // Gives a granted growth's bytes to its lock, along with its part of the fence.

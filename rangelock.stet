@@ -95,6 +95,15 @@ pub fn try_acquire(wanted: [Span]) -> Lock? uses Locks {
   }
 }
 
+// Holds whichever of the span's bytes are free, and skips the rest. It never waits, and `held`
+// lists what it got, which may be nothing.
+//
+// A byte is free if `try_acquire` would grant it alone. So this also skips those that a conflicting
+// request is waiting for.
+pub fn acquire_free(wanted: Span) -> Lock uses Locks {
+  claim_pieces([wanted]) catch _ { arbitrate_free_part(wanted) }
+}
+
 // Adds all of the spans to the lock, which keeps what it holds meanwhile. Each byte then has the
 // stronger of its old and asked modes.
 //

@@ -158,6 +158,17 @@ internal fn Shard.decide(
   :queued(signal)
 }
 
+// Returns the bytes that it skipped.
+internal fn Shard.grant_free_part(
+  edit self,
+  _at: Int,
+  key: Key,
+  wanted: Span,
+  rivals: [Rival],
+) -> Footprint uses tasks {
+  @arbiter.grant_free_part(key.id, wanted, rivals, slot => @signals[slot].wake_all())
+}
+
 internal fn Shard.absorb(edit self, _at: Int, key: Key, growth: Key) {
   @arbiter.absorb(key.id, growth.id)
 }

@@ -92,13 +92,36 @@ fn claim_rest(key: Key, wanted: [Span], edit stripes: StripeSet) fails Refusal {
 // it's absorbed, so dropping it withdraws it.
 fn arbitrate(wanted: [Span], may_wait: Bool, grows: Key? = none) -> (Lock, Decision) {
   footprint = Footprint(wanted)
-  spread = Spread(footprint.spans())
+  (lock, rivals, met) = inquire(footprint.spans())
+  decision = Locks.decide(central, lock.key, footprint, rivals, may_wait, grows)
+  for (id, at) in met { Locks.note_known(at, id) }
+  (lock, decision)
+}
+
+// The whole span is marked until the arbiter has decided, so that it sees every byte at one moment.
+// The marks then come off the skipped bytes, which would otherwise send requests to the arbiter.
+fn arbitrate_free_part(wanted: Span) -> Lock {
+  (lock, rivals, met) = inquire([wanted])
+  skipped = Locks.grant_free_part(central, lock.key, wanted, rivals)
+  for (id, at) in met { Locks.note_known(at, id) }
+  for span in skipped.spans() {
+    for at in lock.key.stripes.intersection(StripeSet.covering(span.range)).numbers() {
+      Locks.weaken_marks(at, lock.key, span.range, :release)
+    }
+  }
+
+  lock
+}
+
+// Begins a request, and marks or fences its bytes. Also returns its rivals, and where it met each.
+inline fn inquire(wanted: [Span]) -> (Lock, List<Rival>, List<(RequestId, StripeNumber)>) {
+  spread = Spread(wanted)
   (key, fence, unswept) = Locks.begin(central, spread.stripes, spread.wide)
   lock = Lock { key }
 
   var met = List<(RequestId, StripeNumber)>()
   for at in spread.stripes.numbers() {
-    pieces = spread.pieces_in(at, footprint.spans())
+    pieces = spread.pieces_in(at, wanted)
     for id in Locks.mark(at, key, pieces, fence) { met.push((id, at)) }
   }
 
@@ -112,9 +135,7 @@ fn arbitrate(wanted: [Span], may_wait: Bool, grows: Key? = none) -> (Lock, Decis
   met.dedup()
   rivals =
     met.chunks_by(((id, _)) => id).map(same => Rival { id: same[0].0, held: freeze(same[0].0) })
-  decision = Locks.decide(central, key, footprint, rivals, may_wait, grows)
-  for (id, at) in met { Locks.note_known(at, id) }
-  (lock, decision)
+  (lock, rivals, met)
 }
 
 fn wait_for_grant(key: Key, decision: Decision, timeout: Duration) {

@@ -4,33 +4,9 @@ import cores
 import rangelock { Deadlock, Lock, Locks, Span, acquire, reading, try_acquire, writing }
 import sim
 import tasks
+import ./helpers { Timer, is_all_free, is_free }
 
 with Locks = rangelock.new()
-
-fn is_free(wanted: [Span]) -> Bool { try_acquire(wanted) is not none }
-
-fn is_all_free() -> Bool { is_free([writing(0, Int.max_value())]) }
-
-// Counts the seconds since a test began.
-type Timer { start: MonotonicTime }
-
-fn Timer.new() -> Timer {
-  sim.set_max_delay(0ms)
-  Timer { start: Clock.monotonic() }
-}
-
-fn Timer.now(self) -> Int { (Clock.monotonic() - @start).seconds() }
-
-fn Timer.wait_for(self, second: Int) { _ = tasks.sleep(@start + 1s * second - Clock.monotonic()) }
-
-// Asks at one second, holds the spans for 10 s, and returns the second at which it got them.
-fn Timer.hold(self, second: Int, wanted: [Span]) -> Int {
-  @wait_for(second)
-  _lock = acquire(wanted)
-  granted_at = @now()
-  @wait_for(granted_at + 10)
-  granted_at
-}
 
 test "1: each byte gets the stronger of its old and asked modes" {
   var lock = acquire([reading(0, 100), writing(200, 300)])
