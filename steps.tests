@@ -31,6 +31,7 @@ fn random_spans(edit rng: Rng) -> List<Span> {
 type Call =
   | ask(List<Span>, Bool)
   | try_to_ask(List<Span>, Bool)
+  | take_free(Span, List<Mode?>)
   | is_granted(Bool)
   | release(Range)
   | downgrade(Range)
@@ -51,6 +52,7 @@ type Caller {
   unit: Int,
   is_crowded: Bool,
   may_grow: Bool,
+  may_skip: Bool,
   last_name: Int,
   requests: List<Named> = [],
 }
@@ -89,6 +91,12 @@ fn Caller.ask(edit self) -> Event {
   repeats = if @is_crowded and @rng.below(3) == 0 { 1 + @rng.below(32) } else { 1 }
   wanted = List.filled_by(repeats * scaled.size, n => scaled[n % scaled.size])
   if @is_crowded and @rng.below(4) == 0 { settle_stripe_of(@rng.below(buffer_size) * @unit) }
+  if @may_skip and @rng.below(3) == 0 {
+    lock = acquire_free(scaled[0])
+    got = bytes_held(lock, @unit)
+    return Event { name: @keep(lock, true), call: :take_free(small[0], got) }
+  }
+
   if @rng.below(2) == 0 {
     lock = try_acquire(wanted) else return Event { name: 0, call: :try_to_ask(small, false) }
     return Event { name: @keep(lock, true), call: :try_to_ask(small, true) }
@@ -144,18 +152,20 @@ fn Caller.use_lock(edit self, index: Int, may_shrink: Bool) -> Call {
       part = lock.split_off(start, end)
       :split_off(small, @keep(part, true))
     }
-    else => {
-      held = lock.held()
-      unscaled = held.map(span => Span {
-        ..span,
-        range: Range { start: span.range.start / @unit, end: span.range.end / @unit },
-      })
-
-      expect is_tidy(held)
-        and unscaled.map(span => scale(span.range, @unit)) == held.map(span => span.range)
-      :held(byte_modes(unscaled))
-    }
+    else => :held(bytes_held(lock, @unit))
   }
+}
+
+fn bytes_held(lock: Lock, unit: Int) -> List<Mode?> {
+  held = lock.held()
+  unscaled = held.map(span => Span {
+    ..span,
+    range: Range { start: span.range.start / unit, end: span.range.end / unit },
+  })
+
+  expect is_tidy(held)
+    and unscaled.map(span => scale(span.range, unit)) == held.map(span => span.range)
+  byte_modes(unscaled)
 }
 
 fn Caller.keep(edit self, take lock: Lock, is_granted: Bool, grows: Int? = none) -> Int {
@@ -181,6 +191,11 @@ fn Replay.agrees_with(edit self, event: Event) -> Bool {
       }
 
       return is_granted == is_free
+    }
+    :take_free(wanted, got) => {
+      @model.add_free(wanted)
+      @names.push(event.name)
+      return got == @model.requests[index].bytes
     }
     :is_granted(is_granted) => return is_granted == (@model.blockers(index) == 0)
     :held(bytes) => return bytes == @model.requests[index].bytes
@@ -235,6 +250,7 @@ test "every call gives the model's answer" (seed: u32) {
     unit: units[seed % 3],
     is_crowded: each(false, true),
     may_grow: each(false, true),
+    may_skip: each(false, true),
     last_name: 0,
   }
 
@@ -311,6 +327,27 @@ test "bytes that are released through the arbiter can then be claimed without it
   expect claim_pieces([writing(10, 20), reading(20, 30)]) succeeds
 }
 
+test "taking what's free involves only the holders in its way, and with none, not the arbiter" {
+  _others = [
+    acquire([reading(0, 10)]),
+    acquire([writing(20, 30)]),
+    acquire([writing(1 << 30, (1 << 30) + 1)]),
+  ]
+  acquire_free(reading(0, 20)).unlock()
+  expect Locks.begin never called
+  acquire_free(reading(0, each(100, 1 << 30))).unlock()
+  expect Locks.freeze.calls.size == 1
+}
+
+test "bytes that a lock skipped can be claimed without the arbiter, unless it has fenced them in" {
+  busy = writing(0, each(10, 3 * striping.block_size))
+  other = acquire([busy])
+  _lock = acquire_free(reading(0, each(1 << 20, 1 << 30)))
+  other.unlock()
+  expect try_acquire([busy]) is not none  // This moves the fence.
+  expect claim_pieces([busy]) succeeds
+}
+
 test "a waiter is woken if another request is the first to tell the arbiter of its blocker's end" {
   sim.set_max_delay(0ms)
   holder = acquire([writing(0, 20)])
@@ -326,8 +363,12 @@ test "a waiter is woken if another request is the first to tell the arbiter of i
       _ = tasks.sleep(1s)
       expect not Locks.try_end(stripe_of(0), holder.key)
       rival = Rival { id: holder.key.id, held: freeze(holder.key.id) }
-      expect Locks.decide(central, key, Footprint([writing(10, 20)]), [rival], true, none)
-        is :granted
+      if each(true, false) {
+        expect Locks.decide(central, key, Footprint([writing(10, 20)]), [rival], true, none)
+          is :granted
+      } else {
+        expect Locks.grant_free_part(central, key, writing(10, 20), [rival]).spans().is_empty()
+      }
     },
   )
 
@@ -388,6 +429,7 @@ fn has_an_order(replay: Replay, histories: [List<Timed>], done: List<Int>) -> Bo
 test "calls on several cores give the model's answers for some order of them" (seed: u32)
     with Ticks = Counter {} {
   (unit, is_crowded, may_grow) = (units[seed % 3], each(false, true), each(false, true))
+  may_skip = each(false, true)
   simulate(only: [], () => {
     histories = cores.map([0, 1, 2], core => {
       var caller = Caller {
@@ -395,6 +437,7 @@ test "calls on several cores give the model's answers for some order of them" (s
         unit,
         is_crowded,
         may_grow,
+        may_skip,
         last_name: 100 * core,
       }
 

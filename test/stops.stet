@@ -17,9 +17,14 @@ fn random_spans(edit rng: random.Rng) -> List<Span> {
   })
 }
 
-fn take_turn(edit rng: random.Rng, may_grow: Bool) {
+fn take_turn(edit rng: random.Rng, may_grow: Bool, may_skip: Bool) {
   wanted = random_spans(edit rng)
-  var lock = rangelock.acquire(wanted, 60s)
+  var lock = if may_skip and rng.below(2) == 0 {
+    rangelock.acquire_free(wanted[0])
+  } else {
+    rangelock.acquire(wanted, 60s)
+  }
+
   if may_grow {
     lock.grow(random_spans(edit rng), 60s) catch Deadlock(_) {}
   }
@@ -32,10 +37,12 @@ fn main() {
   with Locks = rangelock.new() {
     cores.each(
       4,
-      thread => for round in 0..2 * stops_per_thread {
+      thread => for round in 0..3 * stops_per_thread {
         tasks.isolated(limits: tasks.Limits { cpu: :total(2ms) }, () => {
           var rng = random.stream(round, thread)
-          loop { take_turn(edit rng, round >= stops_per_thread) }
+          loop {
+            take_turn(edit rng, round >= stops_per_thread, round >= 2 * stops_per_thread)
+          }
         }) catch tasks.StopReport(report) {
           if report.reason is not :cpu { panic("a call failed, other than by its limit") }
         }

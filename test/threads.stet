@@ -56,12 +56,16 @@ fn grow(edit lock: Lock, edit rng: random.Rng, unit: Int) {
   Marks.mark(held, unit, -1)
 }
 
-fn take_turn(edit rng: random.Rng, unit: Int, may_grow: Bool) {
+fn take_turn(edit rng: random.Rng, unit: Int, may_grow: Bool, may_skip: Bool) {
   wanted = random_spans(edit rng, unit)
   is_patient = rng.below(8) > 0
-  var lock = rangelock.acquire(wanted, if is_patient { 60s } else { 20us }) catch why {
-    if is_patient { fail why }
-    return
+  var lock = if may_skip and rng.below(3) == 0 {
+    rangelock.acquire_free(wanted[0])
+  } else {
+    rangelock.acquire(wanted, if is_patient { 60s } else { 20us }) catch why {
+      if is_patient { fail why }
+      return
+    }
   }
 
   for _ in 0..3 {
@@ -80,14 +84,14 @@ fn take_turn(edit rng: random.Rng, unit: Int, may_grow: Bool) {
   }
 }
 
-fn run(unit: Int, may_grow: Bool) {
+fn run(unit: Int, may_grow: Bool, may_skip: Bool = false) {
   board = Board { readers: [0; buffer_size], writers: [0; buffer_size] }
   with Marks = board, Locks = rangelock.new() {
     _bystanders =
       List.filled_by(5000, n => rangelock.acquire([writing((1000 + n) * unit, (1001 + n) * unit)]))
     cores.each(thread_count, thread => {
       var rng = random.new(thread)
-      for _ in 0..rounds { take_turn(edit rng, unit, may_grow) }
+      for _ in 0..rounds { take_turn(edit rng, unit, may_grow, may_skip) }
     })
 
     if rangelock.try_acquire([writing(0, buffer_size * unit)]) is none {
@@ -99,5 +103,6 @@ fn run(unit: Int, may_grow: Bool) {
 fn main() {
   for unit in [1, 5000, 35_000] {
     for may_grow in [false, true] { run(unit, may_grow) }
+    run(unit, true, may_skip: true)
   }
 }
