@@ -58,8 +58,26 @@ pub fn Footprint.within(self, range: Range) -> Footprint {
 
 // Returns the part of `span` whose bytes this footprint doesn't have, in either mode.
 pub fn Footprint.gaps_in(self, span: Span) -> Footprint {
+  claim every byte: Int, mode: Mode {
+    has_byte(result.spans(), byte, mode)
+      == (is_in(span.range, byte)
+        and mode == span.mode
+        and not has_at_least(@spans(), byte, :shared))
+  }
+
   var gaps = List<Span>(), reached = span.range.start
-  for own in @spans() {
+  for index, own in @spans() {
+    invariant reached
+      == max(span.range.start, if index > 0 { @spans()[index - 1].range.end } else { 0 })
+    invariant every done in gaps { done.range.end <= reached }
+    invariant every byte: Int, mode: Mode {
+      has_byte(gaps, byte, mode)
+        == (byte < reached
+          and is_in(span.range, byte)
+          and mode == span.mode
+          and not has_at_least(@spans(), byte, :shared))
+    }
+
     append(edit gaps, reached, min(own.range.start, span.range.end), span.mode)
     reached = max(reached, own.range.end)
   }

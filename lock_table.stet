@@ -9,7 +9,9 @@ part chains, growth
 import ./footprint { Footprint, Weakening, is_joined }
 import ./interval_tree { Item, Owner }
 import ./line { blocker_count, blocks, count_by_list, must_wait, recount }
-import ./requests { Requests, Ticket, is_earliest_first, trees_show_conflicts }
+import ./requests {
+  Requests, Ticket, is_busy, is_earliest_first, trees_show_busy, trees_show_conflicts,
+}
 import ./search { Search }
 import ./span_trees { SpanTrees, in_way_by_bytes, lists }
 import ./spans { Mode, Offset, Range, Span, has_at_least, has_byte, in_conflict, is_in }
@@ -112,8 +114,35 @@ pub fn LockTable.grant_if_free(edit self, take footprint: Footprint) -> Ticket? 
 // Grants the bytes of a span that no request conflicts with, whether that holds or waits. Also
 // returns the bytes that it skipped.
 pub fn LockTable.grant_free_part(edit self, wanted: Span) -> (Ticket, Footprint) {
+  spec slot = result.0.slot
+
+  claim @is_granted(result.0)
+    and (old @requests).get(slot) is none
+    and @requests.differs_only_at(old @requests, slot)
+  claim every byte: Int, mode: Mode {
+    is_wanted = is_in(wanted.range, byte) and mode == wanted.mode
+    has_byte(@requests.spans(slot), byte, mode)
+        == (is_wanted and not is_busy(old @requests, byte, mode))
+      and has_byte(result.1.spans(), byte, mode)
+        == (is_wanted and is_busy(old @requests, byte, mode))
+  }
+
+  // It gets no byte ahead of anyone, and leaves nobody with more to wait for.
+  claim every other: Owner {
+    not in_conflict((old @requests).spans(other), @requests.spans(slot))
+      and blocker_count(@requests, other) == blocker_count(old @requests, other)
+  }
+
+  proof trees_show_busy(@requests, wanted)
   skipped = Footprint(@requests.trees.busy_parts(wanted))
-  (@add(skipped.gaps_in(wanted), 0, proof_only([])), skipped)
+  free = skipped.gaps_in(wanted)
+  prove every other: Owner { not in_conflict(@requests.spans(other), free.spans()) } by {
+    line.conflict_by_bytes(@requests.spans(other), free.spans())
+  }
+
+  ticket = @add(free, 0, proof_only([]))
+  proof recount(old @requests, @requests, ticket.slot)
+  (ticket, skipped)
 }
 
 // Adds a request behind all of the others. `in_way` lists its blockers, for the proof of its count.

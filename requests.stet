@@ -219,10 +219,25 @@ pub spec fn is_earliest_first(all: Requests, slots: [Owner]) -> Bool {
   }
 }
 
+// A byte is busy for a reader if some request writes it, and for a writer if one has it at all.
+pub spec fn is_busy(all: Requests, byte: Int, mode: Mode) -> Bool {
+  any slot: Owner {
+    has_byte(all.spans(slot), byte, :exclusive)
+      or (mode is :exclusive and has_byte(all.spans(slot), byte, :shared))
+  }
+}
+
 // A search of the trees finds the requests that conflict, and no others.
 pub proof fn trees_show_conflicts(requests: Requests, wanted: [Span]) {
   claim every slot: Owner {
     in_conflict(requests.spans(slot), wanted)
       == any span in wanted { requests.trees.is_in_way(slot, span) }
+  }
+}
+
+pub proof fn trees_show_busy(requests: Requests, wanted: Span) {
+  claim every byte: Int {
+    requests.trees.is_busy(wanted, byte)
+      == (is_in(wanted.range, byte) and is_busy(requests, byte, wanted.mode))
   }
 }

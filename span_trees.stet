@@ -54,6 +54,10 @@ pub fn SpanTrees.find_conflicts(self, span: Span, edit found: List<Item>) {
     lists(found, owner) == (lists(old found, owner) or @is_in_way(owner, span))
   }
 
+  claim every item: Item {
+    found.has(item) == ((old found).has(item) or @is_item_in_way(item, span))
+  }
+
   proof in_way_by_items(self, span)
   @exclusive.find_overlaps(span.range, edit found)
   if span.mode is :exclusive { @shared.find_overlaps(span.range, edit found) }
@@ -61,6 +65,11 @@ pub fn SpanTrees.find_conflicts(self, span: Span, edit found: List<Item>) {
 
 // Returns the parts of `span` that something here conflicts with. They may overlap.
 pub fn SpanTrees.busy_parts(self, span: Span) -> List<Span> {
+  claim every byte: Int, mode: Mode {
+    has_byte(result, byte, mode) == (mode == span.mode and @is_busy(span, byte))
+  }
+
+  proof busy_by_items(self, span)
   var found = List<Item>()
   @find_conflicts(span, edit found)
   found.map(item => Span {
@@ -105,6 +114,13 @@ pub spec fn SpanTrees.is_in_way(self, owner: Owner, span: Span) -> Bool {
   any held: Span { @count(held, owner) > 0 and held.conflicts_with(span) }
 }
 
+// Whether the byte is in the span, and something here conflicts with the span at that byte.
+pub spec fn SpanTrees.is_busy(self, span: Span, byte: Int) -> Bool {
+  any held: Span, owner: Owner {
+    @count(held, owner) > 0 and is_in(held.range, byte) and span.conflicts_at(byte, held.mode)
+  }
+}
+
 // Whether one of the owner's spans has this byte, in this mode.
 pub spec fn SpanTrees.holds(self, owner: Owner, byte: Int, mode: Mode) -> Bool {
   opaque
@@ -145,6 +161,28 @@ proof fn in_way_by_items(trees: SpanTrees, span: Span) {
     mode = if trees.exclusive.count(item) > 0 { Mode.exclusive } else { Mode.shared }
     held = Span { range: Range { start: item.start, end: item.end }, mode }
     prove trees.count(held, item.owner) > 0 and held.conflicts_with(span)
+  }
+}
+
+proof fn busy_by_items(trees: SpanTrees, span: Span) {
+  claim every byte: Int {
+    if trees.is_busy(span, byte) {
+      any item: Item {
+        trees.is_item_in_way(item, span) and item.start <= byte < item.end
+      }
+    }
+  }
+
+  claim every item: Item, byte: Int {
+    if trees.is_item_in_way(item, span)
+        and item.start <= byte < item.end
+        and is_in(span.range, byte) {
+      trees.is_busy(span, byte)
+    }
+  } by {
+    mode = if trees.exclusive.count(item) > 0 { Mode.exclusive } else { Mode.shared }
+    held = Span { range: Range { start: item.start, end: item.end }, mode }
+    prove trees.count(held, item.owner) > 0
   }
 }
 
