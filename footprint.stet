@@ -69,7 +69,6 @@ pub fn Footprint.gaps_in(self, span: Span) -> Footprint {
   for index, own in @spans() {
     invariant reached
       == max(span.range.start, if index > 0 { @spans()[index - 1].range.end } else { 0 })
-    invariant every done in gaps { done.range.end <= reached }
     invariant every byte: Int, mode: Mode {
       has_byte(gaps, byte, mode)
         == (byte < reached

@@ -12,7 +12,7 @@ pub fn SpanTrees.new() -> SpanTrees {
 
 pub fn SpanTrees.insert(edit self, spans: [Span], owner: Owner) {
   claim @differs_by(old self, 1, spans, owner)
-  claim @has_bytes_of(old self, spans, owner) by { bytes_by_counts(self, old self, spans, owner) }
+  claim @has_bytes_of(old self, spans, owner)
 
   for span in spans { @of_mode(span.mode).insert(span.range, owner) }
 }
