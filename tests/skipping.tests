@@ -1,7 +1,7 @@
 // Taking what's free of a range, through the calls that a user has. The numbered cases are the
 // ticket's.
 
-import rangelock { Lock, Locks, Mode, Span, acquire, acquire_free, reading, writing }
+import rangelock { Lock, Locks, Range, Span, acquire, acquire_free, reading, writing }
 import sim
 import tasks
 import ./helpers { Timer, is_all_free, is_free }
@@ -168,4 +168,47 @@ test "it works in a shared type, and in an atomic block" with Sessions = Session
   Sessions.close()
   reader.unlock()
   expect is_all_free()
+}
+
+type Copied { ranges: List<(Int, Int)> = [] }
+
+locked port Backup = Copied { save }
+
+fn Copied.save(edit self, range: Range) { @ranges.push((range.start, range.end)) }
+
+// This is the example in README.md.
+fn save(size: Int) {
+  lock = rangelock.acquire_free(reading(0, size))
+  var skipped = List<Span>(), reached = 0
+  for span in lock.held() {
+    if reached < span.range.start { skipped.push(reading(reached, span.range.start)) }
+    Backup.save(span.range)
+    reached = span.range.end
+  }
+
+  if reached < size { skipped.push(reading(reached, size)) }
+  lock.unlock()  // This has to come before it waits for another lock.
+
+  for span in skipped {
+    _later = rangelock.acquire([span])
+    Backup.save(span.range)
+  }
+}
+
+test "a saver copies what's free at once, and then each byte that it skipped"
+    with Backup = Copied {} {
+  timer = Timer()
+  _ = tasks.all(
+    () => timer.hold(0, [writing(0, 10), writing(40, 50), writing(90, 110)]),
+    () => {
+      timer.wait_for(1)
+      save(100)
+    },
+    () => {
+      timer.wait_for(2)
+      expect Backup.ranges == [(10, 40), (50, 90)] and is_free([writing(10, 40), writing(50, 90)])
+    },
+  )
+
+  expect Backup.ranges == [(10, 40), (50, 90), (0, 10), (40, 50), (90, 100)] and is_all_free()
 }
