@@ -266,7 +266,12 @@ test "every call gives the model's answer" (seed: u32) {
 test "a holder is reported to the arbiter by the first request that meets it, and by no other" {
   _holder = acquire([writing(0, 10)])
   if each(true, false) { settle_stripe_of(0) }
-  _first = arbitrate([reading(0, 10)], true)
+  _first = if each(true, false) {
+    arbitrate([reading(0, 10)], true).0
+  } else {
+    acquire_free(reading(0, 10))
+  }
+
   expect Locks.freeze.calls.size == 1
   _second = arbitrate([reading(0, each(10, 1 << 30))], true)
   expect Locks.freeze.calls.size == 1
