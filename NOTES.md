@@ -1,11 +1,5 @@
 # Notes
 
-## Open questions
-- **Should `acquire_free` take bytes that nobody holds, but that a conflicting request is waiting for?**
-  Its ticket calls a byte busy only if a lock holds it. But taking those would break rule 2, and savers
-  that overlap could keep a writer waiting forever. So it skips them too. If A reads 20–30 and W waits
-  to write 0–50, a reader that takes what's free of 0–100 gets just 50–100.
-
 ## Rules that must always hold
 1. While I write a byte, nobody else holds it.
 2. I get my bytes as soon as nothing is in my way, and a later conflicting request gets in first only
@@ -23,6 +17,8 @@
 9. Threads that each use one lock at a time never deadlock, however they grow it, and I'm refused only
    when my waiting would close a circle.
 10. Nobody waits for my lock, or is refused because of it, over bytes that it skipped.
+11. `acquire_free` skips the bytes that a conflicting request or growth waits for, even if nobody
+    holds them.
 
 ## Other rules
 - A request's own ranges may overlap and come in any order. A byte that it both reads and writes is exclusive.

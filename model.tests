@@ -21,7 +21,7 @@ pub fn Model.add(edit self, wanted: [Span]) {
 }
 
 // Adds a lock on the span's free bytes. For a reader, a byte is busy if another request writes it,
-// and for a writer, if another has it at all. Those that wait count too, by rule 2 in NOTES.md.
+// and for a writer, if another has it at all. Those that wait count too, by rule 11 in NOTES.md.
 pub fn Model.add_free(edit self, wanted: Span) {
   var free = List<Span>()
   for byte in wanted.range.start..wanted.range.end {

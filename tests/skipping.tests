@@ -67,6 +67,22 @@ test "6: the lock can grow into the bytes that it skipped" {
   )
 }
 
+test "a reader skips the bytes that a writer waits for, and that writer gets in next" {
+  timer = Timer()
+  (_, writer_at, _) = tasks.all(
+    () => timer.hold(0, [reading(20, 30)]),
+    () => timer.hold(1, [writing(0, 50)]),
+    () => {
+      timer.wait_for(2)
+      lock = acquire_free(reading(0, 100))
+      timer.wait_for(30)
+      expect lock.held() == [reading(50, 100)]
+    },
+  )
+
+  expect writer_at == 10
+}
+
 test "it doesn't get in ahead of a conflicting request or growth that waits" {
   timer = Timer()
   (is_growth, end) = (each(false, true), each(100, Int.max_value()))
