@@ -19,6 +19,8 @@
 10. Nobody waits for my lock, or is refused because of it, over bytes that it skipped.
 11. `acquire_free` skips the bytes that a conflicting request or growth waits for, even if nobody
     holds them.
+12. My request's memory grows with the number of its ranges plus the number that it meets, never with
+    their product.
 
 ## Other rules
 - A request's own ranges may overlap and come in any order. A byte that it both reads and writes is exclusive.

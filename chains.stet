@@ -142,38 +142,25 @@ fn Frontier.add_blockers(edit self, requests: Requests, slot: Owner, arrival: In
     @found.has(each) == ((old @found).has(each) or blocks(requests, each, slot))
   }
 
-  var searches = 0
-  for index, span in requests.at(slot).footprint.spans() {
-    invariant @has_searched(requests, arrival) and @extends(old self, requests)
-    invariant every each: Owner {
-      @found.has(each)
-        == ((old @found).has(each)
-          or (requests.arrival(each) < arrival
-            and any done in requests.spans(slot)[..index] { requests.trees.is_in_way(each, done) }))
-    }
-
-    proof in_way_by_bytes(requests.trees, span)
-    if @searched.covers(span) { continue }
-
-    @add_earlier(requests, span, arrival)
-    searches += 1
-    if searches <= max_remembered { _ = @searched.strengthen([span]) }
-  }
+  unsearched =
+    Footprint(requests.at(slot).footprint.spans().filter(span => not @searched.covers(span)))
+  @add_earlier(requests, unsearched, arrival)
+  for span in unsearched.spans().first_items(max_remembered) { _ = @searched.strengthen([span]) }
 
   proof trees_show_conflicts(requests, requests.spans(slot))
 }
 
-// Adds the requests that conflict with the span, and came before `arrival`.
-fn Frontier.add_earlier(edit self, requests: Requests, span: Span, arrival: Int) {
+// Adds the requests that conflict with the spans, and came before `arrival`.
+fn Frontier.add_earlier(edit self, requests: Requests, wanted: Footprint, arrival: Int) {
   claim @extends(old self, requests) and identical(@searched, old @searched)
   claim every each: Owner {
     @found.has(each)
       == ((old @found).has(each)
-        or (requests.arrival(each) < arrival and requests.trees.is_in_way(each, span)))
+        or (requests.arrival(each) < arrival and in_conflict(requests.spans(each), wanted.spans())))
   }
 
   var items = List<Item>()
-  requests.trees.find_conflicts(span, edit items)
+  requests.trees.find_all_conflicts(wanted, edit items)
   for index, item in items {
     invariant every each: Owner {
       @found.has(each)

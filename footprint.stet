@@ -2,7 +2,7 @@
 
 import ./fence { hull_of_all }
 import ./span_list { SpanList }
-import ./spans { Mode, Offset, Range, Span, has_at_least, has_byte, is_in }
+import ./spans { Mode, Offset, Range, Span, has_at_least, has_byte, is_in, is_ordered }
 
 // The spans are in order, none is empty, and no two overlap. Two that touch have different modes.
 internal type Footprint { list: SpanList }
@@ -130,6 +130,12 @@ fn has_conflict(spans: [Span], span: Span) -> Bool {
 
   (first, past) = window(spans, span.range)
   spans[first..past].any(own => own.conflicts_with(span))
+}
+
+pub fn Footprint.has_conflict(self, span: Span) -> Bool {
+  claim result == any own in @spans() { own.conflicts_with(span) }
+
+  has_conflict(@spans(), span)
 }
 
 // Whether it has all of the span's bytes, and has them exclusively if the span does.
@@ -352,12 +358,6 @@ fn append(edit spans: List<Span>, start: Offset, end: Offset, mode: Mode) {
 }
 
 // The claims above are written in these terms.
-
-spec fn is_ordered(spans: [Span]) -> Bool {
-  (every span in spans { span.range.start < span.range.end }) and every j in 0..spans.size {
-    every i in 0..j { spans[i].range.end <= spans[j].range.start }
-  }
-}
 
 spec fn is_flattened(flat: [Span], wanted: [Span]) -> Bool {
   every byte: Int { is_flattened_at(flat, wanted, byte) }

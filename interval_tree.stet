@@ -7,7 +7,7 @@
 part interval_tree_spec
 
 import masks
-import ./spans { Offset, Range }
+import ./spans { Offset, Range, Span, is_ordered, overlapping }
 
 const max_entries = 16
 const min_entries = max_entries / 4
@@ -65,6 +65,16 @@ pub fn IntervalTree.find_overlaps(self, range: Range, edit found: List<Item>) {
   }
 
   if @root is some(root) and not range.is_empty() { root.find_overlaps(range, edit found) }
+}
+
+// Adds each item that shares a byte with any of the spans to `found`, once, however many it does.
+pub fn IntervalTree.find_overlaps_of_all(self, spans: [Span], edit found: List<Item>) {
+  proved require is_ordered(spans)
+  claim every item: Item {
+    found.has(item) == ((old found).has(item) or (@count(item) > 0 and item.overlaps_any(spans)))
+  }
+
+  if @root is some(root) and not spans.is_empty() { root.find_overlaps_of_all(spans, edit found) }
 }
 
 // Returns the owner's range that starts there, if it has one.
@@ -171,6 +181,32 @@ simd fn Node.find_overlaps(self, range: Range, edit found: List<Item>) {
     }
 
     left = masks.clear_first_set_bit(left)
+  }
+}
+
+// allow(deep-input): the tree is balanced, so it has only a few levels.
+fn Node.find_overlaps_of_all(self, spans: [Span], edit found: List<Item>) {
+  proved require @is_sound() and is_ordered(spans)
+  claim every item: Item {
+    found.has(item) == ((old found).has(item) or (@count(item) > 0 and item.overlaps_any(spans)))
+  }
+
+  if spans is [span] { return @find_overlaps(span.range, edit found) }
+
+  for index in 0..Int(@size) {
+    invariant every item: Item {
+      found.has(item)
+        == ((old found).has(item) or (@count_before(index, item) > 0 and item.overlaps_any(spans)))
+    }
+
+    (start, end) = (@starts[index], @ends[index])
+    nearby = overlapping(spans, start, end)
+    if nearby.is_empty() { continue }
+
+    match @links {
+      :owners(owners) => found.push(Item { start, end, owner: owners[index] })
+      :children(_) => @child(index).find_overlaps_of_all(nearby, edit found)
+    }
   }
 }
 

@@ -1,4 +1,6 @@
 import random
+import ./footprint { Footprint }
+import ./spans { Mode }
 
 fn IntervalTree.owners_in(self, range: Range) -> List<Owner> {
   var found = List<Item>()
@@ -94,6 +96,17 @@ test "it finds what a plain list does, as it grows to three levels and empties" 
     asked = random_range(edit rng, starts)
     found = plain.filter(((range, _)) => max(range.start, asked.start) < min(range.end, asked.end))
     expect tree.owners_in(asked) == found.map(((_, owner)) => owner).sorted()
+
+    several = Footprint(List.filled_by(rng.below(12), _ => Span {
+      range: random_range(edit rng, starts),
+      mode: Mode.all[rng.below(2)],
+    }))
+
+    var items = List<Item>()
+    tree.find_overlaps_of_all(several.spans(), edit items)
+    met = plain.filter(((range, _)) => several.spans()
+      .any(span => span.conflicts_with(Span { range, mode: :exclusive })))
+    expect items.map(item => item.owner).sorted() == met.map(((_, owner)) => owner).sorted()
   }
 
   expect tallest == 2 and tree.root is none

@@ -5,6 +5,10 @@ part of interval_tree
 // The range mustn't be empty.
 pub spec fn Item.overlaps(self, range: Range) -> Bool { @start < range.end and range.start < @end }
 
+pub spec fn Item.overlaps_any(self, spans: [Span]) -> Bool {
+  any span in spans { @overlaps(span.range) }
+}
+
 // How many times the tree holds the item.
 pub spec fn IntervalTree.count(self, item: Item) -> Int {
   if @root is some(root) { root.count(item) } else { 0 }

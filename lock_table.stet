@@ -91,7 +91,7 @@ pub fn LockTable.enqueue(edit self, take footprint: Footprint) -> Ticket {
   claim is_last_in_line(result, footprint, old @requests, @requests)
 
   proof trees_show_conflicts(@requests, footprint.spans())
-  @search.run(@requests.trees, footprint.spans())
+  @search.run(@requests.trees, footprint)
   @add(footprint, @search.found.size, proof_only(@search.found))
 }
 
@@ -201,7 +201,7 @@ pub fn LockTable.remove(edit self, ticket: Ticket) -> List<Owner> {
   if not @search.has_met(ticket.slot) { return [] }
 
   var granted = List<Owner>()
-  @search.run(@requests.trees, removed.footprint.spans())
+  @search.run(@requests.trees, removed.footprint)
   proof trees_show_conflicts(@requests, removed.footprint.spans())
   for index, slot in @search.found {
     invariant is_recounted(
@@ -242,7 +242,7 @@ pub fn LockTable.weaken(edit self, ticket: Ticket, range: Range, how: Weakening)
     how,
   )
   var granted = List<Owner>()
-  @search.run(@requests.trees, affected.spans())
+  @search.run(@requests.trees, affected)
   proof trees_show_conflicts(@requests, affected.spans())
   for index, slot in @search.found {
     invariant is_recounted(
@@ -300,7 +300,7 @@ pub fn LockTable.split_off(edit self, ticket: Ticket, range: Range) -> Ticket {
   )
 
   // A waiter's count changes only if both parts are in its way.
-  @search.run(@requests.trees, moved.spans())
+  @search.run(@requests.trees, moved)
   proof trees_show_conflicts(rest, moved.spans())
   for index, slot in @search.found {
     invariant every each: Owner {

@@ -1,8 +1,8 @@
 // Finds the owners whose spans conflict with a request's, and lists each of them once.
 
+import ./footprint { Footprint }
 import ./interval_tree { Item, Owner }
 import ./span_trees { SpanTrees, lists }
-import ./spans { Span }
 
 // It's kept from one search to the next, to reuse its memory. The owners have to be small numbers.
 pub type Search {
@@ -19,20 +19,18 @@ pub type Search {
 pub fn Search.new() -> Search { Search {} }
 
 // Sets `found` to the owners that conflict with any of the spans.
-pub fn Search.run(edit self, trees: SpanTrees, spans: [Span]) {
+pub fn Search.run(edit self, trees: SpanTrees, wanted: Footprint) {
   claim every owner: Owner {
-    @found.has(owner) == any span in spans { trees.is_in_way(owner, span) }
+    @found.has(owner) == any span in wanted.spans() { trees.is_in_way(owner, span) }
   }
 
   claim @remembers(old self)
 
   @found.clear()
+  @items.clear()
   @number += 1
-  for span in spans {
-    @items.clear()
-    trees.find_conflicts(span, edit @items)
-    @add_owners()
-  }
+  trees.find_all_conflicts(wanted, edit @items)
+  @add_owners()
 }
 
 fn Search.add_owners(edit self) {

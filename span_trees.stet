@@ -1,5 +1,6 @@
 // Finds the spans that conflict with a given one.
 
+import ./footprint { Footprint }
 import ./interval_tree { IntervalTree, Item, Owner }
 import ./spans { Mode, Offset, Range, Span, has_byte, is_in }
 
@@ -61,6 +62,20 @@ pub fn SpanTrees.find_conflicts(self, span: Span, edit found: List<Item>) {
   proof in_way_by_items(self, span)
   @exclusive.find_overlaps(span.range, edit found)
   if span.mode is :exclusive { @shared.find_overlaps(span.range, edit found) }
+}
+
+// Does that for a whole footprint. A search for each of its spans in turn would find a long span
+// again for each one that it meets.
+pub fn SpanTrees.find_all_conflicts(self, wanted: Footprint, edit found: List<Item>) {
+  claim every owner: Owner {
+    lists(found, owner)
+      == (lists(old found, owner) or any span in wanted.spans() { @is_in_way(owner, span) })
+  }
+
+  if wanted.spans() is [span] { return @find_conflicts(span, edit found) }
+
+  @exclusive.find_overlaps_of_all(wanted.spans(), edit found)
+  @shared.find_overlaps_of_all(wanted.spans().filter(span => span.mode is :exclusive), edit found)
 }
 
 // Returns the parts of `span` that something here conflicts with. They may overlap.

@@ -38,7 +38,26 @@ pub fn Span.conflicts_with(self, other: Span) -> Bool {
     and (@mode is :exclusive or other.mode is :exclusive)
 }
 
+// Returns the spans that start before `end`, and end after `start`.
+pub fn overlapping(spans: [Span], start: Offset, end: Offset) -> [Span] {
+  proved require is_ordered(spans)
+  claim is_ordered(result)
+  claim every span: Span {
+    result.has(span) == (spans.has(span) and span.range.start < end and start < span.range.end)
+  }
+
+  rest = spans[spans.partition_point(span => span.range.end <= start)..]
+  rest[..rest.partition_point(span => span.range.start < end)]
+}
+
 // Claims about bytes are written in these terms.
+
+// Whether the spans are in order, none is empty, and no two overlap.
+pub spec fn is_ordered(spans: [Span]) -> Bool {
+  (every span in spans { span.range.start < span.range.end }) and every j in 0..spans.size {
+    every i in 0..j { spans[i].range.end <= spans[j].range.start }
+  }
+}
 
 pub spec fn is_in(range: Range, byte: Int) -> Bool { range.start <= byte < range.end }
 

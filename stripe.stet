@@ -167,45 +167,40 @@ fn Stripe.is_sure_holder(self, id: RequestId) -> Bool {
 }
 
 // Freezes the requests that conflict with the spans, and that the arbiter may not have heard of.
-// Returns their ids, some perhaps more than once.
-pub fn Stripe.freeze_rivals(edit self, spans: [Span]) -> List<RequestId> {
+// Returns an id for each of their marks that's in the way.
+pub fn Stripe.freeze_rivals(edit self, wanted: Footprint) -> List<RequestId> {
   claim every id: RequestId {
-    result.has(id) == any span in spans { (old self).is_rival(id, span) }
+    result.has(id) == any span in wanted.spans() { (old self).is_rival(id, span) }
   }
 
   claim @keeps_marks(old self)
 
-  var rivals = List<Item>()
-  for index, span in spans {
-    invariant every id: RequestId {
-      lists(rivals, id) == any done in spans[..index] { @is_rival(id, done) }
-    }
-
-    @find_rivals(span, edit rivals)
-  }
-
+  rivals = @find_rivals(wanted)
   for rival in rivals { _ = @freeze(rival.owner, rival.start) }
 
   rivals.map(rival => rival.owner)
 }
 
-// Adds each conflicting mark that isn't known to `found`.
-fn Stripe.find_rivals(self, span: Span, edit found: List<Item>) {
+// Returns each conflicting mark that isn't known.
+fn Stripe.find_rivals(self, wanted: Footprint) -> List<Item> {
   claim every id: RequestId {
-    lists(found, id) == (lists(old found, id) or @is_rival(id, span))
+    lists(result, id) == any span in wanted.spans() { @is_rival(id, span) }
   }
 
+  var found = List<Item>()
   for index, piece in @recent.pieces() {
     invariant every id: RequestId {
-      lists(found, id) == (lists(old found, id) or has_rival(@recent.pieces()[..index], id, span))
+      lists(found, id)
+        == any span in wanted.spans() { has_rival(@recent.pieces()[..index], id, span) }
     }
 
-    if piece.state is not :known and piece.span().conflicts_with(span) {
+    if piece.state is not :known and wanted.has_conflict(piece.span()) {
       found.push(Item { start: piece.start, end: piece.span().range.end, owner: piece.id })
     }
   }
 
-  @others.find_conflicts(span, edit found)
+  @others.find_all_conflicts(wanted, edit found)
+  found
 }
 
 // Stops a request from changing here without the arbiter, and returns its stripes. Returns none if
