@@ -1,7 +1,8 @@
 // How the work of a call grows with the numbers of ranges. These count steps, so a busy machine
 // can't fail them. A call takes a step for whatever it stores, so they limit its memory too.
 
-import rangelock { Locks, Mode, Span, acquire, reading, try_acquire, writing }
+import random
+import rangelock { Lock, Locks, Mode, Range, Span, acquire, reading, try_acquire, writing }
 import runtime
 import tasks
 
@@ -58,4 +59,112 @@ fn steps_under_a_crowd(count: Int, call: Call, crowd_mode: Mode, stride: Int) ->
 test "a call's work grows with its ranges plus those that it meets, and not with their product" {
   (call, crowd_mode, stride) = (each(Call.all), each(Mode.all), each(2, 1 << 10, 8 << 20))
   expect_linear(100, count => steps_under_a_crowd(count, call, crowd_mode, stride))
+}
+
+const page_size = 16
+
+// Each job makes the same calls, in files of two sizes.
+fn expect_flat<E>(steps: fn(Int) -> Int fails E) {
+  (small, large) = (steps(150), steps(2400))
+  expect large <= 2 * small
+}
+
+fn header(page: Int, mode: Mode) -> Span { span_of(mode, page * page_size, page * page_size + 4) }
+
+// What a request has of the pages from 1 on. Two requests' records are at different places.
+type Shape = whole_file | headers | headers_and_records
+
+fn Shape.spans(self, page_count: Int, record_at: Int) -> List<Span> {
+  if self is :whole_file { return [reading(page_size, (page_count + 1) * page_size)] }
+
+  var spans = List<Span>()
+  for page in 1..=page_count {
+    start = page * page_size + record_at
+    spans.push(header(page, :shared))
+    if self is :headers_and_records { spans.push(writing(start, start + 1)) }
+  }
+
+  spans
+}
+
+type Edit = downgrade | release | split_off
+
+fn Edit.make(self, edit lock: Lock, page: Int) {
+  Range { start, end } = header(page, :shared).range
+  match self {
+    :downgrade => lock.downgrade(start, end)
+    :release => lock.release(start, end)
+    :split_off => lock.split_off(start, end).unlock()
+  }
+}
+
+fn random_pages(page_count: Int) -> List<Int> {
+  var pages = List.filled_by(page_count, n => n + 1), rng = random.new(1)
+  rng.shuffle(edit pages)
+  copy pages[..100]
+}
+
+fn steps_of_a_pass(page_count: Int, held: [Span], requests: [List<Span>], edit_made: Edit) -> Int {
+  with Locks = rangelock.new() {
+    var lock = acquire(held)
+    pages = random_pages(page_count)
+    steps_with_waiters(
+      requests,
+      () => for page in pages {
+        lock.grow([header(page, :exclusive)], 0s)
+        edit_made.make(edit lock, page)
+      },
+    )
+  }
+}
+
+test "editing one header takes no longer for the other ranges of the lock, or of its waiters" {
+  (held, wanted, edit_made) = (each(Shape.all), each(Shape.all), each(Edit.all))
+  (waiter_count, is_blocked_at_end) = (each(1, 2), each(false, true))
+  expect_flat(page_count => {
+    far_page = if is_blocked_at_end { page_count + 1 } else { 0 }
+    requests = List.filled_by(
+      waiter_count,
+      n => wanted.spans(page_count, 10 + n) + [header(far_page, :shared)],
+    )
+    steps_of_a_pass(
+      page_count,
+      held.spans(page_count, 6) + [header(far_page, :exclusive)],
+      requests,
+      edit_made,
+    )
+  })
+}
+
+test "nor does it if the lock holds up a backup only through another waiter" {
+  edit_made = each(Edit.all)
+  expect_flat(page_count => {
+    link: List<Span> = [header(0, :exclusive), header(page_count + 1, :exclusive)]
+    steps_of_a_pass(
+      page_count,
+      Shape.headers.spans(page_count, 6) + [header(0, :shared)],
+      [link, Shape.whole_file.spans(page_count + 1, 10)],
+      edit_made,
+    )
+  })
+}
+
+// The editor takes each header before it gives up the last.
+fn steps_hand_over_hand(page_count: Int, held: Shape, wanted: Shape) -> Int {
+  with Locks = rangelock.new() {
+    pages = random_pages(page_count)
+    var lock = acquire(held.spans(page_count, 6) + [header(pages[0], :exclusive)])
+    steps_with_waiters(
+      [wanted.spans(page_count, 10)],
+      () => for turn in 1..pages.size {
+        lock.grow([header(pages[turn], :exclusive)], 0s)
+        Edit.downgrade.make(edit lock, pages[turn - 1])
+      },
+    )
+  }
+}
+
+test "nor does it if no one byte keeps the waiter out for long" {
+  (held, wanted) = each((Shape.whole_file, Shape.headers), (Shape.headers, Shape.whole_file))
+  expect_flat(page_count => steps_hand_over_hand(page_count, held, wanted))
 }
