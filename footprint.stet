@@ -85,57 +85,20 @@ pub fn Footprint.gaps_in(self, span: Span) -> Footprint {
   Footprint { list: SpanList(gaps) }
 }
 
-// Whether some byte is in both footprints, and exclusive in at least one.
-//
-// The search widens from the byte `near`. A holder that gives up its spans one by one then reads
-// only as far as the nearest conflict that's left, and not again through those that it has cleared.
-pub fn Footprint.conflicts_with(self, other: Footprint, near: Offset) -> Bool {
-  claim result == any own in @spans() {
-    any theirs in other.spans() { own.conflicts_with(theirs) }
-  }
-
-  var reach: Size = 2
-  while reach < max(@spans().size, other.spans().size) {
-    if have_conflict(@spans_around(near, reach), other.spans_around(near, reach)) { return true }
-    reach *= 4
-  }
-
-  have_conflict(@spans(), other.spans())
-}
-
 // Returns up to `reach` spans from each side of the byte.
-fn Footprint.spans_around(self, byte: Offset, reach: Size) -> [Span] {
-  claim is_ordered(result) and every span in result { @spans().has(span) }
+pub fn Footprint.spans_around(self, byte: Offset, reach: Size) -> [Span] {
+  claim every span in result { @spans().has(span) }
 
   middle = @spans().partition_point(span => span.range.end <= byte)
   @spans()[max(middle - reach, 0)..min(middle + reach, @spans().size)]
 }
 
-fn have_conflict(one: [Span], other: [Span]) -> Bool {
-  proved require is_ordered(one) and is_ordered(other)
-  claim result == any own in one {
-    any theirs in other { own.conflicts_with(theirs) }
-  }
-
-  if one.size <= other.size {
-    one.any(span => has_conflict(other, span))
-  } else {
-    other.any(span => has_conflict(one, span))
-  }
-}
-
-fn has_conflict(spans: [Span], span: Span) -> Bool {
-  proved require is_ordered(spans)
-  claim result == any own in spans { own.conflicts_with(span) }
-
-  (first, past) = window(spans, span.range)
-  spans[first..past].any(own => own.conflicts_with(span))
-}
-
+// Takes time for each shared span that a shared one lies over.
 pub fn Footprint.has_conflict(self, span: Span) -> Bool {
   claim result == any own in @spans() { own.conflicts_with(span) }
 
-  has_conflict(@spans(), span)
+  (first, past) = window(@spans(), span.range)
+  @spans()[first..past].any(own => own.conflicts_with(span))
 }
 
 // Whether it has all of the span's bytes, and has them exclusively if the span does.

@@ -1,5 +1,5 @@
-import ./model { Model, clash }
-import ./samples { Edge, SmallRange, SmallSpan, buffer_size, byte_modes, is_tidy }
+import ./model { Model }
+import ./samples { SmallRange, SmallSpan, buffer_size, byte_modes, is_tidy }
 import ./spans { reading, writing }
 
 test "a write inside a read cuts it in two" {
@@ -39,15 +39,6 @@ test "a release parts what's inside a range from the rest" (
     parts = (byte_modes(inside.spans())[byte], byte_modes(outside.spans())[byte])
     expect parts == if range.start <= byte < range.end { (mode, none) } else { (none, mode) }
   }
-}
-
-test "footprints conflict just when a byte does" (
-  one: List<SmallSpan>,
-  other: List<SmallSpan>,
-  near: Edge,
-) {
-  (a, b) = (one.map(SmallSpan.span), other.map(SmallSpan.span))
-  expect Footprint(a).conflicts_with(Footprint(b), near) == clash(byte_modes(a), byte_modes(b))
 }
 
 test "it covers a span just when adding that would change nothing" (

@@ -98,7 +98,8 @@ pub fn LockTable.absorb(edit self, lock: Ticket, growth: Ticket) {
         )
     }
 
-    if slot != lock.slot and @requests.conflict(lock.slot, slot, start_of(gained)) {
+    if slot != lock.slot
+        and @requests.still_conflict(lock.slot, slot, start_of(gained), edit @hints) {
       @blockers[slot] -= 1
     }
   }
@@ -134,7 +135,7 @@ fn LockTable.sort_out(edit self, lock: Owner, rivals: [Owner], near: Offset) {
 
   // One that conflicts with the lock itself is held up, and is behind it already.
   (_, behind) = @divide(rivals, lock)
-  unsure = behind.filter(slot => not @requests.conflict(lock, slot, near))
+  unsure = behind.filter(slot => not @requests.still_conflict(lock, slot, near, edit @hints))
   if unsure.is_empty() { return }
 
   prove every slot in rivals {

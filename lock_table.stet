@@ -10,7 +10,7 @@ import ./footprint { Footprint, Weakening, is_joined }
 import ./interval_tree { Item, Owner }
 import ./line { blocker_count, blocks, count_by_list, must_wait, recount }
 import ./requests {
-  Requests, Ticket, is_busy, is_earliest_first, trees_show_busy, trees_show_conflicts,
+  Hints, Requests, Ticket, is_busy, is_earliest_first, trees_show_busy, trees_show_conflicts,
 }
 import ./search { Search }
 import ./span_trees { SpanTrees, in_way_by_bytes, lists }
@@ -22,6 +22,7 @@ pub type LockTable {
   first_arrival: Int = 0,
   last_arrival: Int = 0,
   search: Search,
+  hints: Hints = Map(),
   partners: Partners = Map(),
 }
   claim every slot: Owner { @requests.get(slot) is none or slot < @blockers.size }
@@ -258,7 +259,8 @@ pub fn LockTable.weaken(edit self, ticket: Ticket, range: Range, how: Weakening)
     prove blocker_count(old @requests, slot) - blocker_count(@requests, slot) == Int(
       slot != ticket.slot and not in_conflict(@requests.spans(ticket.slot), @requests.spans(slot))
     )
-    if slot != ticket.slot and not @requests.conflict(ticket.slot, slot, range.start) {
+    if slot != ticket.slot
+        and not @requests.still_conflict(ticket.slot, slot, range.start, edit @hints) {
       unblock(edit @blockers, slot, edit granted)
     }
   }
@@ -311,7 +313,9 @@ pub fn LockTable.split_off(edit self, ticket: Ticket, range: Range) -> Ticket {
         )
     }
 
-    if @requests.conflict(ticket.slot, slot, range.start) { @blockers[slot] += 1 }
+    if @requests.still_conflict(ticket.slot, slot, range.start, edit @hints) {
+      @blockers[slot] += 1
+    }
   }
 
   part = @requests.add(moved, @requests.at(ticket.slot).arrival)

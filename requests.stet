@@ -1,9 +1,11 @@
 // The requests in a lock table, whether they hold or wait, and the trees that index their spans.
 
+part conflicts
+
 import ./footprint { Footprint, Replacement, Weakening, is_joined, is_left }
 import ./interval_tree { Owner }
 import ./span_trees { SpanTrees }
-import ./spans { Mode, Offset, Range, Span, in_conflict, has_byte, is_in }
+import ./spans { Mode, Offset, Range, Span, exclusive_of, in_conflict, has_byte, is_in }
 
 // Adding a span may move half of a request's list, so past this many it's quicker to rebuild that.
 const max_added_singly = 1000
@@ -22,11 +24,18 @@ pub type Requests {
   slots: List<Request?> = [],
   vacant: List<Owner> = [],
   last_serial: Int = 0,
+  writes: WriteIndexes = Map(),
 }
   // The trees have exactly the requests' spans.
   claim every span: Span, slot: Owner {
     @trees.count(span, slot)
       == if @get(slot) is some(request) { request.footprint.spans().count_of(span) } else { 0 }
+  }
+  // An index of writes has exactly its request's exclusive spans.
+  claim every slot: Owner {
+    if @writes.get(slot) is some(trees) {
+      @get(slot) is not none and is_index_of(trees, slot, @spans(slot))
+    }
   }
   // A new request takes nobody's slot.
   claim every slot in @vacant { 0 <= slot < @slots.size and @slots[slot] is none }
@@ -44,13 +53,6 @@ pub fn Requests.at(self, slot: Owner) -> read Request {
   @slots[slot] else panic("a slot that's in use has a request")
 }
 
-// It's quickest if they conflict close to the byte `near`.
-pub fn Requests.conflict(self, one: Owner, other: Owner, near: Offset) -> Bool {
-  claim result == in_conflict(@spans(one), @spans(other))
-
-  @at(one).footprint.conflicts_with(@at(other).footprint, near)
-}
-
 pub fn Requests.is_empty(self) -> Bool { @vacant.size == @slots.size }
 
 pub fn Requests.add(edit self, take footprint: Footprint, arrival: Int) -> Ticket {
@@ -66,6 +68,7 @@ pub fn Requests.add(edit self, take footprint: Footprint, arrival: Int) -> Ticke
 
   @last_serial += 1
   @trees.insert(footprint.spans(), slot)
+  reindex(edit @writes, slot, footprint.spans(), [], footprint.spans())
   @slots[slot] = Request { serial: @last_serial, arrival, footprint }
   Ticket { slot, serial: @last_serial }
 }
@@ -76,6 +79,7 @@ pub fn Requests.remove(edit self, slot: Owner) -> Request {
   removed = @slots[slot].take() else panic("a slot that's in use has a request")
   @vacant.push(slot)
   @trees.remove(removed.footprint.spans(), slot)
+  _ = @writes.swap_remove(slot)
   removed
 }
 
@@ -91,6 +95,7 @@ pub fn Requests.weaken(edit self, slot: Owner, range: Range, how: Weakening) -> 
   change = request.footprint.weaken(range, how)
   @trees.remove(change.removed, slot)
   @trees.insert(change.added, slot)
+  reindex(edit @writes, slot, request.footprint.spans(), change.removed, change.added)
   change
 }
 
@@ -111,6 +116,7 @@ fn Requests.strengthen_between(edit self, slot: Owner, wanted: [Span]) {
   change = request.footprint.strengthen(wanted)
   @trees.remove(change.removed, slot)
   @trees.insert(change.added, slot)
+  reindex(edit @writes, slot, request.footprint.spans(), change.removed, change.added)
 }
 
 // Gives these requests new places in line before `front`, in the same order and with the same ties.

@@ -2,7 +2,7 @@
 
 import ./footprint { Footprint }
 import ./interval_tree { IntervalTree, Item, Owner }
-import ./spans { Mode, Offset, Range, Span, has_byte, is_in }
+import ./spans { Mode, Offset, Range, Span, exclusive_of, has_byte, is_in }
 
 // Shared spans have a tree of their own, so that a reader never has to look at other readers.
 pub type SpanTrees { shared: IntervalTree, exclusive: IntervalTree }
@@ -75,7 +75,7 @@ pub fn SpanTrees.find_all_conflicts(self, wanted: Footprint, edit found: List<It
   if wanted.spans() is [span] { return @find_conflicts(span, edit found) }
 
   @exclusive.find_overlaps_of_all(wanted.spans(), edit found)
-  @shared.find_overlaps_of_all(wanted.spans().filter(span => span.mode is :exclusive), edit found)
+  @shared.find_overlaps_of_all(exclusive_of(wanted.spans()), edit found)
 }
 
 // Returns the parts of `span` that something here conflicts with. They may overlap.

@@ -38,6 +38,8 @@ pub fn Span.conflicts_with(self, other: Span) -> Bool {
     and (@mode is :exclusive or other.mode is :exclusive)
 }
 
+pub fn exclusive_of(spans: [Span]) -> List<Span> { spans.filter(span => span.mode is :exclusive) }
+
 // Returns the spans that start before `end`, and end after `start`.
 pub fn overlapping(spans: [Span], start: Offset, end: Offset) -> [Span] {
   proved require is_ordered(spans)

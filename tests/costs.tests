@@ -104,17 +104,22 @@ fn random_pages(page_count: Int) -> List<Int> {
   copy pages[..100]
 }
 
+// The first edit isn't counted, since it may have to read two lists to find where they conflict.
 fn steps_of_a_pass(page_count: Int, held: [Span], requests: [List<Span>], edit_made: Edit) -> Int {
   with Locks = rangelock.new() {
-    var lock = acquire(held)
+    var lock = acquire(held), first_edit = 0
     pages = random_pages(page_count)
-    steps_with_waiters(
+    steps = steps_with_waiters(
       requests,
-      () => for page in pages {
+      () => for turn, page in pages {
+        before = steps_so_far()
         lock.grow([header(page, :exclusive)], 0s)
         edit_made.make(edit lock, page)
+        if turn == 0 { first_edit = steps_so_far() - before }
       },
     )
+
+    steps - first_edit
   }
 }
 
