@@ -307,6 +307,30 @@ test "a wide request doesn't visit the stripes again for bytes that have been sw
   expect Locks.sweep.calls.size == stripe_count
 }
 
+test "the fence turns away nothing beyond the wide ranges that are still held" (seed: u32) {
+  var rng = random.new(seed), locks = List<Lock>()
+  (unit, most_locks) = (striping.max_narrow_size + 1, [3, 12, 40][seed % 3])
+  for _ in 0..80 {
+    if rng.below(most_locks + 1) < locks.size / 2 {
+      _ = locks.swap_remove(rng.below(locks.size))
+    } else {
+      (at, mode) =
+        (1 + rng.below(100), if rng.below(8) == 0 { Mode.exclusive } else { Mode.shared })
+      range = scale(Range { start: at, end: at + 1 + rng.below(3) }, unit)
+      if try_acquire([Span { range, mode }]) is some(lock) { locks.push(lock) }
+    }
+
+    held = locks.flat_map(lock => lock.held())
+    first = held.map(span => span.range.start).min() else unit
+    last = held.map(span => span.range.end).max() else unit
+    var outside: List<Span> = [writing(first - 1, first), writing(last, last + 1)]
+    if held.all(span => span.mode is :shared) { outside.push(reading(first, first + 1)) }
+
+    expect try_acquire(outside) is not none  // This moves the fence.
+    expect claim_pieces(outside) succeeds
+  }
+}
+
 test "a request for hundreds of ranges gets all of them, or none" {
   size = each(1, striping.block_size, striping.max_narrow_size + 1)
   wanted = List.filled_by(300, n => writing(2 * n * size, (2 * n + 1) * size))
