@@ -4,15 +4,13 @@
 // two requests that conflict are both in the table. From then on the table says what it holds.
 
 import ./fence { Fence, encloses, hull, hull_of_all }
+import ./fenced { Fenced }
 import ./footprint { Footprint, Weakening }
 import ./interval_tree { Owner }
 import ./lock_table { LockTable }
 import ./requests { Ticket }
 import ./spans { Mode, Range, Span, has_byte, is_in, no_bytes }
 import ./striping { RequestId, central, request_id }
-
-// With more wide requests than this, the fence only grows, since fitting it again would be slow.
-const max_refitted = 8
 
 // The list of swept spans starts again when it has this many, since each addition copies it.
 const max_swept = 32
@@ -28,7 +26,7 @@ pub type Arbiter {
   tickets: Map<RequestId, Ticket> = Map(),
   inquiries: List<Inquiry> = [],
   last_serial: Int = 0,
-  fenced: Map<RequestId, Span> = Map(),  // What the fence has to cover for each wide request.
+  fenced: Fenced,
   pub readonly fence: Fence = Fence {},
   // A part of the fence that every stripe has, and whose conflicting holders have all been
   // admitted. The holders under the rest of the fence are left alone, as they may be in nobody's
@@ -36,9 +34,11 @@ pub type Arbiter {
   swept: Footprint,
 }
   // The fence never shrinks past a wide request.
-  claim every _, span in @fenced { encloses(@fence.span, span) }
+  claim every _, span in @fenced.spans { encloses(@fence.span, span) }
 
-pub fn Arbiter.new() -> Arbiter { Arbiter { table: LockTable(), swept: Footprint([]) } }
+pub fn Arbiter.new() -> Arbiter {
+  Arbiter { table: LockTable(), fenced: Fenced(), swept: Footprint([]) }
+}
 
 // Begins a request that has these wide spans. Also returns those that its caller has to *sweep*, by
 // giving every stripe the fence, and reporting their rivals in each.
@@ -53,9 +53,9 @@ pub fn Arbiter.begin(edit self, wide: [Span]) -> (RequestId, List<Span>) {
   if not wide.is_empty() {
     whole = hull_of_all(wide)
     @move_fence(hull(@fence.span, whole))
-    @fenced[id] = whole
-  } else if @fenced.size <= max_refitted {
-    needed = hull_of_all(@fenced.values())
+    @fenced.set(id, whole)
+  } else {
+    needed = @fenced.hull()
     if needed != @fence.span { @swept = Footprint([]) }
     @move_fence(needed)
   }
@@ -66,7 +66,7 @@ pub fn Arbiter.begin(edit self, wide: [Span]) -> (RequestId, List<Span>) {
 }
 
 fn Arbiter.move_fence(edit self, span: Span) {
-  proved require every _, fenced in @fenced { encloses(span, fenced) }
+  proved require every _, fenced in @fenced.spans { encloses(span, fenced) }
 
   if span != @fence.span { @fence = Fence { span, version: @fence.version + 1 } }
 }
@@ -138,7 +138,7 @@ pub fn Arbiter.absorb(edit self, lock: RequestId, growth: RequestId) {
   @table.absorb(@ticket(lock), @ticket(growth))
   _ = @tickets.swap_remove(growth)
   if @fenced.get(growth) is some(span) {
-    @fenced[lock] = hull(@fenced.get(lock) else no_bytes, span)
+    @fenced.set(lock, hull(@fenced.get(lock) else no_bytes, span))
   }
 }
 
@@ -153,7 +153,7 @@ pub fn Arbiter.admit(edit self, id: RequestId, held: Footprint) {
 // Ends a request at any stage, even one that hasn't been admitted yet. It's safe to repeat.
 pub fn Arbiter.end(edit self, id: RequestId, on_grant: fn(Owner)) {
   _ = @take_inquiry(id)
-  _ = @fenced.swap_remove(id)
+  @fenced.set(id, none)
   if striping.home_of(id) != central {
     for edit inquiry in @inquiries { inquiry.ended_since.push(id) }
   }
@@ -177,7 +177,7 @@ pub fn Arbiter.weaken(edit self, id: RequestId, range: Range, how: Weakening, on
 pub fn Arbiter.split_off(edit self, id: RequestId, range: Range) -> RequestId {
   part = @new_id()
   @tickets[part] = @table.split_off(@ticket(id), range)
-  if @fenced.get(id) is some(span) { @fenced[part] = span }
+  if @fenced.get(id) is some(span) { @fenced.set(part, span) }
   @trim_fenced(id)
   @trim_fenced(part)
   part
@@ -199,9 +199,9 @@ fn Arbiter.trim_fenced(edit self, id: RequestId) {
   start = max(range.start, @held(id).first()?.range.start else range.end)
   end = min(range.end, @held(id).last()?.range.end else range.start)
   if start < end {
-    @fenced[id] = Span { range: Range { start, end }, mode }
+    @fenced.set(id, Span { range: Range { start, end }, mode })
   } else {
-    _ = @fenced.swap_remove(id)
+    @fenced.set(id, none)
   }
 }
 

@@ -77,6 +77,16 @@ pub fn IntervalTree.find_overlaps_of_all(self, spans: [Span], edit found: List<I
   if @root is some(root) and not spans.is_empty() { root.find_overlaps_of_all(spans, edit found) }
 }
 
+// Returns the range from the first byte of any item to the last. It's empty if the tree is.
+pub fn IntervalTree.extent(self) -> Range {
+  claim every item: Item {
+    if @count(item) > 0 { result.start <= item.start and item.end <= result.end }
+  }
+
+  root = @root else return Range { start: 0, end: 0 }
+  Range { start: root.earliest_start(), end: root.furthest_end() }
+}
+
 // Returns the owner's range that starts there, if it has one.
 pub fn IntervalTree.find(self, start: Offset, owner: Owner) -> Range? {
   (try @root).find(start, owner)

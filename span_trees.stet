@@ -1,5 +1,6 @@
 // Finds the spans that conflict with a given one.
 
+import ./fence { encloses, hull }
 import ./footprint { Footprint }
 import ./interval_tree { IntervalTree, Item, Owner }
 import ./spans { Mode, Offset, Range, Span, exclusive_of, has_byte, is_in }
@@ -32,6 +33,18 @@ pub fn SpanTrees.find(self, start: Offset, owner: Owner) -> Span? {
   if @shared.find(start, owner) is some(range) { return Span { range, mode: :shared } }
 
   Span { range: try @exclusive.find(start, owner), mode: :exclusive }
+}
+
+// Returns the least span that conflicts with everything that these do.
+pub fn SpanTrees.hull(self) -> Span {
+  claim every span: Span, owner: Owner {
+    if @count(span, owner) > 0 { encloses(result, span) }
+  }
+
+  hull(
+    Span { range: @exclusive.extent(), mode: :exclusive },
+    Span { range: @shared.extent(), mode: :shared },
+  )
 }
 
 // Whether some span conflicts with this one, and has an owner that passes the test.
