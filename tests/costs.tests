@@ -14,7 +14,7 @@ fn steps_so_far() -> Int {
 fn steps_with_waiters<E>(requests: [List<Span>], work: fn() -> () fails E) -> Int {
   tasks.cancel_when(
     () => {
-      _ = tasks.sleep(1h)  // Lets the waiters join the line.
+      _ = tasks.sleep(1s * requests.size)  // Lets the waiters join the line.
       before = steps_so_far()
       work()
       steps_so_far() - before
@@ -29,7 +29,8 @@ fn steps_with_waiters<E>(requests: [List<Span>], work: fn() -> () fails E) -> In
 
 // With four times as many ranges, work for each pair of them would take 16 times as many steps.
 fn expect_linear<E>(count: Int, steps: fn(Int) -> Int fails E) {
-  expect steps(4 * count) <= 6 * steps(count)
+  (small, large) = (steps(count), steps(4 * count))
+  expect large <= 6 * small
 }
 
 fn span_of(mode: Mode, start: Int, end: Int) -> Span {
@@ -172,4 +173,37 @@ fn steps_hand_over_hand(page_count: Int, held: Shape, wanted: Shape) -> Int {
 test "nor does it if no one byte keeps the waiter out for long" {
   (held, wanted) = each((Shape.whole_file, Shape.headers), (Shape.headers, Shape.whole_file))
   expect_flat(page_count => steps_hand_over_hand(page_count, held, wanted))
+}
+
+type Deal = side_by_side | spread_evenly | shuffled
+
+// Each writer's records. No two writers have one in common.
+fn Deal.requests(self, writer_count: Int, records_each: Int) -> List<List<Span>> {
+  var records = List.filled_by(writer_count * records_each, n => if self is :spread_evenly {
+    n / records_each + n % records_each * writer_count
+  } else {
+    n
+  })
+
+  var rng = random.new(1)
+  if self is :shuffled { rng.shuffle(edit records) }
+
+  records.chunks(records_each).map(own => own.map(n => writing(2 + 2 * n, 3 + 2 * n)))
+}
+
+// The lock holds up the backups, and through them the writers.
+fn steps_past(writers: [List<Span>], backup_count: Int) -> Int {
+  with Locks = rangelock.new() {
+    var lock = acquire([writing(0, 1)])
+    backups: List<List<Span>> = List.filled_by(backup_count, _ => [reading(0, 1 << 30)])
+    steps_with_waiters(backups + writers, () => lock.grow([writing(0, 1 << 30)], 0s))
+  }
+}
+
+test "a growth's work is in proportion to the ranges that it passes, however they're dealt" {
+  (deal, records_each, backup_count) = (each(Deal.all), each(4, 32, 1200), each(1, 50))
+  expect_linear(
+    max(4800 / records_each, 4),
+    count => steps_past(deal.requests(count, records_each), backup_count),
+  )
 }
