@@ -5,11 +5,8 @@
 
 part of lock_table
 
-// Only this many of a request's spans are remembered as searched, since each may move the others.
-const max_remembered = 32
-
-// A request with more spans than this is quicker to search where it is than to copy.
-const max_copied_spans = 1000
+// A search that finds up to this many items for each span is quicker to repeat than to remember.
+const max_forgotten_items = 4
 
 // Returns those requests and everything that they wait for, from the latest in line to the
 // earliest. It doesn't look past one that conflicts with the lock.
@@ -18,7 +15,7 @@ fn LockTable.follow_chains(self, starts: [Owner], lock: Owner, near: Offset) -> 
   claim every slot in starts { result.has(slot) }
   claim @are_chains(result, lock)
 
-  var line = List<Owner>(), frontier = Frontier { searched: Footprint([]) }
+  var line = List<Owner>(), frontier = Frontier { searched: Coverage() }
   spec var level = Int.max_value()
   for index, slot in starts {
     invariant frontier.is_sound(self, lock, line, level)
@@ -69,7 +66,10 @@ fn LockTable.not_held_up(self, line: [Owner], lock: Owner, near: Offset) -> List
 
   claim is_earliest_first(@requests, result)
 
-  var held_up = Group { large: [lock], small: SpanTrees() }, others = List<Owner>()
+  // The spans of these are all that may have to be compared with the whole group.
+  unsure = line.filter(slot => @blockers[slot] > 0 and not @requests.conflict(lock, slot, near))
+  max_copied = unsure.sum(slot => @requests.span_count(slot))
+  var held_up = Group { large: [lock], small: SpanTrees(), max_copied }, others = List<Owner>()
   for index, slot in reverse line {
     invariant every each: Owner {
       others.has(each)
@@ -106,7 +106,7 @@ type Place { slot: Owner, arrival: Int }
 fn is_later(one: Place, other: Place) -> Bool { one.arrival > other.arrival }
 
 // The requests that have been found, and those of them that are `left` to follow.
-type Frontier { found: Set<Owner> = Set(), left: Heap<Place> = Heap(), searched: Footprint }
+type Frontier { found: Set<Owner> = Set(), left: Heap<Place> = Heap(), searched: Coverage }
 
 fn Frontier.add(edit self, requests: Requests, slot: Owner) {
   claim @extends(old self, requests) and identical(@searched, old @searched)
@@ -144,14 +144,17 @@ fn Frontier.add_blockers(edit self, requests: Requests, slot: Owner, arrival: In
 
   unsearched =
     Footprint(requests.at(slot).footprint.spans().filter(span => not @searched.covers(span)))
-  @add_earlier(requests, unsearched, arrival)
-  for span in unsearched.spans().first_items(max_remembered) { _ = @searched.strengthen([span]) }
+  item_count = @add_earlier(requests, unsearched, arrival)
+  if item_count > max_forgotten_items * unsearched.spans().size {
+    for span in unsearched.spans() { @searched.add(span) }
+  }
 
   proof trees_show_conflicts(requests, requests.spans(slot))
 }
 
-// Adds the requests that conflict with the spans, and came before `arrival`.
-fn Frontier.add_earlier(edit self, requests: Requests, wanted: Footprint, arrival: Int) {
+// Adds the requests that conflict with the spans, and came before `arrival`. Returns how many items
+// the search found.
+fn Frontier.add_earlier(edit self, requests: Requests, wanted: Footprint, arrival: Int) -> Int {
   claim @extends(old self, requests) and identical(@searched, old @searched)
   claim every each: Owner {
     @found.has(each)
@@ -170,10 +173,13 @@ fn Frontier.add_earlier(edit self, requests: Requests, wanted: Footprint, arriva
 
     if requests.at(item.owner).arrival < arrival { @add(requests, item.owner) }
   }
+
+  items.size
 }
 
-// Some requests, kept so that it's quick to tell whether another conflicts with any of them.
-type Group { large: List<Owner>, small: SpanTrees }
+// Some requests, kept so that it's quick to tell whether another conflicts with any of them. One
+// that has more spans than will be compared with it is quicker to search where it is than to copy.
+type Group { large: List<Owner>, small: SpanTrees, max_copied: Int }
 
 fn Group.add(edit self, requests: Requests, slot: Owner) {
   claim every each: Owner {
@@ -183,7 +189,7 @@ fn Group.add(edit self, requests: Requests, slot: Owner) {
   }
 
   spans = requests.at(slot).footprint.spans()
-  if spans.size > max_copied_spans { @large.push(slot) } else { @small.insert(spans, slot) }
+  if spans.size > @max_copied { @large.push(slot) } else { @small.insert(spans, slot) }
 }
 
 fn Group.conflicts_with(self, requests: Requests, slot: Owner, near: Offset) -> Bool {
@@ -292,7 +298,7 @@ spec fn Frontier.extends(self, before: Frontier, all: Requests) -> Bool {
 // Whether it has found every request before `level` that conflicts with the searched bytes.
 spec fn Frontier.has_searched(self, all: Requests, level: Int) -> Bool {
   every slot: Owner, byte: Int, mode: Mode, theirs: Mode {
-    if has_at_least(@searched.spans(), byte, mode)
+    if @searched.has(byte, mode)
         and all.trees.holds(slot, byte, theirs)
         and (mode is :exclusive or theirs is :exclusive)
         and all.arrival(slot) < level {

@@ -92,7 +92,7 @@ fn Requests.has_conflict(self, slot: Owner, span: Span) -> Bool {
   @at(slot).footprint.has_conflict(span)
 }
 
-fn Requests.span_count(self, slot: Owner) -> Int { @at(slot).footprint.spans().size }
+pub fn Requests.span_count(self, slot: Owner) -> Int { @at(slot).footprint.spans().size }
 
 // Follows a change to a request's spans, after which it has `spans`.
 fn reindex(edit writes: WriteIndexes, slot: Owner, spans: [Span], removed: [Span], added: [Span]) {

@@ -6,6 +6,7 @@
 
 part chains, growth
 
+import ./coverage { Coverage }
 import ./footprint { Footprint, Weakening, is_joined }
 import ./interval_tree { Item, Owner }
 import ./line { blocker_count, blocks, count_by_list, must_wait, recount }

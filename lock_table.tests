@@ -279,7 +279,7 @@ test "a lock absorbs thousands of ranges that lie among its own" {
 test "a growth passes a chain that leads through a request for thousands of ranges" {
   var table = LockTable()
   lock = table.ask([writing(0, 1)])
-  _ = table.ask(List.filled_by(max_copied_spans + 1, n => writing(2 * n, 2 * n + 1)))
-  _ = table.ask([writing(2 * each(1, max_copied_spans), 10_000)])
+  _ = table.ask(List.filled_by(1001, n => writing(2 * n, 2 * n + 1)))
+  _ = table.ask([writing(2 * each(1, 1000), 10_000)])
   expect table.grow(lock, Footprint([writing(9000, 9001)]), false) is not none
 }
