@@ -6,24 +6,24 @@ cat > tmp/other_buffer.stet <<'END'
 import rangelock { Locks, writing }
 
 fn main() {
-  [call, digits, other_digits] = Env.args() else panic("it takes a call and two sizes")
-  size = digits.to_int() else panic("the size has to be a number")
-  other_size = other_digits.to_int() else panic("the size has to be a number")
+  [call, ..] = Env.args() else panic("it takes a call and three sizes")
+  [size, other_size, end] = Env.args()[1..].filter_map(digits => digits.to_int())
+    else panic("the sizes have to be three numbers")
   with Locks = rangelock.new() {
     var lock = rangelock.acquire([writing(0, size)])
     with Locks = rangelock.new() {
       // The same request gets the same id in this buffer, so the call would find this lock.
       _victim = rangelock.acquire([writing(0, other_size)])
       match "{call}" {
-        "release" => lock.release(0, 5)
-        "shrink_to" => lock.shrink_to(0, 5)
-        "downgrade" => lock.downgrade(0, 5)
+        "release" => lock.release(0, end)
+        "shrink_to" => lock.shrink_to(0, end)
+        "downgrade" => lock.downgrade(0, end)
         "split_off" => {
-          _part = lock.split_off(0, 5)
+          _part = lock.split_off(0, end)
           panic("the split was made")
         }
-        "grow" => lock.grow([writing(0, 5)])
-        "try_grow" => _ = lock.try_grow([writing(0, 10)])
+        "grow" => lock.grow([writing(0, end)])
+        "try_grow" => _ = lock.try_grow([writing(0, end)])
         "held" => _ = lock.held()
         "unlock" => lock.unlock()
         else => {}
@@ -42,12 +42,17 @@ expect_refusal() {
   fi
 }
 
-expect_refusal try_grow 1073741824 10
+expect_refusal try_grow 1073741824 10 10
 
-# A stripe grants the first size, and the arbiter the second.
-for size in 10 1000000000; do
-  tmp/other_buffer nothing $size $size
-  for call in release shrink_to downgrade split_off grow try_grow held unlock; do
-    expect_refusal $call $size $size
+# These are for no bytes, one piece, several, and a wide range, which only the arbiter grants.
+sizes="0 10 1000000 1000000000"
+for size in $sizes; do
+  for other_size in $sizes; do
+    tmp/other_buffer nothing $size $other_size 0
+    for end in 0 5 2000000000; do
+      for call in release shrink_to downgrade split_off grow try_grow held unlock; do
+        expect_refusal $call $size $other_size $end
+      done
+    done
   done
 done
