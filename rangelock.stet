@@ -122,6 +122,7 @@ pub fn Lock.grow(edit self, wanted: [Span], timeout: Duration = forever)
 
 // Grows the lock if `grow` would do so at once. Otherwise it returns false, and changes nothing.
 pub fn Lock.try_grow(edit self, wanted: [Span]) -> Bool uses Locks {
+  Locks.check_buffer(waker, @key)  // The stripes can refuse a growth without seeing its key.
   hand_over(@key)  // After this, the stripes don't take the lock itself for a holder in its way.
   if is_surely_blocked(wanted) { return false }
 

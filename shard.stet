@@ -36,6 +36,8 @@ fn Shard.id_of(self, key: Key) -> RequestId {
   key.id
 }
 
+internal fn Shard.check_buffer(self, _at: Int, key: Key) { _ = @id_of(key) }
+
 // A stripe's operations, which stripe.stet describes.
 
 internal fn Shard.claim_first(edit self, at: Int, piece: Span, state: State) -> Key fails Refusal {
