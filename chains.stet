@@ -66,10 +66,15 @@ fn LockTable.not_held_up(self, line: [Owner], lock: Owner, near: Offset) -> List
 
   claim is_earliest_first(@requests, result)
 
-  // The spans of these are all that may have to be compared with the whole group.
-  unsure = line.filter(slot => @blockers[slot] > 0 and not @requests.conflict(lock, slot, near))
-  max_copied = unsure.sum(slot => @requests.span_count(slot))
-  var held_up = Group { large: [lock], small: SpanTrees(), max_copied }, others = List<Owner>()
+  // How many of each one's spans may have to be compared with the whole group.
+  compared = line.map(slot => if @blockers[slot] == 0 or @requests.conflict(lock, slot, near) {
+    0
+  } else {
+    @requests.span_count(slot)
+  })
+
+  var left_to_compare = compared.sum()
+  var held_up = Group { large: [lock], small: SpanTrees() }, others = List<Owner>()
   for index, slot in reverse line {
     invariant every each: Owner {
       others.has(each)
@@ -88,7 +93,8 @@ fn LockTable.not_held_up(self, line: [Owner], lock: Owner, near: Offset) -> List
       earlier_ones_decide(self, line, index, lock)
     }
 
-    if is_held_up { held_up.add(@requests, slot) } else { others.push(slot) }
+    left_to_compare -= compared[index]
+    if is_held_up { held_up.add(@requests, slot, left_to_compare) } else { others.push(slot) }
   }
 
   others
@@ -142,8 +148,7 @@ fn Frontier.add_blockers(edit self, requests: Requests, slot: Owner, arrival: In
     @found.has(each) == ((old @found).has(each) or blocks(requests, each, slot))
   }
 
-  unsearched =
-    Footprint(requests.at(slot).footprint.spans().filter(span => not @searched.covers(span)))
+  unsearched = requests.at(slot).footprint.filter(span => not @searched.covers(span))
   item_count = @add_earlier(requests, unsearched, arrival)
   if item_count > max_forgotten_items * unsearched.spans().size {
     for span in unsearched.spans() { @searched.add(span) }
@@ -177,11 +182,12 @@ fn Frontier.add_earlier(edit self, requests: Requests, wanted: Footprint, arriva
   items.size
 }
 
-// Some requests, kept so that it's quick to tell whether another conflicts with any of them. One
-// that has more spans than will be compared with it is quicker to search where it is than to copy.
-type Group { large: List<Owner>, small: SpanTrees, max_copied: Int }
+// Some requests, kept so that it's quick to tell whether another conflicts with any of them.
+type Group { large: List<Owner>, small: SpanTrees }
 
-fn Group.add(edit self, requests: Requests, slot: Owner) {
+// A request with more spans than will be compared with it is quicker to search where it is than to
+// copy.
+fn Group.add(edit self, requests: Requests, slot: Owner, left_to_compare: Int) {
   claim every each: Owner {
     @is_in_way(requests, each)
       == ((old self).is_in_way(requests, each)
@@ -189,7 +195,7 @@ fn Group.add(edit self, requests: Requests, slot: Owner) {
   }
 
   spans = requests.at(slot).footprint.spans()
-  if spans.size > @max_copied { @large.push(slot) } else { @small.insert(spans, slot) }
+  if spans.size > left_to_compare { @large.push(slot) } else { @small.insert(spans, slot) }
 }
 
 fn Group.conflicts_with(self, requests: Requests, slot: Owner, near: Offset) -> Bool {
