@@ -148,13 +148,34 @@ fn Frontier.add_blockers(edit self, requests: Requests, slot: Owner, arrival: In
     @found.has(each) == ((old @found).has(each) or blocks(requests, each, slot))
   }
 
-  unsearched = requests.at(slot).footprint.filter(span => not @searched.covers(span))
-  item_count = @add_earlier(requests, unsearched, arrival)
-  if item_count > max_forgotten_items * unsearched.spans().size {
-    for span in unsearched.spans() { @searched.add(span) }
+  proof trees_show_conflicts(requests, requests.spans(slot))
+  prove every span in requests.spans(slot) {
+    every each: Owner {
+      requests.trees.is_in_way(each, span) == any byte: Int, mode: Mode {
+        requests.trees.holds(each, byte, mode) and span.conflicts_at(byte, mode)
+      }
+    }
+  } by {
+    in_way_by_bytes(requests.trees, span)
   }
 
-  proof trees_show_conflicts(requests, requests.spans(slot))
+  unsearched = requests.at(slot).footprint.filter(span => not @searched.covers(span))
+  item_count = @add_earlier(requests, unsearched, arrival)
+  prove every each: Owner {
+    if requests.arrival(each) < arrival
+        and any span in requests.spans(slot) { requests.trees.is_in_way(each, span) } {
+      @found.has(each)
+    }
+  }
+
+  if item_count > max_forgotten_items * unsearched.spans().size {
+    for span in unsearched.spans() {
+      invariant @has_searched(requests, arrival)
+
+      proof in_way_by_bytes(requests.trees, span)
+      @searched.add(span)
+    }
+  }
 }
 
 // Adds the requests that conflict with the spans, and came before `arrival`. Returns how many items
@@ -164,7 +185,8 @@ fn Frontier.add_earlier(edit self, requests: Requests, wanted: Footprint, arriva
   claim every each: Owner {
     @found.has(each)
       == ((old @found).has(each)
-        or (requests.arrival(each) < arrival and in_conflict(requests.spans(each), wanted.spans())))
+        or (requests.arrival(each) < arrival
+          and any span in wanted.spans() { requests.trees.is_in_way(each, span) }))
   }
 
   var items = List<Item>()

@@ -108,10 +108,14 @@ fn reindex(edit writes: WriteIndexes, slot: Owner, spans: [Span], removed: [Span
 
 // The claims above are written in these terms.
 
-// Whether the trees have just the exclusive ones of the spans.
-spec fn is_index_of(trees: SpanTrees, slot: Owner, spans: [Span]) -> Bool {
+// Whether the trees have just the footprint's exclusive spans.
+spec fn is_index_of(trees: SpanTrees, slot: Owner, footprint: Footprint) -> Bool {
   every span: Span, owner: Owner {
     trees.count(span, owner)
-      == if owner == slot and span.mode is :exclusive { spans.count_of(span) } else { 0 }
+      == if owner == slot and span.mode is :exclusive {
+        footprint.spans().count_of(span)
+      } else {
+        0
+      }
   }
 }

@@ -59,6 +59,13 @@ fn add_range(edit tree: IntervalTree, range: Range) {
     edit met,
   )
   for item in met {
+    invariant joined.start <= range.start and range.end <= joined.end
+    invariant every byte: Int {
+      if has_byte(tree, byte) or is_in(joined, byte) {
+        has_byte(old tree, byte) or is_in(range, byte)
+      }
+    }
+
     tree.remove(Range { start: item.start, end: item.end }, item.owner)
     joined = Range { start: min(joined.start, item.start), end: max(joined.end, item.end) }
   }

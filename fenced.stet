@@ -47,6 +47,13 @@ fn index_of(spans: Map<RequestId, Span>) -> SpanTrees {
   claim every id: RequestId, span: Span { result.count(span, id) == Int(spans.get(id) == span) }
 
   var trees = SpanTrees()
-  for id, span in spans { trees.insert([span], id) }
+  for id, span in spans {
+    invariant every each: RequestId, held: Span {
+      trees.count(held, each) == Int(spans.get(each) == held and not _rest.has(each))
+    }
+
+    trees.insert([span], id)
+  }
+
   trees
 }

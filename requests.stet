@@ -34,7 +34,7 @@ pub type Requests {
   // An index of writes has exactly its request's exclusive spans.
   claim every slot: Owner {
     if @writes.get(slot) is some(trees) {
-      @get(slot) is not none and is_index_of(trees, slot, @spans(slot))
+      @get(slot) is some(request) and is_index_of(trees, slot, request.footprint)
     }
   }
   // A new request takes nobody's slot.

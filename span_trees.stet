@@ -87,8 +87,21 @@ pub fn SpanTrees.find_all_conflicts(self, wanted: Footprint, edit found: List<It
 
   if wanted.spans() is [span] { return @find_conflicts(span, edit found) }
 
+  prove every span in wanted.spans() {
+    every owner: Owner {
+      @is_in_way(owner, span)
+        == any item: Item { item.owner == owner and @is_item_in_way(item, span) }
+    }
+  } by {
+    in_way_by_items(self, span)
+  }
+
   @exclusive.find_overlaps_of_all(wanted.spans(), edit found)
   @shared.find_overlaps_of_all(exclusive_of(wanted.spans()), edit found)
+  prove every item: Item {
+    found.has(item)
+      == ((old found).has(item) or any span in wanted.spans() { @is_item_in_way(item, span) })
+  }
 }
 
 // Returns the parts of `span` that something here conflicts with. They may overlap.
