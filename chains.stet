@@ -148,18 +148,10 @@ fn Frontier.add_blockers(edit self, requests: Requests, slot: Owner, arrival: In
     @found.has(each) == ((old @found).has(each) or blocks(requests, each, slot))
   }
 
+  unsearched = @searched.uncovered(requests.at(slot).footprint.spans())
   proof trees_show_conflicts(requests, requests.spans(slot))
-  prove every span in requests.spans(slot) {
-    every each: Owner {
-      requests.trees.is_in_way(each, span) == any byte: Int, mode: Mode {
-        requests.trees.holds(each, byte, mode) and span.conflicts_at(byte, mode)
-      }
-    }
-  } by {
-    in_way_by_bytes(requests.trees, span)
-  }
-
-  unsearched = requests.at(slot).footprint.filter(span => not @searched.covers(span))
+  proof any_in_way_by_bytes(requests.trees, requests.spans(slot))
+  proof any_in_way_by_bytes(requests.trees, unsearched.spans())
   item_count = @add_earlier(requests, unsearched, arrival)
   prove every each: Owner {
     if requests.arrival(each) < arrival

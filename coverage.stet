@@ -1,7 +1,8 @@
 // A set of bytes that only grows. Unlike a footprint, it's quick to add to in any order.
 
+import ./footprint { Footprint }
 import ./interval_tree { IntervalTree, Item }
-import ./spans { Mode, Range, Span, is_in }
+import ./spans { Mode, Range, Span, has_at_least, is_in }
 
 // In each tree, no two ranges overlap or touch.
 internal type Coverage { in_either_mode: IntervalTree, exclusive: IntervalTree }
@@ -13,12 +14,37 @@ pub fn Coverage.new() -> Coverage {
 }
 
 // Whether it has all of the span's bytes, and has them exclusively if the span does.
-pub fn Coverage.covers(self, span: Span) -> Bool {
+fn Coverage.covers(self, span: Span) -> Bool {
   claim every byte: Int {
     if result and is_in(span.range, byte) { @has(byte, span.mode) }
   }
 
   has_range(if span.mode is :shared { @in_either_mode } else { @exclusive }, span.range)
+}
+
+// Leaves out the spans that it covers.
+pub fn Coverage.uncovered(self, spans: [Span]) -> Footprint {
+  claim every byte: Int, mode: Mode {
+    if has_at_least(result.spans(), byte, mode) {
+      has_at_least(spans, byte, mode)
+    } else {
+      not has_at_least(spans, byte, mode) or @has(byte, mode) or @has(byte, :exclusive)
+    }
+  }
+
+  var left = List<Span>()
+  for index, span in spans {
+    invariant every each in left { spans.has(each) }
+    invariant every done in spans[..index] {
+      left.has(done) or every byte: Int {
+        if is_in(done.range, byte) { @has(byte, done.mode) }
+      }
+    }
+
+    if not @covers(span) { left.push(span) }
+  }
+
+  Footprint(left)
 }
 
 pub fn Coverage.add(edit self, span: Span) {

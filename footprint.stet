@@ -21,15 +21,6 @@ pub fn Footprint.new(wanted: [Span]) -> Footprint {
   Footprint { list: SpanList(flatten(wanted.sorted_by(span => span.range.start))) }
 }
 
-// Returns a footprint of the spans that pass the test.
-pub fn Footprint.filter(self, test: pure fn(Span) -> Bool) -> Footprint {
-  claim every span: Span {
-    result.spans().has(span) == (@spans().has(span) and test(span))
-  }
-
-  Footprint { list: SpanList(@spans().filter(test)) }
-}
-
 // Returns the part of this footprint that's inside `range`.
 pub fn Footprint.within(self, range: Range) -> Footprint {
   claim every byte: Int {

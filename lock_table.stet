@@ -14,7 +14,7 @@ import ./requests {
   Hints, Requests, Ticket, is_busy, is_earliest_first, trees_show_busy, trees_show_conflicts,
 }
 import ./search { Search }
-import ./span_trees { SpanTrees, in_way_by_bytes, lists }
+import ./span_trees { SpanTrees, any_in_way_by_bytes, in_way_by_bytes, lists }
 import ./spans { Mode, Offset, Range, Span, has_at_least, has_byte, in_conflict, is_in }
 
 pub type LockTable {

@@ -3,7 +3,7 @@
 import ./fence { encloses, hull }
 import ./footprint { Footprint }
 import ./interval_tree { IntervalTree, Item, Owner }
-import ./spans { Mode, Offset, Range, Span, exclusive_of, has_byte, is_in }
+import ./spans { Mode, Offset, Range, Span, exclusive_of, has_at_least, has_byte, is_in }
 
 // Shared spans have a tree of their own, so that a reader never has to look at other readers.
 pub type SpanTrees { shared: IntervalTree, exclusive: IntervalTree }
@@ -237,5 +237,24 @@ pub proof fn in_way_by_bytes(trees: SpanTrees, span: Span) {
     trees.is_in_way(owner, span) == any byte: Int, mode: Mode {
       trees.holds(owner, byte, mode) and span.conflicts_at(byte, mode)
     }
+  }
+}
+
+pub proof fn any_in_way_by_bytes(trees: SpanTrees, spans: [Span]) {
+  claim every owner: Owner {
+    (any span in spans { trees.is_in_way(owner, span) }) == any byte: Int, mode: Mode {
+      trees.holds(owner, byte, mode)
+        and has_at_least(spans, byte, if mode is :shared { :exclusive } else { :shared })
+    }
+  }
+
+  prove every span in spans {
+    every owner: Owner {
+      trees.is_in_way(owner, span) == any byte: Int, mode: Mode {
+        trees.holds(owner, byte, mode) and span.conflicts_at(byte, mode)
+      }
+    }
+  } by {
+    in_way_by_bytes(trees, span)
   }
 }
