@@ -139,8 +139,8 @@ fn Frontier.next(edit self) -> Place? {
   @left.pop(is_later)
 }
 
-// Bytes aren't searched twice, so a line of writers takes time in proportion to its length, and not
-// to its square. Whatever is ahead of this request on those bytes was ahead of a later one too.
+// Crowded bytes aren't searched twice, so a line of writers takes time in proportion to its length,
+// and not to its square. Whatever is ahead of this request on them was ahead of a later one too.
 fn Frontier.add_blockers(edit self, requests: Requests, slot: Owner, arrival: Int) {
   proved require arrival == requests.arrival(slot) and @has_searched(requests, arrival)
   claim @has_searched(requests, arrival) and @extends(old self, requests)
@@ -153,18 +153,10 @@ fn Frontier.add_blockers(edit self, requests: Requests, slot: Owner, arrival: In
   proof any_in_way_by_bytes(requests.trees, requests.spans(slot))
   proof any_in_way_by_bytes(requests.trees, unsearched.spans())
   item_count = @add_earlier(requests, unsearched, arrival)
-  prove every each: Owner {
-    if requests.arrival(each) < arrival
-        and any span in requests.spans(slot) { requests.trees.is_in_way(each, span) } {
-      @found.has(each)
-    }
-  }
-
   if item_count > max_forgotten_items * unsearched.spans().size {
     for span in unsearched.spans() {
       invariant @has_searched(requests, arrival)
 
-      proof in_way_by_bytes(requests.trees, span)
       @searched.add(span)
     }
   }

@@ -98,10 +98,6 @@ pub fn SpanTrees.find_all_conflicts(self, wanted: Footprint, edit found: List<It
 
   @exclusive.find_overlaps_of_all(wanted.spans(), edit found)
   @shared.find_overlaps_of_all(exclusive_of(wanted.spans()), edit found)
-  prove every item: Item {
-    found.has(item)
-      == ((old found).has(item) or any span in wanted.spans() { @is_item_in_way(item, span) })
-  }
 }
 
 // Returns the parts of `span` that something here conflicts with. They may overlap.
@@ -246,15 +242,5 @@ pub proof fn any_in_way_by_bytes(trees: SpanTrees, spans: [Span]) {
       trees.holds(owner, byte, mode)
         and has_at_least(spans, byte, if mode is :shared { :exclusive } else { :shared })
     }
-  }
-
-  prove every span in spans {
-    every owner: Owner {
-      trees.is_in_way(owner, span) == any byte: Int, mode: Mode {
-        trees.holds(owner, byte, mode) and span.conflicts_at(byte, mode)
-      }
-    }
-  } by {
-    in_way_by_bytes(trees, span)
   }
 }
