@@ -151,10 +151,10 @@ fn Frontier.add_blockers(edit self, requests: Requests, slot: Owner, arrival: In
   unsearched = @searched.uncovered(requests.at(slot).footprint.spans())
   proof trees_show_conflicts(requests, requests.spans(slot))
   proof any_in_way_by_bytes(requests.trees, requests.spans(slot))
-  proof any_in_way_by_bytes(requests.trees, unsearched.spans())
+  proof any_in_way_by_bytes(requests.trees, unsearched)
   item_count = @add_earlier(requests, unsearched, arrival)
-  if item_count > max_forgotten_items * unsearched.spans().size {
-    for span in unsearched.spans() {
+  if item_count > max_forgotten_items * unsearched.size {
+    for span in unsearched {
       invariant @has_searched(requests, arrival)
 
       @searched.add(span)
@@ -164,17 +164,17 @@ fn Frontier.add_blockers(edit self, requests: Requests, slot: Owner, arrival: In
 
 // Adds the requests that conflict with the spans, and came before `arrival`. Returns how many items
 // the search found.
-fn Frontier.add_earlier(edit self, requests: Requests, wanted: Footprint, arrival: Int) -> Int {
+fn Frontier.add_earlier(edit self, requests: Requests, spans: [Span], arrival: Int) -> Int {
   claim @extends(old self, requests) and identical(@searched, old @searched)
   claim every each: Owner {
     @found.has(each)
       == ((old @found).has(each)
         or (requests.arrival(each) < arrival
-          and any span in wanted.spans() { requests.trees.is_in_way(each, span) }))
+          and any span in spans { requests.trees.is_in_way(each, span) }))
   }
 
   var items = List<Item>()
-  requests.trees.find_all_conflicts(wanted, edit items)
+  requests.trees.find_all_conflicts(spans, edit items)
   for index, item in items {
     invariant every each: Owner {
       @found.has(each)

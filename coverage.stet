@@ -1,6 +1,5 @@
 // A set of bytes that only grows. Unlike a footprint, it's quick to add to in any order.
 
-import ./footprint { Footprint }
 import ./interval_tree { IntervalTree, Item }
 import ./spans { Mode, Range, Span, has_at_least, is_in }
 
@@ -23,9 +22,9 @@ fn Coverage.covers(self, span: Span) -> Bool {
 }
 
 // Leaves out the spans that it covers.
-pub fn Coverage.uncovered(self, spans: [Span]) -> Footprint {
+pub fn Coverage.uncovered(self, spans: [Span]) -> List<Span> {
   claim every byte: Int, mode: Mode {
-    if has_at_least(result.spans(), byte, mode) {
+    if has_at_least(result, byte, mode) {
       has_at_least(spans, byte, mode)
     } else {
       not has_at_least(spans, byte, mode) or @has(byte, mode) or @has(byte, :exclusive)
@@ -44,7 +43,7 @@ pub fn Coverage.uncovered(self, spans: [Span]) -> Footprint {
     if not @covers(span) { left.push(span) }
   }
 
-  Footprint(left)
+  left
 }
 
 pub fn Coverage.add(edit self, span: Span) {

@@ -86,7 +86,7 @@ pub fn LockTable.absorb(edit self, lock: Ticket, growth: Ticket) {
   unpair(edit @partners, growth.slot)
 
   // A waiter's count changes only if both were in its way.
-  @search.run(@requests.trees, gained)
+  @search.run(@requests.trees, gained.spans())
   proof trees_show_conflicts(rest, gained.spans())
   for index, slot in @search.found {
     invariant every each: Owner {
@@ -119,7 +119,7 @@ fn LockTable.rivals(edit self, lock: Owner, footprint: Footprint) -> List<Owner>
   claim every slot in result { @search.has_met(slot) }
 
   proof trees_show_conflicts(@requests, footprint.spans())
-  @search.run(@requests.trees, footprint)
+  @search.run(@requests.trees, footprint.spans())
   @search.found.filter(slot => slot != lock)
 }
 

@@ -93,7 +93,7 @@ pub fn LockTable.enqueue(edit self, take footprint: Footprint) -> Ticket {
   claim is_last_in_line(result, footprint, old @requests, @requests)
 
   proof trees_show_conflicts(@requests, footprint.spans())
-  @search.run(@requests.trees, footprint)
+  @search.run(@requests.trees, footprint.spans())
   @add(footprint, @search.found.size, proof_only(@search.found))
 }
 
@@ -203,7 +203,7 @@ pub fn LockTable.remove(edit self, ticket: Ticket) -> List<Owner> {
   if not @search.has_met(ticket.slot) { return [] }
 
   var granted = List<Owner>()
-  @search.run(@requests.trees, removed.footprint)
+  @search.run(@requests.trees, removed.footprint.spans())
   proof trees_show_conflicts(@requests, removed.footprint.spans())
   for index, slot in @search.found {
     invariant is_recounted(
@@ -244,7 +244,7 @@ pub fn LockTable.weaken(edit self, ticket: Ticket, range: Range, how: Weakening)
     how,
   )
   var granted = List<Owner>()
-  @search.run(@requests.trees, affected)
+  @search.run(@requests.trees, affected.spans())
   proof trees_show_conflicts(@requests, affected.spans())
   for index, slot in @search.found {
     invariant is_recounted(
@@ -303,7 +303,7 @@ pub fn LockTable.split_off(edit self, ticket: Ticket, range: Range) -> Ticket {
   )
 
   // A waiter's count changes only if both parts are in its way.
-  @search.run(@requests.trees, moved)
+  @search.run(@requests.trees, moved.spans())
   proof trees_show_conflicts(rest, moved.spans())
   for index, slot in @search.found {
     invariant every each: Owner {

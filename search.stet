@@ -1,8 +1,8 @@
 // Finds the owners whose spans conflict with a request's, and lists each of them once.
 
-import ./footprint { Footprint }
 import ./interval_tree { Item, Owner }
 import ./span_trees { SpanTrees, lists }
+import ./spans { Span }
 
 // It's kept from one search to the next, to reuse its memory. The owners have to be small numbers.
 pub type Search {
@@ -19,9 +19,9 @@ pub type Search {
 pub fn Search.new() -> Search { Search {} }
 
 // Sets `found` to the owners that conflict with any of the spans.
-pub fn Search.run(edit self, trees: SpanTrees, wanted: Footprint) {
+pub fn Search.run(edit self, trees: SpanTrees, spans: [Span]) {
   claim every owner: Owner {
-    @found.has(owner) == any span in wanted.spans() { trees.is_in_way(owner, span) }
+    @found.has(owner) == any span in spans { trees.is_in_way(owner, span) }
   }
 
   claim @remembers(old self)
@@ -29,7 +29,7 @@ pub fn Search.run(edit self, trees: SpanTrees, wanted: Footprint) {
   @found.clear()
   @items.clear()
   @number += 1
-  trees.find_all_conflicts(wanted, edit @items)
+  trees.find_all_conflicts(spans, edit @items)
   @add_owners()
 }
 

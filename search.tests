@@ -6,9 +6,9 @@ test "an owner is found once, however many of its spans conflict, and is then kn
   trees.insert([reading(8, 9)], 1)
   for owner in 0..2 { search.enroll(owner, false) }
 
-  search.run(trees, Footprint([reading(0, 3), reading(5, 9)]))
+  search.run(trees, [reading(0, 5), reading(5, 9)])
   expect search.found == [0] and search.has_met(0) and not search.has_met(1)
-  search.run(trees, Footprint([writing(5, 9)]))
+  search.run(trees, [writing(5, 9)])
   expect search.found == [0, 1] and search.has_met(1)
   search.enroll(1, false)
   expect not search.has_met(1)

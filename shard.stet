@@ -84,11 +84,11 @@ internal fn Shard.mark(
 ) -> List<RequestId> {
   @stripe.move_fence(fence)
   @stripe.mark(key.id, pieces)
-  @stripe.freeze_rivals(Footprint(pieces))
+  @stripe.freeze_rivals(pieces)
 }
 
 // Returns the rivals in this stripe of some wide spans, which the fence covers.
-internal fn Shard.sweep(edit self, _at: Int, wide: Footprint, fence: Fence) -> List<RequestId> {
+internal fn Shard.sweep(edit self, _at: Int, wide: [Span], fence: Fence) -> List<RequestId> {
   @stripe.move_fence(fence)
   @stripe.freeze_rivals(wide)
 }

@@ -5,6 +5,9 @@ import ./footprint { Footprint }
 import ./interval_tree { IntervalTree, Item, Owner }
 import ./spans { Mode, Offset, Range, Span, exclusive_of, has_at_least, has_byte, is_in }
 
+// Up to this many spans are quicker to search for one at a time.
+const max_searched_singly = 4
+
 // Shared spans have a tree of their own, so that a reader never has to look at other readers.
 pub type SpanTrees { shared: IntervalTree, exclusive: IntervalTree }
 
@@ -77,15 +80,30 @@ pub fn SpanTrees.find_conflicts(self, span: Span, edit found: List<Item>) {
   if span.mode is :exclusive { @shared.find_overlaps(span.range, edit found) }
 }
 
-// Does that for a whole footprint. A search for each of its spans in turn would find a long span
-// again for each one that it meets.
-pub fn SpanTrees.find_all_conflicts(self, wanted: Footprint, edit found: List<Item>) {
+// Does that for a list of spans. A search for each of many in turn would find a long span again for
+// every one that it meets.
+pub fn SpanTrees.find_all_conflicts(self, spans: [Span], edit found: List<Item>) {
+  claim every owner: Owner {
+    lists(found, owner)
+      == (lists(old found, owner) or any span in spans { @is_in_way(owner, span) })
+  }
+
+  if spans.size <= max_searched_singly {
+    for span in spans { @find_conflicts(span, edit found) }
+    return
+  }
+
+  footprint = Footprint(spans)
+  proof any_in_way_by_bytes(self, spans)
+  proof any_in_way_by_bytes(self, footprint.spans())
+  @find_at_once(footprint, edit found)
+}
+
+fn SpanTrees.find_at_once(self, wanted: Footprint, edit found: List<Item>) {
   claim every owner: Owner {
     lists(found, owner)
       == (lists(old found, owner) or any span in wanted.spans() { @is_in_way(owner, span) })
   }
-
-  if wanted.spans() is [span] { return @find_conflicts(span, edit found) }
 
   prove every span in wanted.spans() {
     every owner: Owner {

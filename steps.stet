@@ -126,9 +126,8 @@ inline fn inquire(wanted: [Span]) -> (Lock, List<Rival>, List<(RequestId, Stripe
   }
 
   if not unswept.is_empty() {
-    wide = Footprint(unswept)
     for at in StripeSet.full().numbers() {
-      for id in Locks.sweep(at, wide, fence) { met.push((id, at)) }
+      for id in Locks.sweep(at, unswept, fence) { met.push((id, at)) }
     }
   }
 

@@ -167,39 +167,38 @@ fn Stripe.is_sure_holder(self, id: RequestId) -> Bool {
 }
 
 // Freezes the requests that conflict with the spans, and that the arbiter may not have heard of.
-// Returns an id for each of their marks that's in the way.
-pub fn Stripe.freeze_rivals(edit self, wanted: Footprint) -> List<RequestId> {
+// Returns their ids, some perhaps more than once.
+pub fn Stripe.freeze_rivals(edit self, spans: [Span]) -> List<RequestId> {
   claim every id: RequestId {
-    result.has(id) == any span in wanted.spans() { (old self).is_rival(id, span) }
+    result.has(id) == any span in spans { (old self).is_rival(id, span) }
   }
 
   claim @keeps_marks(old self)
 
-  rivals = @find_rivals(wanted)
+  rivals = @find_rivals(spans)
   for rival in rivals { _ = @freeze(rival.owner, rival.start) }
 
   rivals.map(rival => rival.owner)
 }
 
 // Returns each conflicting mark that isn't known.
-fn Stripe.find_rivals(self, wanted: Footprint) -> List<Item> {
+fn Stripe.find_rivals(self, spans: [Span]) -> List<Item> {
   claim every id: RequestId {
-    lists(result, id) == any span in wanted.spans() { @is_rival(id, span) }
+    lists(result, id) == any span in spans { @is_rival(id, span) }
   }
 
   var found = List<Item>()
   for index, piece in @recent.pieces() {
     invariant every id: RequestId {
-      lists(found, id)
-        == any span in wanted.spans() { has_rival(@recent.pieces()[..index], id, span) }
+      lists(found, id) == any span in spans { has_rival(@recent.pieces()[..index], id, span) }
     }
 
-    if piece.state is not :known and wanted.has_conflict(piece.span()) {
+    if piece.state is not :known and spans.any(span => piece.span().conflicts_with(span)) {
       found.push(Item { start: piece.start, end: piece.span().range.end, owner: piece.id })
     }
   }
 
-  @others.find_all_conflicts(wanted, edit found)
+  @others.find_all_conflicts(spans, edit found)
   found
 }
 
