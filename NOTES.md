@@ -41,4 +41,5 @@
 - The calls that don't wait work inside a shared type's method or `atomic Locks`, and need only `uses Locks`.
 - Each stripe's newest few ranges may stay outside the interval trees.
 - A release from the middle of a lock may take time in proportion to the lock's ranges.
-- Using a `Lock` under another buffer's `Locks` ends the process.
+- A lock that has ended doesn't go on slowing other threads, however many others are held.
+- Using a `Lock` under another buffer's `Locks` ends the process, whether or not the bytes are busy. Inside `tasks.isolated`, `held` on a borrowed one stops just that task.
