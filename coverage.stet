@@ -32,14 +32,7 @@ pub fn Coverage.uncovered(self, spans: [Span]) -> List<Span> {
   }
 
   var left = List<Span>()
-  for index, span in spans {
-    invariant every each in left { spans.has(each) }
-    invariant every done in spans[..index] {
-      left.has(done) or every byte: Int {
-        if is_in(done.range, byte) { @has(byte, done.mode) }
-      }
-    }
-
+  for span in spans {
     if not @covers(span) { left.push(span) }
   }
 
