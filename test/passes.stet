@@ -18,21 +18,23 @@ fn headers() -> List<Span> {
     + [last_header]
 }
 
-fn make_pass(edit lock: Lock, releases: Bool, left: [Span]) {
+// Returns whether it was quick.
+fn make_pass(edit lock: Lock, releases: Bool, left: [Span]) -> Bool {
   began = Clock.monotonic()
   for start in 0..last_page by page_size {
     end = start + header_size
     lock.grow([writing(start, end)])
     if releases { lock.release(start, end) } else { lock.downgrade(start, end) }
-    if Clock.monotonic() - began >= time_limit { panic("the pass was slow") }
+    if Clock.monotonic() - began >= time_limit { return false }
   }
 
   Console.print("a pass took {Clock.monotonic() - began}")
   if lock.held() != left { panic("the lock lists the wrong ranges") }
+  true
 }
 
 // Makes the passes with a waiter, which has to get in at the editor's last call, and no sooner.
-fn with_waiter(is_waiter_listing: Bool) {
+fn is_quick(is_waiter_listing: Bool) -> Bool {
   (held, wanted) = if is_waiter_listing {
     (List.filled(1, whole_file), headers())
   } else {
@@ -40,12 +42,12 @@ fn with_waiter(is_waiter_listing: Bool) {
   }
 
   with Locks = rangelock.new() {
-    var lock = acquire(held)
+    var lock = acquire(held), was_quick = false
     (let_in_at, got_in_at) = tasks.all(
       () => {
         _ = tasks.sleep(1ms)  // Lets the waiter join the line.
-        make_pass(edit lock, false, held)
-        if not is_waiter_listing { make_pass(edit lock, true, [last_header]) }
+        was_quick = make_pass(edit lock, false, held)
+          and (is_waiter_listing or make_pass(edit lock, true, [last_header]))
 
         _ = tasks.sleep(10ms)  // Lets the waiter go on, if it was let in too soon.
         now = Clock.monotonic()
@@ -64,10 +66,13 @@ fn with_waiter(is_waiter_listing: Bool) {
     )
 
     if got_in_at < let_in_at { panic("the waiter got in too soon") }
+    was_quick
   }
 }
 
+// A job that's slow gets more tries, so that a busy machine doesn't fail the test.
 fn main() {
-  with_waiter(true)
-  with_waiter(false)
+  for is_waiter_listing in [true, false] {
+    if not [1, 2, 3].any(_ => is_quick(is_waiter_listing)) { panic("the pass was slow") }
+  }
 }

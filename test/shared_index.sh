@@ -2,7 +2,7 @@
 # Checks that a request or a growth for many ranges under many readers fits in a small process.
 set -e
 mkdir -p tmp
-stet build test/programs/shared_index.stet -o tmp/shared_index
+stet build bench/shared_index.stet -o tmp/shared_index
 
 # The process may pass its limit by a quarter, so the first keeps it under 100 MB.
 STET_MEMORY=75M tmp/shared_index
