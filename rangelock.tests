@@ -272,6 +272,33 @@ test "the parts of a split lock are given up separately, and both stay ahead of 
   expect granted_at == [2, 3, 3]
 }
 
+test "a reader of 40 ranges waits until the last write among them is gone, even from a split part" {
+  sim.set_max_delay(0ms)
+  wanted = List.filled_by(40, n => reading(10 * n, 10 * n + 5))
+  writes = [writing(0, 5), writing(200, 205), writing(390, 395)]
+  var lock = acquire(writes + wanted.filter(span => not writes.any(own => own.range == span.range)))
+  start = Clock.monotonic()
+  _ = tasks.all(
+    () => {
+      _ = tasks.sleep(1s)
+      lock.downgrade(200, 205)
+      _ = tasks.sleep(1s)
+      lock.release(390, 395)
+      _ = tasks.sleep(1s)
+      var part = lock.split_off(0, 5)
+      _ = tasks.sleep(1s)
+      replace(edit lock, acquire([])).unlock()
+      _ = tasks.sleep(1s)
+      part.downgrade(0, 5)
+      _ = tasks.sleep(1s)
+    },
+    () => {
+      reader = acquire(wanted)
+      expect Clock.monotonic() - start == 5s and reader.held() == wanted
+    },
+  )
+}
+
 type Session { locks: List<Lock> = [] }
 
 shared port Sessions = Session { open, close }

@@ -155,6 +155,75 @@ test "7: a growth that times out gains nothing, and lets in those behind it" {
   expect granted_at == [1, 1]
 }
 
+test "of a split lock's parts, only the one that holds up a waiter can grow past it" {
+  timer = Timer()
+  var lock = acquire([writing(0, 30)])
+  (_, granted_at) = tasks.all(
+    () => {
+      timer.wait_for(2)
+      var part = lock.split_off(20, 30)
+      expect not part.try_grow([writing(40, 50)])
+      expect lock.try_grow([writing(40, 50)]) and lock.held() == [writing(0, 20), writing(40, 50)]
+      timer.wait_for(3)
+      replace(edit lock, acquire([])).unlock()
+      timer.wait_for(5)
+      expect part.held() == [writing(20, 30)]
+    },
+    () => timer.hold(1, [writing(0, 10), writing(40, 50)]),
+  )
+
+  expect granted_at == 3
+}
+
+test "a circle through a plain request is refused, and canceling that lets the other growth in" {
+  timer = Timer()
+  _ = tasks.all(
+    () => {
+      var lock = acquire([writing(0, 10)])
+      timer.wait_for(3)
+      expect lock.grow([reading(20, 30)]) fails Deadlock {}
+      expect timer.now() == 3 and lock.held() == [writing(0, 10)]
+      timer.wait_for(9)
+    },
+    () => {
+      var lock = acquire([writing(20, 30)])
+      timer.wait_for(2)
+      lock.grow([writing(40, 50)])
+      expect timer.now() == 4 and lock.held() == [writing(20, 30), writing(40, 50)]
+    },
+    () => {
+      timer.wait_for(1)
+      tasks.cancel_when(
+        () => {
+          expect acquire([writing(0, 10), writing(40, 50)]) fails :by_sibling
+        },
+        () => timer.wait_for(4),
+      )
+    },
+  )
+}
+
+test "a lock that grows and releases in turn keeps a waiter out until it leaves its way" {
+  timer = Timer()
+  var lock = acquire([reading(0, 10)])
+  (_, granted_at) = tasks.all(
+    () => {
+      timer.wait_for(2)
+      lock.grow([reading(10, 20)], 0s)
+      lock.release(0, 10)
+      lock.grow([reading(0, 10)], 0s)
+      lock.release(10, 20)
+      timer.wait_for(3)
+      lock.release(0, 10)
+      timer.wait_for(4)
+      expect not lock.try_grow([reading(0, 10)]) and lock.held().is_empty()
+    },
+    () => timer.hold(1, [writing(0, 20)]),
+  )
+
+  expect granted_at == 3
+}
+
 test "asking only for what the lock has succeeds at once, whoever is waiting" {
   timer = Timer()
   _ = tasks.all(

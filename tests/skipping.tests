@@ -1,7 +1,7 @@
 // Taking what's free of a range, through the calls that a user has. The numbered cases are the
 // ticket's.
 
-import rangelock { Lock, Locks, Range, Span, acquire, acquire_free, reading, writing }
+import rangelock { Lock, Locks, Range, Span, acquire, acquire_free, reading, try_acquire, writing }
 import sim
 import tasks
 import ./helpers { Timer, is_all_free, is_free }
@@ -125,6 +125,37 @@ test "a growth into skipped bytes isn't refused, even if the lock that skipped t
       saver.grow([reading(200, 210)])
     },
   )
+}
+
+test "a lock that got nothing grows behind a writer that was already waiting" {
+  timer = Timer()
+  (_, writer_at, _) = tasks.all(
+    () => timer.hold(0, [writing(0, 100)]),
+    () => timer.hold(1, [writing(0, 100)]),
+    () => {
+      timer.wait_for(2)
+      var lock = acquire_free(reading(0, 100))
+      expect lock.held().is_empty()
+      lock.grow([reading(0, 10)])
+      expect timer.now() == 20 and lock.held() == [reading(0, 10)]
+    },
+  )
+
+  expect writer_at == 10
+}
+
+test "it skips a last byte that a lock has grown into, which is free once that lock ends" {
+  end = Int.max_value()
+  var other = acquire([reading(0, 10)])
+  other.grow([writing(end - 1, end)])
+  expect other.held() == [reading(0, 10), writing(end - 1, end)]
+
+  lock = acquire_free(writing(0, end))
+  expect lock.held() == [writing(10, end - 1)]
+  other.unlock()
+
+  skipped = [writing(0, 10), writing(end - 1, end)]
+  expect try_acquire(skipped)?.held() == skipped and lock.held() == [writing(10, end - 1)]
 }
 
 test "a range of any size is taken to the byte, and its lock can be edited like any other" {
