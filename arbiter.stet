@@ -1,7 +1,8 @@
 // Decides every request that the stripes can't, with one lock table for the whole buffer.
 //
-// A holder that the stripes granted is *admitted* to the table when a request runs into it, so any
-// two requests that conflict are both in the table. From then on the table says what it holds.
+// A holder that the stripes granted is a *stranger* here until a request runs into it. It's then
+// *admitted* to the table, so any two requests that conflict are both in the table. From then on
+// the table says what it holds.
 
 import ./fence { Fence, encloses, hull, hull_of_all }
 import ./fenced { Fenced }
@@ -16,9 +17,10 @@ import ./striping { RequestId, central, request_id }
 const max_swept = 32
 
 // What the stripes said that a request holds, or none if it had ended.
-internal data Rival { id: RequestId, held: Footprint? }
+internal data Stranger { id: RequestId, held: Footprint? }
 
-// A request that's still looking for its rivals. Any of them may end before it reports them.
+// A request that's still looking for the strangers in its way. Any of them may end before it
+// reports them.
 type Inquiry { id: RequestId, unswept: List<Span>, ended_since: List<RequestId> = [] }
 
 pub type Arbiter {
@@ -41,7 +43,7 @@ pub fn Arbiter.new() -> Arbiter {
 }
 
 // Begins a request that has these wide spans. Also returns those that its caller has to *sweep*, by
-// giving every stripe the fence, and reporting their rivals in each.
+// giving every stripe the fence, and reporting the strangers in their way in each.
 pub fn Arbiter.begin(edit self, wide: [Span]) -> (RequestId, List<Span>) {
   claim every span in wide {
     @fenced.get(result.0) is some(whole)
@@ -71,19 +73,19 @@ fn Arbiter.move_fence(edit self, span: Span) {
   if span != @fence.span { @fence = Fence { span, version: @fence.version + 1 } }
 }
 
-// Admits a request's rivals, and puts it in line behind them. If it would have to wait and may not,
-// this returns none, and its caller has to end it. The same goes for a deadlock, if it `grows` a
-// lock.
+// Admits the strangers in a request's way, and puts it in line behind them. If it would have to
+// wait and may not, this returns none, and its caller has to end it. The same goes for a deadlock,
+// if it `grows` a lock.
 pub fn Arbiter.decide(
   edit self,
   id: RequestId,
   take footprint: Footprint,
-  rivals: [Rival],
+  strangers: [Stranger],
   may_wait: Bool,
   on_grant: fn(Owner),
   grows: RequestId? = none,
 ) -> Ticket? {
-  @close_inquiry(id, rivals, on_grant)
+  @close_inquiry(id, strangers, on_grant)
   placed = match grows {
     some(lock) => @table.grow(@ticket(lock), footprint, may_wait)
     none => if may_wait { @table.enqueue(footprint) } else { @table.grant_if_free(footprint) }
@@ -94,23 +96,29 @@ pub fn Arbiter.decide(
   ticket
 }
 
-// Admits a request's rivals, and grants it whichever bytes are free. Returns those that it skipped.
+// Admits the strangers in a request's way, and grants it whichever bytes are free. Returns those
+// that it skipped.
 pub fn Arbiter.grant_free_part(
   edit self,
   id: RequestId,
   wanted: Span,
-  rivals: [Rival],
+  strangers: [Stranger],
   on_grant: fn(Owner),
 ) -> Footprint {
-  @close_inquiry(id, rivals, on_grant)
+  @close_inquiry(id, strangers, on_grant)
   (ticket, skipped) = @table.grant_free_part(wanted)
   @tickets[id] = ticket
   @trim_fenced(id)
   skipped
 }
 
-// Notes what a request has swept, and admits its rivals.
-inline fn Arbiter.close_inquiry(edit self, id: RequestId, rivals: [Rival], on_grant: fn(Owner)) {
+// Notes what a request has swept, and admits the strangers that it met.
+inline fn Arbiter.close_inquiry(
+  edit self,
+  id: RequestId,
+  strangers: [Stranger],
+  on_grant: fn(Owner),
+) {
   inquiry = @take_inquiry(id) else panic("a request is begun before it's decided")
   if not inquiry.unswept.is_empty() {
     kept = if @swept.spans().size < max_swept { @swept.spans() } else { [] }
@@ -118,11 +126,11 @@ inline fn Arbiter.close_inquiry(edit self, id: RequestId, rivals: [Rival], on_gr
   }
 
   ended = Set.of(inquiry.ended_since)
-  for rival in rivals {
-    match rival.held {
+  for stranger in strangers {
+    match stranger.held {
       // Its own thread may not have said so yet, and nobody may admit it after this grant.
-      none => @end(rival.id, on_grant)
-      some(held) => if not ended.has(rival.id) { @admit(rival.id, held) }
+      none => @end(stranger.id, on_grant)
+      some(held) => if not ended.has(stranger.id) { @admit(stranger.id, held) }
     }
   }
 }
@@ -146,7 +154,8 @@ pub fn Arbiter.absorb(edit self, lock: RequestId, growth: RequestId) {
 pub fn Arbiter.admit(edit self, id: RequestId, held: Footprint) {
   if @knows(id) { return }
 
-  ticket = @table.grant_if_free(held) else panic("a holder is admitted before any of its rivals")
+  ticket = @table.grant_if_free(held)
+    else panic("a holder is admitted before any request that conflicts with it")
   @tickets[id] = ticket
 }
 

@@ -2,14 +2,14 @@ import ./spans { reading, writing }
 
 const holder = request_id(0, 1)
 
-fn Arbiter.ask(edit self, id: RequestId, span: Span, rivals: [Rival]) -> Bool {
-  _ = @decide(id, Footprint([span]), rivals, true, _ => {})
+fn Arbiter.ask(edit self, id: RequestId, span: Span, strangers: [Stranger]) -> Bool {
+  _ = @decide(id, Footprint([span]), strangers, true, _ => {})
   @is_granted(id)
 }
 
-fn holding(span: Span) -> Rival { Rival { id: holder, held: Footprint([span]) } }
+fn holding(span: Span) -> Stranger { Stranger { id: holder, held: Footprint([span]) } }
 
-test "a rival is admitted once, and a stale report doesn't give it back what it has released" {
+test "a stranger is admitted once, and a stale report doesn't give it back what it has released" {
   var judge = Arbiter()
   (first, second) = (judge.begin([]).0, judge.begin([]).0)
   expect not judge.ask(first, reading(0, 1), [holding(writing(0, 10))])
@@ -19,13 +19,13 @@ test "a rival is admitted once, and a stale report doesn't give it back what it 
   expect judge.is_granted(first)
 }
 
-test "a rival that ends before it's reported blocks nobody, whoever says that it has ended" {
+test "a stranger that ends before it's reported blocks nobody, whoever says that it has ended" {
   var judge = Arbiter()
   late = judge.begin([]).0
   if each(true, false) {
     judge.end(holder, _ => {})
   } else {
-    expect judge.ask(judge.begin([]).0, writing(5, 10), [Rival { id: holder, held: none }])
+    expect judge.ask(judge.begin([]).0, writing(5, 10), [Stranger { id: holder, held: none }])
   }
 
   expect judge.ask(late, reading(0, 1), [holding(writing(0, 10))]) and not judge.knows(holder)

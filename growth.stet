@@ -1,5 +1,6 @@
 // How a lock grows. Its growth is a second request, which has the same place in line as the lock,
-// so neither blocks the other. Once that's granted, the lock absorbs it.
+// so neither blocks the other. Once that's granted, the lock absorbs it. The growth's *rivals* are
+// the other requests that conflict with it.
 //
 // The order of two requests matters only if they conflict. So first the line is rearranged, in ways
 // that change nobody's blockers, until the growth's rivals are behind the lock just if it holds

@@ -13,7 +13,7 @@ pub module
 part shard, steps
 
 import tasks
-import ./arbiter { Arbiter, Rival }
+import ./arbiter { Arbiter, Stranger }
 import ./fence { Fence }
 import ./footprint { Footprint, Weakening }
 import ./recent { Edit, State }

@@ -74,7 +74,7 @@ internal fn Shard.has_holder_in_way(self, _at: Int, span: Span) -> Bool {
   @stripe.has_holder_in_way(span)
 }
 
-// Returns the request's rivals in this stripe.
+// Returns the strangers that are in the request's way in this stripe.
 internal fn Shard.mark(
   edit self,
   _at: Int,
@@ -84,13 +84,13 @@ internal fn Shard.mark(
 ) -> List<RequestId> {
   @stripe.move_fence(fence)
   @stripe.mark(key.id, pieces)
-  @stripe.freeze_rivals(pieces)
+  @stripe.freeze_strangers(pieces)
 }
 
-// Returns the rivals in this stripe of some wide spans, which the fence covers.
+// Returns this stripe's strangers that are in the way of some wide spans, which the fence covers.
 internal fn Shard.sweep(edit self, _at: Int, wide: [Span], fence: Fence) -> List<RequestId> {
   @stripe.move_fence(fence)
-  @stripe.freeze_rivals(wide)
+  @stripe.freeze_strangers(wide)
 }
 
 // Also returns the request's marks in this stripe.
@@ -140,14 +140,14 @@ internal fn Shard.decide(
   _at: Int,
   key: Key,
   take footprint: Footprint,
-  rivals: [Rival],
+  strangers: [Stranger],
   may_wait: Bool,
   grows: Key?,
 ) -> Decision uses tasks {
   ticket = @arbiter.decide(
     key.id,
     footprint,
-    rivals,
+    strangers,
     may_wait,
     slot => @signals[slot].wake_all(),
     grows.map(lock => @id_of(lock)),
@@ -166,9 +166,9 @@ internal fn Shard.grant_free_part(
   _at: Int,
   key: Key,
   wanted: Span,
-  rivals: [Rival],
+  strangers: [Stranger],
 ) -> Footprint uses tasks {
-  @arbiter.grant_free_part(key.id, wanted, rivals, slot => @signals[slot].wake_all())
+  @arbiter.grant_free_part(key.id, wanted, strangers, slot => @signals[slot].wake_all())
 }
 
 internal fn Shard.absorb(edit self, _at: Int, key: Key, growth: Key) {

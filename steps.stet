@@ -92,8 +92,8 @@ fn claim_rest(key: Key, wanted: [Span], edit stripes: StripeSet) fails Refusal {
 // it's absorbed, so dropping it withdraws it.
 fn arbitrate(wanted: [Span], may_wait: Bool, grows: Key? = none) -> (Lock, Decision) {
   footprint = Footprint(wanted)
-  (lock, rivals, met) = inquire(footprint.spans())
-  decision = Locks.decide(central, lock.key, footprint, rivals, may_wait, grows)
+  (lock, strangers, met) = inquire(footprint.spans())
+  decision = Locks.decide(central, lock.key, footprint, strangers, may_wait, grows)
   for (id, at) in met { Locks.note_known(at, id) }
   (lock, decision)
 }
@@ -101,8 +101,8 @@ fn arbitrate(wanted: [Span], may_wait: Bool, grows: Key? = none) -> (Lock, Decis
 // The whole span is marked until the arbiter has decided, so that it sees every byte at one moment.
 // The marks then come off the skipped bytes, which would otherwise send requests to the arbiter.
 fn arbitrate_free_part(wanted: Span) -> Lock {
-  (lock, rivals, met) = inquire([wanted])
-  skipped = Locks.grant_free_part(central, lock.key, wanted, rivals)
+  (lock, strangers, met) = inquire([wanted])
+  skipped = Locks.grant_free_part(central, lock.key, wanted, strangers)
   for (id, at) in met { Locks.note_known(at, id) }
   for span in skipped.spans() {
     for at in lock.key.stripes.intersection(StripeSet.covering(span.range)).numbers() {
@@ -113,8 +113,9 @@ fn arbitrate_free_part(wanted: Span) -> Lock {
   lock
 }
 
-// Begins a request, and marks or fences its bytes. Also returns its rivals, and where it met each.
-inline fn inquire(wanted: [Span]) -> (Lock, List<Rival>, List<(RequestId, StripeNumber)>) {
+// Begins a request, and marks or fences its bytes. Also returns the strangers in its way, and where
+// it met each.
+inline fn inquire(wanted: [Span]) -> (Lock, List<Stranger>, List<(RequestId, StripeNumber)>) {
   spread = Spread(wanted)
   (key, fence, unswept) = Locks.begin(central, spread.stripes, spread.wide)
   lock = Lock { key }
@@ -133,9 +134,9 @@ inline fn inquire(wanted: [Span]) -> (Lock, List<Rival>, List<(RequestId, Stripe
 
   met.sort()
   met.dedup()
-  rivals =
-    met.chunks_by(((id, _)) => id).map(same => Rival { id: same[0].0, held: freeze(same[0].0) })
-  (lock, rivals, met)
+  strangers =
+    met.chunks_by(((id, _)) => id).map(same => Stranger { id: same[0].0, held: freeze(same[0].0) })
+  (lock, strangers, met)
 }
 
 fn wait_for_grant(key: Key, decision: Decision, timeout: Duration) {

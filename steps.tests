@@ -391,12 +391,12 @@ test "a waiter is woken if another request is the first to tell the arbiter of i
     () => {
       _ = tasks.sleep(1s)
       expect not Locks.try_end(stripe_of(0), holder.key)
-      rival = Rival { id: holder.key.id, held: freeze(holder.key.id) }
+      stranger = Stranger { id: holder.key.id, held: freeze(holder.key.id) }
       if each(true, false) {
-        expect Locks.decide(central, key, Footprint([writing(10, 20)]), [rival], true, none)
+        expect Locks.decide(central, key, Footprint([writing(10, 20)]), [stranger], true, none)
           is :granted
       } else {
-        expect Locks.grant_free_part(central, key, writing(10, 20), [rival]).spans().is_empty()
+        expect Locks.grant_free_part(central, key, writing(10, 20), [stranger]).spans().is_empty()
       }
     },
   )

@@ -2,6 +2,9 @@
 //
 // A stripe lets a piece be claimed if no mark conflicts with it. It has no queue, so it leaves
 // every other request to the arbiter.
+//
+// A *stranger* is a request that the arbiter may not have heard of. Whoever goes to the arbiter
+// takes along the strangers that are in its way.
 
 import ./fence { Fence }
 import ./footprint { Footprint, Weakening }
@@ -30,7 +33,8 @@ pub type Stripe {
   recent: Recent,
   number: StripeNumber,
   fence: Fence = Fence {},
-  // The known requests are kept apart, so that a search for rivals needn't pass a line of waiters.
+  // The known requests are kept apart, so that a search for strangers needn't pass a line of
+  // waiters.
   known: SpanTrees,
   others: SpanTrees,
   records: Map<RequestId, Record> = Map(),
@@ -166,31 +170,32 @@ fn Stripe.is_sure_holder(self, id: RequestId) -> Bool {
   has_home(id, @number) and @state(id) is (none | :granted | :sole)
 }
 
-// Freezes the requests that conflict with the spans, and that the arbiter may not have heard of.
-// Returns their ids, some perhaps more than once.
-pub fn Stripe.freeze_rivals(edit self, spans: [Span]) -> List<RequestId> {
+// Freezes the strangers that conflict with the spans. Returns their ids, some perhaps more than
+// once.
+pub fn Stripe.freeze_strangers(edit self, spans: [Span]) -> List<RequestId> {
   claim every id: RequestId {
-    result.has(id) == any span in spans { (old self).is_rival(id, span) }
+    result.has(id) == any span in spans { (old self).is_stranger_in_way(id, span) }
   }
 
   claim @keeps_marks(old self)
 
-  rivals = @find_rivals(spans)
-  for rival in rivals { _ = @freeze(rival.owner, rival.start) }
+  strangers = @find_strangers(spans)
+  for stranger in strangers { _ = @freeze(stranger.owner, stranger.start) }
 
-  rivals.map(rival => rival.owner)
+  strangers.map(stranger => stranger.owner)
 }
 
 // Returns each conflicting mark that isn't known.
-fn Stripe.find_rivals(self, spans: [Span]) -> List<Item> {
+fn Stripe.find_strangers(self, spans: [Span]) -> List<Item> {
   claim every id: RequestId {
-    lists(result, id) == any span in spans { @is_rival(id, span) }
+    lists(result, id) == any span in spans { @is_stranger_in_way(id, span) }
   }
 
   var found = List<Item>()
   for index, piece in @recent.pieces() {
     invariant every id: RequestId {
-      lists(found, id) == any span in spans { has_rival(@recent.pieces()[..index], id, span) }
+      lists(found, id)
+        == any span in spans { has_stranger_in_way(@recent.pieces()[..index], id, span) }
     }
 
     if piece.state is not :known and spans.any(span => piece.span().conflicts_with(span)) {
@@ -262,7 +267,7 @@ fn Stripe.remove_from_trees(edit self, id: RequestId, start: Offset) {
   }
 }
 
-// Notes that the arbiter has heard of a request, so that it isn't listed as a rival again.
+// Notes that the arbiter has heard of a request, so that it isn't listed as a stranger again.
 pub fn Stripe.note_known(edit self, id: RequestId) {
   claim @keeps_marks(old self)
 
@@ -446,11 +451,11 @@ spec fn Stripe.has_gained(self, before: Stripe, marker: RequestId, spans: [Span]
 }
 
 // Whether the request has a mark that conflicts with the span, and isn't known.
-spec fn Stripe.is_rival(self, id: RequestId, span: Span) -> Bool {
-  has_rival(@recent.pieces(), id, span) or @others.is_in_way(id, span)
+spec fn Stripe.is_stranger_in_way(self, id: RequestId, span: Span) -> Bool {
+  has_stranger_in_way(@recent.pieces(), id, span) or @others.is_in_way(id, span)
 }
 
-spec fn has_rival(pieces: [Piece], id: RequestId, span: Span) -> Bool {
+spec fn has_stranger_in_way(pieces: [Piece], id: RequestId, span: Span) -> Bool {
   any piece in pieces {
     piece.state is not :known and any byte: Int {
       piece.holds(id, byte, piece.mode) and span.conflicts_at(byte, piece.mode)

@@ -19,16 +19,16 @@ test "a piece blocks the claims that conflict with it, whether it's recent or se
   expect stripe.hold(writing(19, 30)) succeeds
 }
 
-test "a rival is frozen, and keeps its marks until the arbiter has been told of its end" {
+test "a stranger is frozen, and keeps its marks until the arbiter has been told of its end" {
   var stripe = Stripe(0)
   writer = stripe.hold(writing(10, 20))
-  expect stripe.freeze_rivals([reading(0, 11)]) == [writer]
+  expect stripe.freeze_strangers([reading(0, 11)]) == [writer]
   expect not stripe.try_edit(writer, Range { start: 0, end: 15 }, :weaken(:release))
   expect stripe.try_split_off(writer, Range { start: 0, end: 15 }) is none
   expect stripe.marks_of(writer) == [writing(10, 20)]
 
   stripe.note_known(writer)
-  expect stripe.freeze_rivals([reading(0, 11)]).is_empty()
+  expect stripe.freeze_strangers([reading(0, 11)]).is_empty()
   expect not stripe.try_end(writer, 10) and stripe.freeze(writer, none) is none
   expect stripe.hold(reading(0, 11)) fails :busy
   stripe.unmark(writer, 10)

@@ -186,7 +186,7 @@ test "a thread that's stopped by a memory limit during the call leaves nothing b
   others = List.filled_by(5000, n => acquire([writing(2 * n, 2 * n + 1)]))
   wanted = reading(0, each(10_000, 1 << 30))
 
-  // After a first call, the stripes have no rivals to report, so the stop comes later.
+  // After a first call, the stripes have no strangers to report, so the stop comes later.
   if each(true, false) { acquire_free(wanted).unlock() }
   expect tasks.isolated(
     limits: tasks.Limits { memory: 32 << 10 },
