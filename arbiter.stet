@@ -4,13 +4,13 @@
 // *admitted* to the table, so any two requests that conflict are both in the table. From then on
 // the table says what it holds.
 
-import ./fence { Fence, encloses, hull, hull_of_all }
+import ./fence { Fence }
 import ./fenced { Fenced }
 import ./footprint { Footprint, Weakening }
 import ./interval_tree { Owner }
 import ./lock_table { LockTable }
 import ./requests { Ticket }
-import ./spans { Mode, Range, Span, has_byte, is_in, no_bytes }
+import ./spans { Mode, Range, Span, encloses, has_byte, hull, hull_of_all, is_in, no_bytes }
 import ./striping { RequestId, central, request_id }
 
 // The list of swept spans starts again when it has this many, since each addition copies it.

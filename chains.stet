@@ -174,7 +174,7 @@ fn Frontier.add_earlier(edit self, requests: Requests, spans: [Span], arrival: I
   }
 
   var items = List<Item>()
-  requests.trees.find_all_conflicts(spans, edit items)
+  requests.trees.find_conflicts_with_any(spans, edit items)
   for index, item in items {
     invariant every each: Owner {
       @found.has(each)

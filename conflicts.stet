@@ -17,7 +17,7 @@ pub type Hints = Map<Owner, Offset>
 pub fn Requests.conflict(self, one: Owner, other: Owner, near: Offset) -> Bool {
   claim result == in_conflict(@spans(one), @spans(other))
 
-  @find_conflict(one, other, near) is not none
+  @find_conflict_outward(one, other, near) is not none
 }
 
 // The same, but it's also quick if they conflict where they did before, however far away that is.
@@ -36,13 +36,14 @@ pub fn Requests.still_conflict(
 
   // Each has a hint, since a holder may have several waiters, and a waiter several blockers.
   for slot in [one, other] {
-    if hints.get(slot) is some(hint)
-        and (@find_within(one, other, hint, 1) else @find_within(other, one, hint, 1)) is not none {
+    hint = hints.get(slot) else continue
+    if @find_conflict_in_reach(one, other, hint, 1) is not none
+        or @find_conflict_in_reach(other, one, hint, 1) is not none {
       return true
     }
   }
 
-  found = @find_conflict(one, other, near) else return false
+  found = @find_conflict_outward(one, other, near) else return false
   hints[one] = found
   hints[other] = found
   true
@@ -52,7 +53,7 @@ pub fn Requests.still_conflict(
 //
 // The search widens from the byte `near`. A holder that gives up its spans one by one then reads
 // only as far as the nearest conflict that's left, and not again through those that it has cleared.
-fn Requests.find_conflict(self, one: Owner, other: Owner, near: Offset) -> Offset? {
+fn Requests.find_conflict_outward(self, one: Owner, other: Owner, near: Offset) -> Offset? {
   claim (result is not none) == in_conflict(@spans(one), @spans(other))
 
   (shorter, longer) = if @span_count(one) <= @span_count(other) {
@@ -63,22 +64,28 @@ fn Requests.find_conflict(self, one: Owner, other: Owner, near: Offset) -> Offse
 
   var reach: Size = 2
   while reach < @span_count(shorter) {
-    if @find_within(shorter, longer, near, reach) is some(start) { return start }
+    if @find_conflict_in_reach(shorter, longer, near, reach) is some(start) { return start }
     reach *= 4
   }
 
-  @find_in_way(@at(shorter).footprint.spans(), longer)
+  @find_conflict_among(@at(shorter).footprint.spans(), longer)
 }
 
 // Tries only `reach` of the first request's spans on each side of the byte.
-fn Requests.find_within(self, one: Owner, other: Owner, byte: Offset, reach: Size) -> Offset? {
+fn Requests.find_conflict_in_reach(
+  self,
+  one: Owner,
+  other: Owner,
+  byte: Offset,
+  reach: Size,
+) -> Offset? {
   claim if result is not none { in_conflict(@spans(one), @spans(other)) }
 
-  @find_in_way(@at(one).footprint.spans_around(byte, reach), other)
+  @find_conflict_among(@at(one).footprint.spans_around(byte, reach), other)
 }
 
 // Returns the start of one of the spans that conflicts with the request.
-fn Requests.find_in_way(self, spans: [Span], slot: Owner) -> Offset? {
+fn Requests.find_conflict_among(self, spans: [Span], slot: Owner) -> Offset? {
   claim (result is not none) == in_conflict(spans, @spans(slot))
 
   spans.first_where(span => @has_conflict(slot, span))?.range.start

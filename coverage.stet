@@ -54,7 +54,7 @@ pub fn Coverage.add(edit self, span: Span) {
 
 fn has_range(tree: IntervalTree, range: Range) -> Bool {
   claim every byte: Int {
-    if result and is_in(range, byte) { has_byte(tree, byte) }
+    if result and is_in(range, byte) { is_in_tree(tree, byte) }
   }
 
   if range.is_empty() { return true }
@@ -68,7 +68,7 @@ fn has_range(tree: IntervalTree, range: Range) -> Bool {
 fn add_range(edit tree: IntervalTree, range: Range) {
   require not range.is_empty()
   claim every byte: Int {
-    if has_byte(tree, byte) { has_byte(old tree, byte) or is_in(range, byte) }
+    if is_in_tree(tree, byte) { is_in_tree(old tree, byte) or is_in(range, byte) }
   }
 
   var met = List<Item>(), joined = range
@@ -79,8 +79,8 @@ fn add_range(edit tree: IntervalTree, range: Range) {
   for item in met {
     invariant joined.start <= range.start and range.end <= joined.end
     invariant every byte: Int {
-      if has_byte(tree, byte) or is_in(joined, byte) {
-        has_byte(old tree, byte) or is_in(range, byte)
+      if is_in_tree(tree, byte) or is_in(joined, byte) {
+        is_in_tree(old tree, byte) or is_in(range, byte)
       }
     }
 
@@ -95,9 +95,9 @@ fn add_range(edit tree: IntervalTree, range: Range) {
 
 // Whether it has this byte, in this mode or a stronger one.
 pub spec fn Coverage.has(self, byte: Int, mode: Mode) -> Bool {
-  has_byte(if mode is :shared { @in_either_mode } else { @exclusive }, byte)
+  is_in_tree(if mode is :shared { @in_either_mode } else { @exclusive }, byte)
 }
 
-spec fn has_byte(tree: IntervalTree, byte: Int) -> Bool {
+spec fn is_in_tree(tree: IntervalTree, byte: Int) -> Bool {
   any item: Item { tree.count(item) > 0 and item.start <= byte < item.end }
 }

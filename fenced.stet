@@ -1,8 +1,7 @@
 // What the fence has to cover for each wide request.
 
-import ./fence { encloses, hull_of_all }
 import ./span_trees { SpanTrees }
-import ./spans { Span }
+import ./spans { Span, encloses, hull_of_all }
 import ./striping { RequestId }
 
 // Reading this many spans to fit the fence is quicker than keeping them in trees.

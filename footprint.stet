@@ -1,14 +1,16 @@
 // The bytes that one request holds or waits for.
 
-import ./fence { hull_of_all }
 import ./span_list { SpanList }
-import ./spans { Mode, Offset, Range, Span, has_at_least, has_byte, is_in, is_ordered }
+import ./spans { Mode, Offset, Range, Span, has_at_least, has_byte, hull_of_all, is_in, is_ordered }
 
 // The spans are in order, none is empty, and no two overlap. Two that touch have different modes.
 internal type Footprint { list: SpanList }
   claim is_ordered(@list.items())
 
 pub fn Footprint.spans(self) -> [Span] { @list.items() }
+
+// It's 0 if there are no bytes.
+pub fn Footprint.first_byte(self) -> Offset { @spans().first()?.range.start else 0 }
 
 // Takes spans in any order. Where they overlap, a byte gets the strongest mode that was asked for.
 pub fn Footprint.new(wanted: [Span]) -> Footprint {
@@ -261,9 +263,9 @@ fn flatten(sorted: [Span]) -> List<Span> {
   var flat = List<Span>(), write_end: Offset = 0, read_end: Offset = 0
   flat.reserve_exact(sorted.size)
   for index, span in sorted {
-    invariant every done in flat { done.range.end <= start_of(sorted, index) }
+    invariant every done in flat { done.range.end <= start_at(sorted, index) }
     invariant every byte: Int {
-      if byte < start_of(sorted, index) {
+      if byte < start_at(sorted, index) {
         is_flattened_at(flat, sorted[..index], byte)
       } else {
         has_byte(sorted[..index], byte, :exclusive) == (byte < write_end)
@@ -349,6 +351,6 @@ pub spec fn is_left(before: [Span], range: Range, how: Weakening, byte: Int, mod
     and (has_byte(before, byte, :shared) or has_byte(before, byte, :exclusive))
 }
 
-spec fn start_of(sorted: [Span], index: Int) -> Int {
+spec fn start_at(sorted: [Span], index: Int) -> Int {
   if 0 <= index < sorted.size { sorted[index].range.start } else { Int.max_value() }
 }

@@ -48,7 +48,7 @@ pub fn LockTable.grow(
   rivals = @rivals(lock.slot, footprint)
   if not may_wait and rivals.any(slot => @blockers[slot] == 0) { return none }
 
-  @sort_out(lock.slot, rivals, start_of(footprint))
+  @sort_out(lock.slot, rivals, footprint.first_byte())
   (ahead, passed) = @divide(rivals, lock.slot)
   prove every slot: Owner {
     is_rival = (old self).is_rival(slot, lock.slot, footprint)
@@ -100,7 +100,7 @@ pub fn LockTable.absorb(edit self, lock: Ticket, growth: Ticket) {
     }
 
     if slot != lock.slot
-        and @requests.still_conflict(lock.slot, slot, start_of(gained), edit @hints) {
+        and @requests.still_conflict(lock.slot, slot, gained.first_byte(), edit @hints) {
       @blockers[slot] -= 1
     }
   }
@@ -255,8 +255,6 @@ fn LockTable.add_growth(
 fn unpair(edit partners: Partners, slot: Owner) {
   if partners.swap_remove(slot) is some(partner) { _ = partners.swap_remove(partner) }
 }
-
-fn start_of(footprint: Footprint) -> Offset { footprint.spans().first()?.range.start else 0 }
 
 // The claims above are written in these terms.
 

@@ -29,7 +29,7 @@ pub fn Search.run(edit self, trees: SpanTrees, spans: [Span]) {
   @found.clear()
   @items.clear()
   @number += 1
-  trees.find_all_conflicts(spans, edit @items)
+  trees.find_conflicts_with_any(spans, edit @items)
   @add_owners()
 }
 

@@ -1,9 +1,10 @@
 // Finds the spans that conflict with a given one.
 
-import ./fence { encloses, hull }
 import ./footprint { Footprint }
 import ./interval_tree { IntervalTree, Item, Owner }
-import ./spans { Mode, Offset, Range, Span, exclusive_of, has_at_least, has_byte, is_in }
+import ./spans {
+  Mode, Offset, Range, Span, encloses, exclusive_of, has_at_least, has_byte, hull, is_in,
+}
 
 // Up to this many spans are quicker to search for one at a time.
 const max_searched_singly = 4
@@ -66,7 +67,7 @@ pub fn SpanTrees.has_conflict(self, span: Span) -> Bool {
 }
 
 // Adds the range and the owner of each span that conflicts with this one to `found`.
-pub fn SpanTrees.find_conflicts(self, span: Span, edit found: List<Item>) {
+pub fn SpanTrees.find_conflicts_with_one(self, span: Span, edit found: List<Item>) {
   claim every owner: Owner {
     lists(found, owner) == (lists(old found, owner) or @is_in_way(owner, span))
   }
@@ -82,24 +83,24 @@ pub fn SpanTrees.find_conflicts(self, span: Span, edit found: List<Item>) {
 
 // Does that for a list of spans. A search for each of many in turn would find a long span again for
 // every one that it meets.
-pub fn SpanTrees.find_all_conflicts(self, spans: [Span], edit found: List<Item>) {
+pub fn SpanTrees.find_conflicts_with_any(self, spans: [Span], edit found: List<Item>) {
   claim every owner: Owner {
     lists(found, owner)
       == (lists(old found, owner) or any span in spans { @is_in_way(owner, span) })
   }
 
   if spans.size <= max_searched_singly {
-    for span in spans { @find_conflicts(span, edit found) }
+    for span in spans { @find_conflicts_with_one(span, edit found) }
     return
   }
 
   footprint = Footprint(spans)
   proof any_in_way_by_bytes(self, spans)
   proof any_in_way_by_bytes(self, footprint.spans())
-  @find_at_once(footprint, edit found)
+  @find_conflicts_in_one_walk(footprint, edit found)
 }
 
-fn SpanTrees.find_at_once(self, wanted: Footprint, edit found: List<Item>) {
+fn SpanTrees.find_conflicts_in_one_walk(self, wanted: Footprint, edit found: List<Item>) {
   claim every owner: Owner {
     lists(found, owner)
       == (lists(old found, owner) or any span in wanted.spans() { @is_in_way(owner, span) })
@@ -126,7 +127,7 @@ pub fn SpanTrees.busy_parts(self, span: Span) -> List<Span> {
 
   proof busy_by_items(self, span)
   var found = List<Item>()
-  @find_conflicts(span, edit found)
+  @find_conflicts_with_one(span, edit found)
   found.map(item => Span {
     ..span,
     range: Range { start: max(item.start, span.range.start), end: min(item.end, span.range.end) },

@@ -38,6 +38,34 @@ pub fn Span.conflicts_with(self, other: Span) -> Bool {
     and (@mode is :exclusive or other.mode is :exclusive)
 }
 
+// Returns the least span that conflicts with everything that either of these does.
+pub fn hull(one: Span, other: Span) -> Span {
+  claim every third: Span {
+    if one.conflicts_with(third) or other.conflicts_with(third) { result.conflicts_with(third) }
+  }
+
+  claim encloses(result, one) and encloses(result, other)
+
+  if one.range.is_empty() { return other }
+  if other.range.is_empty() { return one }
+
+  start = min(one.range.start, other.range.start)
+  end = max(one.range.end, other.range.end)
+  Span {
+    range: Range { start, end },
+    mode: if one.mode is :shared { other.mode } else { :exclusive },
+  }
+}
+
+pub fn hull_of_all(spans: [Span]) -> Span {
+  claim every span in spans { encloses(result, span) }
+
+  var whole = no_bytes
+  for span in spans { whole = hull(whole, span) }
+
+  whole
+}
+
 pub fn exclusive_of(spans: [Span]) -> List<Span> { spans.filter(span => span.mode is :exclusive) }
 
 // Returns the spans that start before `end`, and end after `start`.
@@ -62,6 +90,14 @@ pub spec fn is_ordered(spans: [Span]) -> Bool {
 }
 
 pub spec fn is_in(range: Range, byte: Int) -> Bool { range.start <= byte < range.end }
+
+// Whether `outer` has all of the bytes of `inner`, and has them exclusively if that does.
+pub spec fn encloses(outer: Span, inner: Span) -> Bool {
+  inner.range.is_empty()
+    or (outer.range.start <= inner.range.start
+      and inner.range.end <= outer.range.end
+      and (outer.mode is :exclusive or inner.mode is :shared))
+}
 
 // Whether the span can't be held while someone else has this byte in this mode.
 pub spec fn Span.conflicts_at(self, byte: Int, mode: Mode) -> Bool {

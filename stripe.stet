@@ -203,7 +203,7 @@ fn Stripe.find_strangers(self, spans: [Span]) -> List<Item> {
     }
   }
 
-  @others.find_all_conflicts(spans, edit found)
+  @others.find_conflicts_with_any(spans, edit found)
   found
 }
 
