@@ -49,8 +49,10 @@ pub fn Requests.has(self, ticket: Ticket) -> Bool {
   @slots.get(ticket.slot) is some(some(request)) and request.serial == ticket.serial
 }
 
-pub fn Requests.at(self, slot: Owner) -> read Request {
-  @slots[slot] else panic("a slot that's in use has a request")
+pub fn Requests.at(self, slot: Owner) -> read Request { in_use(@slots, slot) }
+
+fn in_use(slots: [Request?], slot: Owner) -> edit Request {
+  slots[slot] else panic("a slot that's in use has a request")
 }
 
 pub fn Requests.is_empty(self) -> Bool { @vacant.size == @slots.size }
@@ -76,7 +78,7 @@ pub fn Requests.add(edit self, take footprint: Footprint, arrival: Int) -> Ticke
 pub fn Requests.remove(edit self, slot: Owner) -> Request {
   claim @differs_only_at(old self, slot) and @get(slot) is none and (old self).get(slot) == result
 
-  removed = @slots[slot].take() else panic("a slot that's in use has a request")
+  removed = @slots[slot].take() else panic("a request is removed only once")
   @vacant.push(slot)
   @trees.remove(removed.footprint.spans(), slot)
   _ = @writes.swap_remove(slot)
@@ -91,12 +93,7 @@ pub fn Requests.weaken(edit self, slot: Owner, range: Range, how: Weakening) -> 
     }
   }
 
-  edit request = @slots[slot] else panic("a slot that's in use has a request")
-  change = request.footprint.weaken(range, how)
-  @trees.remove(change.removed, slot)
-  @trees.insert(change.added, slot)
-  reindex(edit @writes, slot, request.footprint.spans(), change.removed, change.added)
-  change
+  @edit_footprint(slot, footprint => footprint.weaken(range, how))
 }
 
 // Gives each of a request's bytes the stronger of its own mode and those that are wanted.
@@ -112,11 +109,20 @@ pub fn Requests.strengthen(edit self, slot: Owner, wanted: [Span]) {
 fn Requests.strengthen_between(edit self, slot: Owner, wanted: [Span]) {
   claim @is_strengthened(old self, slot, wanted)
 
-  edit request = @slots[slot] else panic("a slot that's in use has a request")
-  change = request.footprint.strengthen(wanted)
-  @trees.remove(change.removed, slot)
-  @trees.insert(change.added, slot)
+  _ = @edit_footprint(slot, footprint => footprint.strengthen(wanted))
+}
+
+// Every edit of a request's bytes is made here, so that the trees and its index of writes follow.
+inline fn Requests.edit_footprint(
+  edit self,
+  slot: Owner,
+  make_edit: fn(edit Footprint) -> Replacement,
+) -> Replacement {
+  edit request = in_use(edit @slots, slot)
+  change = make_edit(edit request.footprint)
+  @trees.apply(change, slot)
   reindex(edit @writes, slot, request.footprint.spans(), change.removed, change.added)
+  change
 }
 
 // Gives these requests new places in line before `front`, in the same order and with the same ties.
@@ -141,8 +147,7 @@ pub fn Requests.move_before(edit self, slots: [Owner], front: Int) -> Int {
 fn Requests.move(edit self, slot: Owner, arrival: Int) {
   claim @has_same_as(old self) and @differs_only_at(old self, slot) and @arrival(slot) == arrival
 
-  edit request = @slots[slot] else panic("a slot that's in use has a request")
-  request.arrival = arrival
+  in_use(edit @slots, slot).arrival = arrival
 }
 
 // The claims above are written in these terms.

@@ -1,6 +1,6 @@
 // Finds the spans that conflict with a given one.
 
-import ./footprint { Footprint }
+import ./footprint { Footprint, Replacement }
 import ./interval_tree { IntervalTree, Item, Owner }
 import ./spans {
   Mode, Offset, Range, Span, encloses, exclusive_of, has_at_least, has_byte, hull, is_in,
@@ -30,6 +30,12 @@ pub fn SpanTrees.remove(edit self, spans: [Span], owner: Owner) {
   }
 
   for span in spans { @of_mode(span.mode).remove(span.range, owner) }
+}
+
+// Follows an edit of the owner's footprint.
+pub inline fn SpanTrees.apply(edit self, change: Replacement, owner: Owner) {
+  @remove(change.removed, owner)
+  @insert(change.added, owner)
 }
 
 // Returns the owner's span that starts there, if it has one.

@@ -7,7 +7,7 @@
 // takes along the strangers that are in its way.
 
 import ./fence { Fence }
-import ./footprint { Footprint, Weakening }
+import ./footprint { Footprint, Replacement, Weakening }
 import ./interval_tree { Item }
 import ./recent { Edit, Piece, Recent, State }
 import ./span_trees { SpanTrees, in_way_by_bytes, lists }
@@ -288,10 +288,7 @@ pub fn Stripe.weaken_marks(edit self, id: RequestId, range: Range, how: Weakenin
   if @recent.apply(id, range, :weaken(how)) { return }
   if @recent.has(id) { @settle() }
 
-  edit record = @record(id)
-  (change, state) = (record.footprint.weaken(range, how), record.state)
-  @trees(state).remove(change.removed, id)
-  @trees(state).insert(change.added, id)
+  @edit_record(id, footprint => footprint.weaken(range, how))
 }
 
 // Follows a split that the arbiter has made.
@@ -323,10 +320,18 @@ pub fn Stripe.copy_marks(edit self, growth: RequestId, lock: RequestId) {
 fn Stripe.add_to_record(edit self, id: RequestId, span: Span) {
   claim @has_gained(old self, id, [span])
 
+  @edit_record(id, footprint => footprint.strengthen([span]))
+}
+
+// Every edit of a record's marks is made here, so that the trees follow.
+inline fn Stripe.edit_record(
+  edit self,
+  id: RequestId,
+  make_edit: fn(edit Footprint) -> Replacement,
+) {
   edit record = @record(id)
-  (change, state) = (record.footprint.strengthen([span]), record.state)
-  @trees(state).remove(change.removed, id)
-  @trees(state).insert(change.added, id)
+  (change, state) = (make_edit(edit record.footprint), record.state)
+  @trees(state).apply(change, id)
 }
 
 pub fn Stripe.move_fence(edit self, fence: Fence) {
