@@ -236,15 +236,13 @@ fn LockTable.add_growth(
     @blockers[slot] += 1
   }
 
-  growth = @requests.add(footprint, @requests.at(lock).arrival)
+  arrival = @requests.at(lock).arrival
+  growth = seat(edit @requests, edit @search, edit @blockers, footprint, arrival, ahead.size, true)
   prove every slot: Owner {
     blocks(@requests, slot, growth.slot) == ahead.has(slot)
       and blocks(@requests, growth.slot, slot) == passed.has(slot)
   }
 
-  @search.enroll(growth.slot, true)
-  @blockers.grow_to(growth.slot + 1, 0)
-  @blockers[growth.slot] = ahead.size
   @partners[lock] = growth.slot
   @partners[growth.slot] = lock
   proof recount(old @requests, @requests, growth.slot)
@@ -305,10 +303,4 @@ spec fn LockTable.has_growth(
         }
       }
     }
-}
-
-spec fn is_distinct(slots: [Owner]) -> Bool {
-  every j in 0..slots.size {
-    every i in 0..j { slots[i] != slots[j] }
-  }
 }

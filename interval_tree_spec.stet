@@ -2,6 +2,13 @@
 
 part of interval_tree
 
+// Whether no owner is listed twice.
+pub spec fn is_distinct(owners: [Owner]) -> Bool {
+  every j in 0..owners.size {
+    every i in 0..j { owners[i] != owners[j] }
+  }
+}
+
 // The range mustn't be empty.
 pub spec fn Item.overlaps(self, range: Range) -> Bool { @start < range.end and range.start < @end }
 

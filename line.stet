@@ -1,7 +1,7 @@
 // Who has to wait for whom, as the spec says it, and the lemmas that tie that to a count.
 
 import ./footprint { Footprint, Weakening, is_joined, is_left }
-import ./interval_tree { Owner }
+import ./interval_tree { Owner, is_distinct }
 import ./requests { Requests }
 import ./spans { Mode, Range, Span, in_conflict, has_at_least, has_byte, is_in }
 
@@ -63,10 +63,7 @@ proof fn nobody_is_past_the_end(all: Requests, slot: Owner, limit: Int) {
 
 // A list that has each of a request's blockers once is as long as their count.
 pub proof fn count_by_list(all: Requests, slot: Owner, list: [Owner]) {
-  require every j in 0..list.size {
-    every i in 0..j { list[i] != list[j] }
-  }
-
+  require is_distinct(list)
   require every each: Owner { list.has(each) == blocks(all, each, slot) }
   require every each in list { 0 <= each < all.slot_count() }
   claim blocker_count(all, slot) == list.size

@@ -8,7 +8,7 @@ part chains, growth
 
 import ./coverage { Coverage }
 import ./footprint { Footprint, Weakening, is_joined }
-import ./interval_tree { Item, Owner }
+import ./interval_tree { Item, Owner, is_distinct }
 import ./line { blocker_count, blocks, count_by_list, must_wait, recount }
 import ./requests {
   Hints, Requests, Ticket, is_busy, is_earliest_first, trees_show_busy, trees_show_conflicts,
@@ -154,10 +154,7 @@ fn LockTable.add(
   blockers: Size,
   in_way: ProofOnly<List<Owner>>,
 ) -> Ticket {
-  proved require blockers == in_way.size and every j in 0..in_way.size {
-    every i in 0..j { in_way[i] != in_way[j] }
-  }
-
+  proved require blockers == in_way.size and is_distinct(in_way)
   proved require every slot: Owner {
     in_way.has(slot) == in_conflict(@requests.spans(slot), footprint.spans())
   }
@@ -167,10 +164,8 @@ fn LockTable.add(
     and count_at(@blockers, result.slot) == blockers
 
   @last_arrival += 1
-  ticket = @requests.add(footprint, @last_arrival)
-  @search.enroll(ticket.slot, false)
-  @blockers.grow_to(ticket.slot + 1, 0)
-  @blockers[ticket.slot] = blockers
+  ticket =
+    seat(edit @requests, edit @search, edit @blockers, footprint, @last_arrival, blockers, false)
   proof recount(old @requests, @requests, ticket.slot)
   proof count_by_list(@requests, ticket.slot, in_way)
   ticket
@@ -319,9 +314,8 @@ pub fn LockTable.split_off(edit self, ticket: Ticket, range: Range) -> Ticket {
     }
   }
 
-  part = @requests.add(moved, @requests.at(ticket.slot).arrival)
-  @search.enroll(part.slot, true)
-  @blockers.grow_to(part.slot + 1, 0)
+  arrival = @requests.at(ticket.slot).arrival
+  part = seat(edit @requests, edit @search, edit @blockers, moved, arrival, 0, true)
   proof recount(rest, @requests, part.slot)
   prove every slot: Owner {
     blocks(@requests, part.slot, slot) == in_conflict(@requests.spans(part.slot), rest.spans(slot))
@@ -342,6 +336,24 @@ pub fn LockTable.held(self, ticket: Ticket) -> read Footprint {
   require @is_granted(ticket)
 
   @requests.at(ticket.slot).footprint
+}
+
+// Every new request gets its slot here, with its own count. It `may_block` others unless it's the
+// last in line. This takes the table's fields, since the other counts aren't in step with it yet.
+inline fn seat(
+  edit requests: Requests,
+  edit search: Search,
+  edit blockers: List<Size>,
+  take footprint: Footprint,
+  arrival: Int,
+  count: Size,
+  may_block: Bool,
+) -> Ticket {
+  ticket = requests.add(footprint, arrival)
+  search.enroll(ticket.slot, may_block)
+  blockers.grow_to(ticket.slot + 1, 0)
+  blockers[ticket.slot] = count
+  ticket
 }
 
 fn unblock(edit blockers: List<Size>, slot: Owner, edit granted: List<Owner>) {

@@ -3,7 +3,7 @@
 part conflicts
 
 import ./footprint { Footprint, Replacement, Weakening, is_joined, is_left }
-import ./interval_tree { Owner }
+import ./interval_tree { Owner, is_distinct }
 import ./span_trees { SpanTrees }
 import ./spans { Mode, Offset, Range, Span, exclusive_of, in_conflict, has_byte, is_in }
 
@@ -39,9 +39,7 @@ pub type Requests {
   }
   // A new request takes nobody's slot.
   claim every slot in @vacant { 0 <= slot < @slots.size and @slots[slot] is none }
-  claim every j in 0..@vacant.size {
-    every i in 0..j { @vacant[i] != @vacant[j] }
-  }
+  claim is_distinct(@vacant)
 
 pub fn Requests.new() -> Requests { Requests { trees: SpanTrees() } }
 

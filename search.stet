@@ -1,6 +1,6 @@
 // Finds the owners whose spans conflict with a request's, and lists each of them once.
 
-import ./interval_tree { Item, Owner }
+import ./interval_tree { Item, Owner, is_distinct }
 import ./span_trees { SpanTrees, lists }
 import ./spans { Span }
 
@@ -12,9 +12,7 @@ pub type Search {
   last_met: List<Int> = [],  // For each owner, the number of the last search that found it, or 0.
 }
   claim @number > 0 and every number in @last_met { number <= @number }
-  claim every j in 0..@found.size {
-    every i in 0..j { @found[i] != @found[j] }
-  }
+  claim is_distinct(@found)
 
 pub fn Search.new() -> Search { Search {} }
 
