@@ -122,7 +122,9 @@ pub fn Lock.grow(edit self, wanted: [Span], timeout: Duration = forever)
 
 // Grows the lock if `grow` would do so at once. Otherwise it returns false, and changes nothing.
 pub fn Lock.try_grow(edit self, wanted: [Span]) -> Bool uses Locks {
-  Locks.check_buffer(waker, @key)  // The stripes can refuse a growth without seeing its key.
+  // Only this call can end before any shard has seen its key, since the stripes may refuse it. The
+  // lock of another buffer would then just look blocked.
+  Locks.check_buffer(uncontended, @key)
   hand_over(@key)  // After this, the stripes don't take the lock itself for a holder in its way.
   if is_surely_blocked(wanted) { return false }
 

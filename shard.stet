@@ -3,9 +3,9 @@
 
 part of rangelock
 
-// A wake is a system call, after which the thread may lose its core, so it shouldn't hold a lock
-// that others need. This shard is never edited, so any number of threads can be in it.
-const waker = central + 1
+// This shard is never edited, so any number of threads can be in it. It's for the steps that need
+// no state, which then hold up nobody.
+const uncontended = central + 1
 
 // The central shard uses only its arbiter and signals, and each one before it only its stripe. It's
 // unique, since a copy would grant the same bytes again, and would accept the original's keys.
@@ -23,19 +23,21 @@ pub type Key { buffer: tasks.Notify, id: RequestId, stripes: StripeSet, start: O
 
 fn new_shards() -> List<Shard> {
   buffer = tasks.Notify.new()
-  List.filled_by(waker + 1, at => Shard {
+  List.filled_by(uncontended + 1, at => Shard {
     stripe: Stripe(at % stripe_count),
     buffer,
     arbiter: Arbiter(),
   })
 }
 
-// Another buffer's id could name a request here, and release bytes that someone is writing.
+// Another buffer's id could name a request here, and release bytes that someone is writing. So
+// every method that takes a Key reads its id through this, even if an earlier step has checked it.
 fn Shard.id_of(self, key: Key) -> RequestId {
   if key.buffer != @buffer { panic("a Lock was used under the Locks of another buffer") }
   key.id
 }
 
+// This is for a call that may end without giving its key to any other method.
 internal fn Shard.check_buffer(self, _at: Int, key: Key) { _ = @id_of(key) }
 
 // A stripe's operations, which stripe.stet describes.
@@ -83,7 +85,7 @@ internal fn Shard.mark(
   fence: Fence,
 ) -> List<RequestId> {
   @stripe.move_fence(fence)
-  @stripe.mark(key.id, pieces)
+  @stripe.mark(@id_of(key), pieces)
   @stripe.freeze_strangers(pieces)
 }
 
@@ -106,18 +108,18 @@ internal fn Shard.freeze(
 internal fn Shard.note_known(edit self, _at: Int, id: RequestId) { @stripe.note_known(id) }
 
 internal fn Shard.weaken_marks(edit self, _at: Int, key: Key, range: Range, how: Weakening) {
-  @stripe.weaken_marks(key.id, range, how)
+  @stripe.weaken_marks(@id_of(key), range, how)
 }
 
 internal fn Shard.split_marks(edit self, _at: Int, key: Key, range: Range, part: RequestId) {
-  @stripe.split_marks(key.id, range, part)
+  @stripe.split_marks(@id_of(key), range, part)
 }
 
 internal fn Shard.copy_marks(edit self, _at: Int, growth: Key, key: Key) {
-  @stripe.copy_marks(growth.id, key.id)
+  @stripe.copy_marks(@id_of(growth), @id_of(key))
 }
 
-internal fn Shard.unmark(edit self, _at: Int, key: Key) { @stripe.unmark(key.id, key.start) }
+internal fn Shard.unmark(edit self, _at: Int, key: Key) { @stripe.unmark(@id_of(key), key.start) }
 
 // The arbiter's operations, which arbiter.stet describes.
 
@@ -135,6 +137,9 @@ internal fn Shard.begin(
 // A request that's `queued` waits on its signal.
 internal type Decision = granted | queued(tasks.Notify) | refused
 
+// This and `grant_free_part` wake threads under the lock. They have someone to wake only in a rare
+// race, when a stranger that they report has ended and its own thread hasn't yet said so here. That
+// isn't worth having every request return LateWakes.
 internal fn Shard.decide(
   edit self,
   _at: Int,
@@ -144,15 +149,16 @@ internal fn Shard.decide(
   may_wait: Bool,
   grows: Key?,
 ) -> Decision uses tasks {
+  id = @id_of(key)
   ticket = @arbiter.decide(
-    key.id,
+    id,
     footprint,
     strangers,
     may_wait,
     slot => @signals[slot].wake_all(),
     grows.map(lock => @id_of(lock)),
   ) else return :refused
-  if @arbiter.is_granted(key.id) { return :granted }
+  if @arbiter.is_granted(id) { return :granted }
 
   signal = tasks.Notify.new()
   @signals.grow_to(ticket.slot + 1, signal)
@@ -160,7 +166,7 @@ internal fn Shard.decide(
   :queued(signal)
 }
 
-// Returns the bytes that it skipped.
+// Returns the bytes that it skipped. It wakes threads as `decide` does.
 internal fn Shard.grant_free_part(
   edit self,
   _at: Int,
@@ -168,19 +174,19 @@ internal fn Shard.grant_free_part(
   wanted: Span,
   strangers: [Stranger],
 ) -> Footprint uses tasks {
-  @arbiter.grant_free_part(key.id, wanted, strangers, slot => @signals[slot].wake_all())
+  @arbiter.grant_free_part(@id_of(key), wanted, strangers, slot => @signals[slot].wake_all())
 }
 
 internal fn Shard.absorb(edit self, _at: Int, key: Key, growth: Key) {
-  @arbiter.absorb(key.id, growth.id)
+  @arbiter.absorb(@id_of(key), @id_of(growth))
 }
 
-internal fn Shard.is_granted(self, _at: Int, key: Key) -> Bool { @arbiter.is_granted(key.id) }
+internal fn Shard.is_granted(self, _at: Int, key: Key) -> Bool { @arbiter.is_granted(@id_of(key)) }
 
 internal fn Shard.knows(self, _at: Int, key: Key) -> Bool { @arbiter.knows(@id_of(key)) }
 
 internal fn Shard.admit(edit self, _at: Int, key: Key, held: Footprint) {
-  @arbiter.admit(key.id, held)
+  @arbiter.admit(@id_of(key), held)
 }
 
 internal fn Shard.weaken(edit self, _at: Int, key: Key, range: Range, how: Weakening) -> LateWakes
@@ -202,7 +208,9 @@ internal fn Shard.end(edit self, _at: Int, key: Key) -> LateWakes uses tasks {
   wake_if_many(granted)
 }
 
-// Returns the signals that are left for the caller to wake.
+// Returns the signals that are left for the caller to wake. A wake is a system call, after which
+// the thread may lose its core, so it's best made once the caller has left this shard.
+// `max_late_wakes` says why a long list can't wait for that.
 fn wake_if_many(take signals: List<tasks.Notify>) -> LateWakes uses tasks {
   if signals.size <= max_late_wakes { return signals }
 

@@ -187,7 +187,7 @@ const max_late_wakes = 256
 type LateWakes = List<tasks.Notify> where it.size <= max_late_wakes
 
 // Wakes threads when it's dropped, even if its own is stopped first.
-unique type Wakes { signals: LateWakes } cleanup Locks.wake(waker, signals)
+unique type Wakes { signals: LateWakes } cleanup Locks.wake(uncontended, signals)
 
 fn end_request(key: Key) {
   home = home_of(key.id)

@@ -417,7 +417,7 @@ test "a wake that comes late doesn't reach the next waiter" {
   _ = tasks.all(
     () => {
       _ = tasks.sleep(1s)
-      Locks.wake(waker, late)
+      Locks.wake(uncontended, late)
       _ = tasks.sleep(1s)
       second.release(20, 30)
     },
