@@ -52,19 +52,28 @@ pub fn Arbiter.begin(edit self, wide: [Span]) -> (RequestId, List<Span>) {
   }
 
   id = @new_id()
-  if not wide.is_empty() {
-    whole = hull_of_all(wide)
-    @move_fence(hull(@fence.span, whole))
-    @fenced.set(id, whole)
-  } else {
-    needed = @fenced.hull()
-    if needed != @fence.span { @swept = Footprint([]) }
-    @move_fence(needed)
-  }
+  if wide.is_empty() { @shrink_fence() } else { @widen_fence(id, hull_of_all(wide)) }
 
   unswept = wide.filter(span => not @swept.covers(span))
   @inquiries.push(Inquiry { id, unswept })
   (id, unswept)
+}
+
+// A wide request never shrinks the fence, so that a series of them can reuse what's been swept,
+// instead of each visiting every stripe.
+fn Arbiter.widen_fence(edit self, id: RequestId, whole: Span) {
+  @move_fence(hull(@fence.span, whole))
+  @fenced.set(id, whole)
+}
+
+// Fits the fence to the wide requests that are left. This is done for a request that has no wide
+// spans, since it may have come here only because the fence turned it away.
+fn Arbiter.shrink_fence(edit self) {
+  needed = @fenced.hull()
+
+  // The stripes may now grant swept bytes to new strangers, which the next sweep has to find.
+  if needed != @fence.span { @swept = Footprint([]) }
+  @move_fence(needed)
 }
 
 fn Arbiter.move_fence(edit self, span: Span) {

@@ -66,14 +66,7 @@ fn LockTable.not_held_up(self, line: [Owner], lock: Owner, near: Offset) -> List
 
   claim is_earliest_first(@requests, result)
 
-  // How many of each one's spans may have to be compared with the whole group.
-  compared = line.map(slot => if @blockers[slot] == 0 or @requests.conflict(lock, slot, near) {
-    0
-  } else {
-    @requests.span_count(slot)
-  })
-
-  var left_to_compare = compared.sum()
+  left_to_compare = @spans_left_to_compare(line, lock, near)
   var held_up = Group { large: [lock], small: SpanTrees() }, others = List<Owner>()
   for index, slot in reverse line {
     invariant every each: Owner {
@@ -93,11 +86,30 @@ fn LockTable.not_held_up(self, line: [Owner], lock: Owner, near: Offset) -> List
       earlier_ones_decide(self, line, index, lock)
     }
 
-    left_to_compare -= compared[index]
-    if is_held_up { held_up.add(@requests, slot, left_to_compare) } else { others.push(slot) }
+    if is_held_up {
+      held_up.add(@requests, slot, left_to_compare[index])
+    } else {
+      others.push(slot)
+    }
   }
 
   others
+}
+
+// For each request in `line`, counts the spans of the later ones that may have to be compared with
+// a whole Group. The counts only choose how the Group keeps that request, so they change no answer.
+fn LockTable.spans_left_to_compare(self, line: [Owner], lock: Owner, near: Offset) -> List<Int> {
+  var total = 0
+  line.map(slot => {
+    of_later_ones = total
+
+    // One that's granted isn't compared at all, and one that conflicts with the lock stops there.
+    if @blockers[slot] > 0 and not @requests.conflict(lock, slot, near) {
+      total += @requests.span_count(slot)
+    }
+
+    of_later_ones
+  })
 }
 
 // None of the group may be later in line.
@@ -188,7 +200,8 @@ fn Frontier.add_earlier(edit self, requests: Requests, spans: [Span], arrival: I
   items.size
 }
 
-// Some requests, kept so that it's quick to tell whether another conflicts with any of them.
+// Some requests, kept so that it's quick to tell whether another conflicts with any of them. The
+// `large` ones are searched where they are, and the spans of the others are copied into `small`.
 type Group { large: List<Owner>, small: SpanTrees }
 
 // A request with more spans than will be compared with it is quicker to search where it is than to
