@@ -3,8 +3,8 @@
 
 import rangelock { Locks, Span, reading, writing }
 import tasks
+import ./timing { exit_code, is_quick, time_of }
 
-const time_limit = 2s
 const page_size = 4096
 const page_count = 100_000
 const holder_count = 200_000
@@ -24,9 +24,7 @@ fn time_with_waiters<E>(requests: [List<Span>], work: fn() -> () fails E) -> Dur
   tasks.cancel_when(
     () => {
       _ = tasks.sleep(1ms)  // Lets the waiters join the line.
-      start = Clock.monotonic()
-      work()
-      Clock.monotonic() - start
+      time_of(work)
     },
     () => tasks.each_index(requests.size, n => rangelock.acquire(requests[n]).unlock() catch _ {}),
   )
@@ -88,19 +86,8 @@ fn between_its_own_pages() -> Duration {
   }
 }
 
-// A job that's slow gets more tries, so that a busy machine doesn't fail the test.
-fn is_quick<E>(label: Str, job: fn() -> Duration fails E) -> Bool {
-  for _ in 0..3 {
-    time = job()
-    Console.print("{label}: {time}")
-    if time < time_limit { return true }
-  }
-
-  false
-}
-
 fn main() -> u8 {
-  results = [
+  exit_code([
     is_quick("from the lowest page", () => page_by_page(false, false)),
     is_quick("from the highest page", () => page_by_page(true, false)),
     is_quick("past a saver", () => page_by_page(false, true)),
@@ -109,7 +96,5 @@ fn main() -> u8 {
     is_quick("past a line of writers", () => past_a_crowd(_ => writing(2, 3))),
     is_quick("past a long chain", () => past_a_crowd(n => writing(n + 1, n + 3))),
     is_quick("between its own pages", () => between_its_own_pages()),
-  ]
-
-  if results.has(false) { 1 } else { 0 }
+  ])
 }

@@ -3,8 +3,8 @@
 
 import rangelock { Lock, Locks, Span, acquire, reading, writing }
 import tasks
+import ./timing { exit_code, is_quick, time_limit }
 
-const time_limit = 2s
 const page_size = 4096
 const header_size = 64
 const page_count = 100_000
@@ -18,23 +18,24 @@ fn headers() -> List<Span> {
     + [last_header]
 }
 
-// Returns whether it was quick.
-fn make_pass(edit lock: Lock, releases: Bool, left: [Span]) -> Bool {
+// Returns how long it took. It gives up at the time limit, since a slow pass can take minutes.
+fn make_pass(edit lock: Lock, releases: Bool, left: [Span]) -> Duration {
   began = Clock.monotonic()
   for start in 0..last_page by page_size {
     end = start + header_size
     lock.grow([writing(start, end)])
     if releases { lock.release(start, end) } else { lock.downgrade(start, end) }
-    if Clock.monotonic() - began >= time_limit { return false }
+    if Clock.monotonic() - began >= time_limit { return time_limit }
   }
 
-  Console.print("a pass took {Clock.monotonic() - began}")
+  time = Clock.monotonic() - began
   if lock.held() != left { panic("the lock lists the wrong ranges") }
-  true
+  time
 }
 
 // Makes the passes with a waiter, which has to get in at the editor's last call, and no sooner.
-fn is_quick(is_waiter_listing: Bool) -> Bool {
+// Returns the time of the slower pass.
+fn time_passes(is_waiter_listing: Bool) -> Duration {
   (held, wanted) = if is_waiter_listing {
     (List.filled(1, whole_file), headers())
   } else {
@@ -42,12 +43,14 @@ fn is_quick(is_waiter_listing: Bool) -> Bool {
   }
 
   with Locks = rangelock.new() {
-    var lock = acquire(held), was_quick = false
+    var lock = acquire(held), time = 0s
     (let_in_at, got_in_at) = tasks.all(
       () => {
         _ = tasks.sleep(1ms)  // Lets the waiter join the line.
-        was_quick = make_pass(edit lock, false, held)
-          and (is_waiter_listing or make_pass(edit lock, true, [last_header]))
+        time = make_pass(edit lock, false, held)
+        if time < time_limit and not is_waiter_listing {
+          time = max(time, make_pass(edit lock, true, [last_header]))
+        }
 
         _ = tasks.sleep(10ms)  // Lets the waiter go on, if it was let in too soon.
         now = Clock.monotonic()
@@ -66,13 +69,13 @@ fn is_quick(is_waiter_listing: Bool) -> Bool {
     )
 
     if got_in_at < let_in_at { panic("the waiter got in too soon") }
-    was_quick
+    time
   }
 }
 
-// A job that's slow gets more tries, so that a busy machine doesn't fail the test.
-fn main() {
-  for is_waiter_listing in [true, false] {
-    if not [1, 2, 3].any(_ => is_quick(is_waiter_listing)) { panic("the pass was slow") }
-  }
+fn main() -> u8 {
+  exit_code([
+    is_quick("the waiter lists the headers", () => time_passes(true)),
+    is_quick("the editor lists them", () => time_passes(false)),
+  ])
 }

@@ -4,6 +4,7 @@
 import random
 import rangelock { Locks, Span, reading, writing }
 import tasks
+import ./timing { Trial, exit_code, passes, time_of }
 
 const page_size = 4096
 const max_slowdown = 10
@@ -55,16 +56,17 @@ fn Job.time(self) -> Duration {
     (time, _) = tasks.all(
       () => {
         _ = tasks.sleep(1ms)  // Lets the waiter join the line.
-        (starts, began) = (@order.pages(@page_count).map(page_start), Clock.monotonic())
-        for start in starts {
-          match @edit_made {
-            :release => lock.release(start, start + page_size)
-            :downgrade => lock.downgrade(start, start + page_size)
-            :split_off => lock.split_off(start, start + page_size).unlock()
+        starts = @order.pages(@page_count).map(page_start)
+        taken = time_of(
+          () => for start in starts {
+            match @edit_made {
+              :release => lock.release(start, start + page_size)
+              :downgrade => lock.downgrade(start, start + page_size)
+              :split_off => lock.split_off(start, start + page_size).unlock()
+            }
           }
-        }
+        )
 
-        taken = Clock.monotonic() - began
         lock.release(0, Int.max_value())
         taken
       },
@@ -75,36 +77,25 @@ fn Job.time(self) -> Duration {
   }
 }
 
-// A job that's slow gets more tries, so that a busy machine doesn't fail the test.
 fn Job.keeps_up(self, usual: Duration) -> Bool {
-  for _ in 0..5 {
-    time = @time()
-    if time <= usual * max_slowdown { return true }
-
-    Console.print("{self} took {time}, against {usual}")
-    if time > 1s + usual * max_slowdown { break }
-  }
-
-  false
+  passes("{self}", () => Trial { time: @time(), limit: usual * max_slowdown })
 }
 
 fn main() -> u8 {
-  var slow_jobs = 0
+  var results = List<Bool>()
   for held in [Shape.whole_file, :every_page] {
     for edit_made in Edit.all {
       for order in Order.all {
         alone = Job { held, edit_made, order }
         usual = alone.time()
         for waited_for in [Shape.whole_file, :every_page, :every_other_page] {
-          if not Job { ..alone, waited_for }.keeps_up(usual) { slow_jobs += 1 }
+          results.push(Job { ..alone, waited_for }.keeps_up(usual))
         }
       }
     }
   }
 
   forward = Job { held: :whole_file, edit_made: :release, order: :forward, page_count: 100_000 }
-  if not Job { ..forward, order: :backward }.keeps_up(forward.time()) { slow_jobs += 1 }
-
-  Console.print("{slow_jobs} jobs were slow")
-  if slow_jobs == 0 { 0 } else { 1 }
+  results.push(Job { ..forward, order: :backward }.keeps_up(forward.time()))
+  exit_code(results)
 }

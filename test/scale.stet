@@ -3,6 +3,7 @@
 
 import random
 import rangelock { Locks, reading, writing }
+import ./timing { Trial, exit_code, report }
 
 const few = 200
 const many = 200_000
@@ -71,12 +72,11 @@ fn page_start(page: Int) -> Int { wide_size + 2 * page * page_size }
 
 fn stays_quick<E>(label: Str, limit: Int, time: fn(Int) -> Duration fails E) -> Bool {
   (small, large) = (time(few), time(many))
-  Console.print("{label}: {small} among {few}, and {large} among {many}")
-  large <= small * limit
+  report(label, Trial { time: large, limit: small * limit })
 }
 
 fn main() -> u8 {
-  results = [
+  exit_code([
     stays_quick("between writers and readers", max_slowdown, count => best_time(count)),
     stays_quick(
       "around pages, in one request",
@@ -88,7 +88,5 @@ fn main() -> u8 {
       max_cold_slowdown,
       count => best_time_around_pages(count, false),
     ),
-  ]
-
-  if results.has(false) { 1 } else { 0 }
+  ])
 }

@@ -4,8 +4,8 @@
 import random
 import rangelock { Lock, Locks, Span, acquire, reading, writing }
 import tasks
+import ./timing { exit_code, is_quick, time_of }
 
-const time_limit = 2s
 const writer_count = 20_000
 const records_each = 32
 const record_count = writer_count * records_each
@@ -42,14 +42,13 @@ fn write(wanted: [Span]) {
 fn edit_file(take lock: Lock, may_wait: Bool) -> Duration {
   while tasks.sleep(1ms) is :woke and Writers.counts().0 < writer_count {}
 
-  (began, whole) = (Clock.monotonic(), writing(0, file_size))
-  if may_wait {
+  whole = writing(0, file_size)
+  time = time_of(() => if may_wait {
     lock.grow([whole], 0s)
   } else if not lock.try_grow([whole]) {
     panic("the growth was refused")
-  }
+  })
 
-  time = Clock.monotonic() - began
   if lock.held() != [whole] { panic("the lock doesn't list just the file") }
   time
 }
@@ -74,18 +73,9 @@ fn time_growth(deal: Deal, may_wait: Bool) -> Duration {
   }
 }
 
-// A job that's a little slow gets more tries, so that a busy machine doesn't fail the test.
-fn is_quick(deal: Deal, may_wait: Bool) -> Bool {
-  for _ in 0..3 {
-    time = time_growth(deal, may_wait)
-    Console.print("{deal}, by {if may_wait { "grow" } else { "try_grow" }}: {time}")
-    if time < time_limit { return true }
-    if time > time_limit * 5 { break }
-  }
-
-  false
-}
-
 fn main() -> u8 {
-  if Deal.all.all(deal => is_quick(deal, true) and is_quick(deal, false)) { 0 } else { 1 }
+  exit_code(Deal.all.flat_map(deal => [
+    is_quick("{deal}, by grow", () => time_growth(deal, true)),
+    is_quick("{deal}, by try_grow", () => time_growth(deal, false)),
+  ]))
 }

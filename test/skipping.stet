@@ -2,8 +2,8 @@
 // ticket's cases 7 and 8.
 
 import rangelock { Lock, Locks, Span, reading, writing }
+import ./timing { exit_code, is_quick, time_of }
 
-const time_limit = 2s
 const file_size = 1 << 30
 const page_size = 4096
 const page_count = 100_000
@@ -17,9 +17,9 @@ fn lock_each(span_of: fn(Int) -> Span) -> List<Lock> {
 
 // Returns the time to take what's free, list it and unlock it.
 fn time_to_take(wanted: Span, expected: [Span]) -> Duration {
-  start = Clock.monotonic()
-  if rangelock.acquire_free(wanted).held() != expected { panic("a lock has the wrong bytes") }
-  Clock.monotonic() - start
+  time_of(() => if rangelock.acquire_free(wanted).held() != expected {
+    panic("a lock has the wrong bytes")
+  })
 }
 
 fn whole_file() -> Duration {
@@ -66,25 +66,12 @@ fn around_nested_readers() -> Duration {
   }
 }
 
-// A job that's slow gets more tries, so that a busy machine doesn't fail the test.
-fn is_quick<E>(label: Str, job: fn() -> Duration fails E) -> Bool {
-  for _ in 0..3 {
-    time = job()
-    Console.print("{label}: {time}")
-    if time < time_limit { return true }
-  }
-
-  false
-}
-
 fn main() -> u8 {
-  results = [
+  exit_code([
     is_quick("the whole file", () => whole_file()),
     is_quick("page by page", () => page_by_page(false)),
     is_quick("page by page, past one large lock", () => page_by_page(true)),
     is_quick("every other byte", () => every_other_byte()),
     is_quick("around nested readers", () => around_nested_readers()),
-  ]
-
-  if results.has(false) { 1 } else { 0 }
+  ])
 }
