@@ -4,6 +4,7 @@
 import rangelock { Lock, Locks, Span, acquire, reading, writing }
 import tasks
 import ./timing { exit_code, is_quick, time_limit }
+import ./waiters { with_waiters }
 
 const page_size = 4096
 const header_size = 64
@@ -44,31 +45,24 @@ fn time_passes(is_waiter_listing: Bool) -> Duration {
 
   with Locks = rangelock.new() {
     var lock = acquire(held), time = 0s
-    (let_in_at, got_in_at) = tasks.all(
-      () => {
-        _ = tasks.sleep(1ms)  // Lets the waiter join the line.
-        time = make_pass(edit lock, false, held)
-        if time < time_limit and not is_waiter_listing {
-          time = max(time, make_pass(edit lock, true, [last_header]))
-        }
+    (let_in_at, turns) = with_waiters([wanted], () => {
+      time = make_pass(edit lock, false, held)
+      if time < time_limit and not is_waiter_listing {
+        time = max(time, make_pass(edit lock, true, [last_header]))
+      }
 
-        _ = tasks.sleep(10ms)  // Lets the waiter go on, if it was let in too soon.
-        now = Clock.monotonic()
-        if is_waiter_listing {
-          replace(edit lock, acquire([])).unlock()
-        } else {
-          lock.downgrade(last_page, last_page + header_size)
-        }
+      _ = tasks.sleep(10ms)  // Lets the waiter go on, if it was let in too soon.
+      now = Clock.monotonic()
+      if is_waiter_listing {
+        replace(edit lock, acquire([])).unlock()
+      } else {
+        lock.downgrade(last_page, last_page + header_size)
+      }
 
-        now
-      },
-      () => {
-        _lock = acquire(wanted, 60s)
-        Clock.monotonic()
-      },
-    )
+      now
+    })
 
-    if got_in_at < let_in_at { panic("the waiter got in too soon") }
+    if turns[0].start < let_in_at { panic("the waiter got in too soon") }
     time
   }
 }

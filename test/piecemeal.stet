@@ -3,8 +3,8 @@
 
 import random
 import rangelock { Locks, Span, reading, writing }
-import tasks
 import ./timing { Trial, exit_code, passes, time_of }
+import ./waiters { with_waiters }
 
 const page_size = 4096
 const max_slowdown = 10
@@ -53,25 +53,21 @@ fn Order.pages(self, page_count: Int) -> List<Int> {
 fn Job.time(self) -> Duration {
   with Locks = rangelock.new() {
     var lock = rangelock.acquire(@held.spans(@page_count, writing))
-    (time, _) = tasks.all(
-      () => {
-        _ = tasks.sleep(1ms)  // Lets the waiter join the line.
-        starts = @order.pages(@page_count).map(page_start)
-        taken = time_of(
-          () => for start in starts {
-            match @edit_made {
-              :release => lock.release(start, start + page_size)
-              :downgrade => lock.downgrade(start, start + page_size)
-              :split_off => lock.split_off(start, start + page_size).unlock()
-            }
+    starts = @order.pages(@page_count).map(page_start)
+    (time, _) = with_waiters([@waited_for.spans(@page_count, reading)], () => {
+      taken = time_of(
+        () => for start in starts {
+          match @edit_made {
+            :release => lock.release(start, start + page_size)
+            :downgrade => lock.downgrade(start, start + page_size)
+            :split_off => lock.split_off(start, start + page_size).unlock()
           }
-        )
+        }
+      )
 
-        lock.release(0, Int.max_value())
-        taken
-      },
-      () => rangelock.acquire(@waited_for.spans(@page_count, reading)).unlock(),
-    )
+      lock.release(0, Int.max_value())
+      taken
+    })
 
     time
   }

@@ -3,8 +3,8 @@
 
 import random
 import rangelock { Lock, Locks, Span, acquire, reading, writing }
-import tasks
 import ./timing { exit_code, is_quick, time_of }
+import ./waiters { with_waiters }
 
 const writer_count = 20_000
 const records_each = 32
@@ -23,25 +23,7 @@ fn Deal.requests(self) -> List<List<Span>> {
     .map(own => own.map(n => writing(4096 + 128 * n, 4096 + 128 * n + 64)))
 }
 
-type Counts { asked: Int = 0, got_in: Int = 0 }
-
-shared port Writers = Counts { note_asking, note_getting_in, counts }
-
-fn Counts.note_asking(edit self) { @asked += 1 }
-
-fn Counts.note_getting_in(edit self) { @got_in += 1 }
-
-fn Counts.counts(self) -> (Int, Int) { (@asked, @got_in) }
-
-fn write(wanted: [Span]) {
-  Writers.note_asking()
-  _lock = acquire(wanted) catch _ { return }
-  Writers.note_getting_in()
-}
-
 fn edit_file(take lock: Lock, may_wait: Bool) -> Duration {
-  while tasks.sleep(1ms) is :woke and Writers.counts().0 < writer_count {}
-
   whole = writing(0, file_size)
   time = time_of(() => if may_wait {
     lock.grow([whole], 0s)
@@ -53,21 +35,19 @@ fn edit_file(take lock: Lock, may_wait: Bool) -> Duration {
   time
 }
 
-fn back_up() {
-  _lock = acquire([reading(0, file_size)], 10m)
-  _ = tasks.sleep(10ms)  // Lets the writers go on, if any was let in.
-  if Writers.counts().1 > 0 { panic("a writer got in ahead of the backup") }
-}
-
 fn time_growth(deal: Deal, may_wait: Bool) -> Duration {
-  requests = deal.requests()
-  with Locks = rangelock.new(), Writers = Counts {} {
+  backup: List<Span> = [reading(0, file_size)]
+  with Locks = rangelock.new() {
     var lock = acquire([writing(0, 64)])
-    (time, _, _) = tasks.all(
+    (time, turns) = with_waiters(
+      [backup] + deal.requests(),
       () => edit_file(replace(edit lock, acquire([])), may_wait),
-      () => tasks.each_index(writer_count, n => write(requests[n])),
-      () => back_up(),  // The last of these starts first.
+      stay: 10ms,  // Lets the writers go on, if any was let in along with the backup.
     )
+
+    if turns[1..].any(writer => writer.start < turns[0].end) {
+      panic("a writer got in ahead of the backup")
+    }
 
     time
   }
