@@ -1,6 +1,6 @@
 import random
 import ./model { Model, clash }
-import ./samples { SmallRange, SmallSpan, buffer_size, byte_modes, is_tidy }
+import ./samples { Sampler, SmallRange, SmallSpan, byte_modes, is_tidy }
 import ./spans { Span, reading, writing }
 
 fn LockTable.ask(edit self, wanted: [Span]) -> Ticket { @enqueue(Footprint(wanted)) }
@@ -205,17 +205,7 @@ test "it agrees with the model after every step" (steps: List<Step>) {
   pair.end_all()
 }
 
-fn random_range(edit rng: random.Rng) -> SmallRange {
-  one = rng.below(buffer_size)
-  SmallRange { one, other: min(one + 1 + rng.below(6), buffer_size) }
-}
-
-fn random_spans(edit rng: random.Rng) -> List<SmallSpan> {
-  List.filled_by(1 + rng.below(3), _ => SmallSpan {
-    edges: random_range(edit rng),
-    mode: if rng.below(3) == 0 { :exclusive } else { :shared },
-  })
-}
+const sampler = Sampler { min_size: 1, one_write_in: 3 }
 
 // Generated lists of steps are short, so this one keeps a line of waiters going for longer.
 test "it agrees with the model through a long, busy run" (seed: u32) {
@@ -225,12 +215,12 @@ test "it agrees with the model through a long, busy run" (seed: u32) {
     pick = u8(rng.below(256))
     pair.take_step(match rng.below(9) {
       _ if pair.tickets.size > 10 => :end(pick)
-      _ if may_skip and rng.below(5) == 0 => :ask_for_free_part(random_spans(edit rng)[0])
-      0 | 1 => :ask(random_spans(edit rng))
-      2 => :ask_if_free(random_spans(edit rng))
-      3 | 4 => :release(pick, random_range(edit rng))
-      5 | 6 => :downgrade(pick, random_range(edit rng))
-      7 => :split_off(pick, random_range(edit rng))
+      _ if may_skip and rng.below(5) == 0 => :ask_for_free_part(sampler.spans(edit rng)[0])
+      0 | 1 => :ask(sampler.spans(edit rng))
+      2 => :ask_if_free(sampler.spans(edit rng))
+      3 | 4 => :release(pick, sampler.range(edit rng))
+      5 | 6 => :downgrade(pick, sampler.range(edit rng))
+      7 => :split_off(pick, sampler.range(edit rng))
       else => :end(pick)
     })
   }
@@ -243,7 +233,7 @@ test "it agrees with the model through a long run of growths" (seed: u32) {
   var rng = random.new(seed), pair = Pair { table: LockTable() }
   for _ in 0..150 {
     pick = u8(rng.below(256))
-    wanted = random_spans(edit rng).first_items(2).map(span => SmallSpan {
+    wanted = sampler.spans(edit rng).first_items(2).map(span => SmallSpan {
       edges: SmallRange {
         ..span.edges,
         other: min(span.edges.other, span.edges.one + 1 + seed % 3),
@@ -256,9 +246,9 @@ test "it agrees with the model through a long run of growths" (seed: u32) {
       0..=2 => :ask(wanted)
       3..=6 => :grow(pick, wanted, rng.below(4) > 0)
       7 => :absorb(pick)
-      8 => :release(pick, random_range(edit rng))
-      9 => :downgrade(pick, random_range(edit rng))
-      10 => :split_off(pick, random_range(edit rng))
+      8 => :release(pick, sampler.range(edit rng))
+      9 => :downgrade(pick, sampler.range(edit rng))
+      10 => :split_off(pick, sampler.range(edit rng))
       else => :end(pick)
     })
   }

@@ -1,5 +1,6 @@
 // Inputs for generated tests. They come from a buffer of a few bytes, so that they often overlap.
 
+import random { Rng }
 import ./spans { Mode, Range, Span }
 
 pub const buffer_size = 12
@@ -13,6 +14,22 @@ pub fn SmallRange.range(self) -> Range {
 }
 
 pub fn SmallSpan.span(self) -> Span { Span { range: @edges.range(), mode: @mode } }
+
+// Draws inputs for the long runs of a test that takes a seed. A range has up to five bytes more
+// than `min_size`, unless the end of the buffer cuts it short.
+pub data Sampler { min_size: Int, one_write_in: Int }
+
+pub fn Sampler.range(self, edit rng: Rng) -> SmallRange {
+  one = rng.below(buffer_size)
+  SmallRange { one, other: min(one + @min_size + rng.below(6), buffer_size) }
+}
+
+pub fn Sampler.spans(self, edit rng: Rng) -> List<SmallSpan> {
+  List.filled_by(1 + rng.below(3), _ => SmallSpan {
+    edges: @range(edit rng),
+    mode: if rng.below(@one_write_in) == 0 { :exclusive } else { :shared },
+  })
+}
 
 // The plain way to say what's held: a mode, or none, for each byte of the buffer.
 pub fn byte_modes(spans: [Span]) -> List<Mode?> {

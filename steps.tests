@@ -5,26 +5,15 @@ import cores
 import random { Rng }
 import sim
 import ./model { Model }
-import ./samples { buffer_size, byte_modes, is_tidy }
+import ./samples { Sampler, SmallSpan, buffer_size, byte_modes, is_tidy }
 
 const units = [1, striping.block_size / 2 + 1, striping.max_narrow_size / 3]
+const sampler = Sampler { min_size: 0, one_write_in: 2 }
 
 with Locks = new()
 
 fn scale(range: Range, unit: Int) -> Range {
   Range { start: range.start * unit, end: range.end * unit }
-}
-
-fn random_range(edit rng: Rng) -> Range {
-  start = rng.below(buffer_size)
-  Range { start, end: min(start + rng.below(6), buffer_size) }
-}
-
-fn random_spans(edit rng: Rng) -> List<Span> {
-  List.filled_by(1 + rng.below(3), _ => Span {
-    range: random_range(edit rng),
-    mode: if rng.below(2) == 0 { :exclusive } else { :shared },
-  })
 }
 
 // A call on the request called `name`, with its answer.
@@ -83,7 +72,7 @@ fn Caller.call(edit self, most_requests: Int, may_shrink: Bool) -> Event {
 }
 
 fn Caller.ask(edit self) -> Event {
-  small = random_spans(edit @rng)
+  small = sampler.spans(edit @rng).map(SmallSpan.span)
   scaled = small.map(span => Span { ..span, range: scale(span.range, @unit) })
 
   // Repeats and empty spans mean nothing to the model. But they fill a stripe's recent pieces, so
@@ -107,7 +96,7 @@ fn Caller.ask(edit self) -> Event {
 }
 
 fn Caller.grow(edit self, index: Int) -> Call {
-  small = random_spans(edit @rng)
+  small = sampler.spans(edit @rng).map(SmallSpan.span)
   wanted = small.map(span => Span { ..span, range: scale(span.range, @unit) })
   if @rng.below(3) == 0 {
     return :try_to_grow(small, @requests[index].lock.try_grow(wanted))
@@ -132,7 +121,7 @@ fn settle_stripe_of(byte: Int) {
 }
 
 fn Caller.use_lock(edit self, index: Int, may_shrink: Bool) -> Call {
-  small = random_range(edit @rng)
+  small = sampler.range(edit @rng).range()
   Range { start, end } = scale(small, @unit)
   edit lock = @requests[index].lock
   match @rng.below(5) {
