@@ -2,23 +2,9 @@ import cores
 import sim
 import ./model { clash }
 import ./samples { SmallRange, SmallSpan, byte_modes }
+import ./tests/helpers { Session, Sessions, Timer, is_all_free, is_free }
 
 with Locks = new()
-
-fn is_free(wanted: [Span]) -> Bool { try_acquire(wanted) is not none }
-
-fn is_all_free() -> Bool { is_free([writing(0, Int.max_value())]) }
-
-// Arrives at `arrival`, holds the spans for 10 s, and returns the second at which it got them.
-fn hold(arrival: Duration, wanted: [Span]) -> Int {
-  start = Clock.monotonic()
-  _ = tasks.sleep(arrival)
-  lock = acquire(wanted)
-  granted_at = (Clock.monotonic() - start).seconds()
-  _ = tasks.sleep(10s)
-  lock.unlock()
-  granted_at
-}
 
 test "a lock is held until it's unlocked, or its block ends" {
   lock = acquire([writing(0, 10)])
@@ -39,35 +25,35 @@ test "a request for no bytes never waits" {
 }
 
 test "tasks wait only where their bytes overlap, and in the order that they came" {
-  sim.set_max_delay(0ms)
+  timer = Timer()
   wanted = [reading(0, 10), writing(5, 15), reading(5, 6), reading(0, 5), writing(15, 20)]
-  expect tasks.map_index(5, n => hold(1s * n, [wanted[n]])) == [0, 10, 20, 3, 4]
+  expect tasks.map_index(5, n => timer.hold(n, [wanted[n]])) == [0, 10, 20, 3, 4]
 }
 
 test "requests that name the same ranges in opposite orders don't deadlock" {
-  sim.set_max_delay(0ms)
+  timer = Timer()
   (low, high) = (writing(0, 10), writing(20, 30))
   wanted: List<List<Span>> = [[low], [low, high], [high, low], [high]]
-  expect tasks.map_index(4, n => hold(1s * n, wanted[n])) == [0, 10, 20, 30]
+  expect tasks.map_index(4, n => timer.hold(n, wanted[n])) == [0, 10, 20, 30]
 }
 
 test "a release wakes only the task that can proceed" {
-  sim.set_max_delay(0ms)
-  _ = tasks.map_index(21, n => hold(1ms * n, [writing(0, 10)]))
+  timer = Timer()
+  _ = tasks.map_index(21, n => timer.hold(0, [writing(0, 10)]))
 
   // Each of the 20 waiters looks once before it sleeps, and once when it's woken.
   expect Locks.is_granted.calls.size == 40
 }
 
 test "a waiter that times out lets in the tasks behind it" {
-  sim.set_max_delay(0ms)
+  timer = Timer()
   (_, _, granted_at) = tasks.all(
-    () => hold(0s, [reading(0, 10)]),
+    () => timer.hold(0, [reading(0, 10)]),
     () => {
       _ = tasks.sleep(1s)
       expect acquire([writing(0, 10)], 4s) fails :timed_out
     },
-    () => hold(2s, [reading(0, 10)]),
+    () => timer.hold(2, [reading(0, 10)]),
   )
 
   expect granted_at == 5 and is_all_free()
@@ -110,14 +96,14 @@ test "a waiter that's stopped by another task's panic leaves the line" {
 }
 
 test "a holder that's near its memory limit as it unlocks still wakes its 5,000 waiters" {
-  sim.set_max_delay(0ms)
+  timer = Timer()
   (_, granted_at) = tasks.all(
     () => tasks.isolated(limits: tasks.Limits { memory: 32 << 10 }, () => {
       lock = acquire([writing(0, 10)])
       _ = tasks.sleep(2s)
       lock.unlock()
     }),
-    () => tasks.map_index(5000, _ => hold(1s, [reading(0, 10)])),
+    () => tasks.map_index(5000, _ => timer.hold(1, [reading(0, 10)])),
   )
 
   expect granted_at.all(second => second == 2)
@@ -130,7 +116,7 @@ test "however a thread lets go, and wherever a limit stops it, all of its waiter
   way_out: WayOut,
   ballast: u8,
 ) {
-  sim.set_max_delay(0ms)
+  timer = Timer()
   sim.allow_panics(1)
   waiters = each(3, max_late_wakes, 5000)
   _reader = acquire([reading(10, 20)])
@@ -154,7 +140,7 @@ test "however a thread lets go, and wherever a limit stops it, all of its waiter
 
       expect used.all(byte => byte == 0)
     }) catch tasks.StopReport(_) {},
-    () => tasks.map_index(waiters, _ => hold(1s, [reading(0, 5)])),
+    () => tasks.map_index(waiters, _ => timer.hold(1, [reading(0, 5)])),
   )
 
   expect granted_at.all(second => second == 2)
@@ -214,14 +200,14 @@ test "shrinking keeps only what was held inside the range" {
 }
 
 test "waiters follow a holder that releases as it goes" {
-  sim.set_max_delay(0ms)
+  timer = Timer()
   var lock = acquire([writing(0, 30)])
   (_, granted_at) = tasks.all(
     () => for start in 0..30 by 10 {
       _ = tasks.sleep(1s)
       lock.release(start, start + 10)
     },
-    () => tasks.map([25, 5, 15], start => hold(0s, [reading(start, start + 1)])),
+    () => tasks.map([25, 5, 15], start => timer.hold(0, [reading(start, start + 1)])),
   )
 
   expect granted_at == [3, 1, 2]
@@ -236,7 +222,7 @@ test "a downgrade changes only the exclusive bytes in its range, and pieces join
 }
 
 test "a downgrade lets in the readers that are ahead of every waiting writer" {
-  sim.set_max_delay(0ms)
+  timer = Timer()
   var lock = acquire([writing(0, 10)])
   wanted = [reading(0, 10), reading(0, 10), writing(0, 10), reading(0, 10)]
   (_, granted_at) = tasks.all(
@@ -246,14 +232,14 @@ test "a downgrade lets in the readers that are ahead of every waiting writer" {
       _ = tasks.sleep(25s)
       lock.release(0, 10)
     },
-    () => tasks.map_index(4, n => hold(1s * n, [wanted[n]])),
+    () => tasks.map_index(4, n => timer.hold(n, [wanted[n]])),
   )
 
   expect granted_at == [5, 5, 30, 40]
 }
 
 test "the parts of a split lock are given up separately, and both stay ahead of the waiters" {
-  sim.set_max_delay(0ms)
+  timer = Timer()
   var lock = acquire([writing(0, 30)])
   wanted = [reading(0, 5), reading(15, 16), reading(5, 25)]
   (_, granted_at) = tasks.all(
@@ -266,54 +252,42 @@ test "the parts of a split lock are given up separately, and both stay ahead of 
       _ = tasks.sleep(1s)
       middle.unlock()
     },
-    () => tasks.map(wanted, span => hold(0s, [span])),
+    () => tasks.map(wanted, span => timer.hold(0, [span])),
   )
 
   expect granted_at == [2, 3, 3]
 }
 
 test "a reader of 40 ranges waits until the last write among them is gone, even from a split part" {
-  sim.set_max_delay(0ms)
+  timer = Timer()
   wanted = List.filled_by(40, n => reading(10 * n, 10 * n + 5))
   writes = [writing(0, 5), writing(200, 205), writing(390, 395)]
   var lock = acquire(writes + wanted.filter(span => not writes.any(own => own.range == span.range)))
-  start = Clock.monotonic()
   _ = tasks.all(
     () => {
-      _ = tasks.sleep(1s)
+      timer.wait_for(1)
       lock.downgrade(200, 205)
-      _ = tasks.sleep(1s)
+      timer.wait_for(2)
       lock.release(390, 395)
-      _ = tasks.sleep(1s)
+      timer.wait_for(3)
       var part = lock.split_off(0, 5)
-      _ = tasks.sleep(1s)
+      timer.wait_for(4)
       replace(edit lock, acquire([])).unlock()
-      _ = tasks.sleep(1s)
+      timer.wait_for(5)
       part.downgrade(0, 5)
-      _ = tasks.sleep(1s)
+      timer.wait_for(6)
     },
     () => {
       reader = acquire(wanted)
-      expect Clock.monotonic() - start == 5s and reader.held() == wanted
+      expect timer.now() == 5 and reader.held() == wanted
     },
   )
 }
 
-type Session { locks: List<Lock> = [] }
-
-shared port Sessions = Session { open, close }
-
-fn Session.open(edit self) {
-  var lock = try_acquire([writing(0, 10), writing(1 << 20, 1 << 30)]) else return
-  lock.release(5, 1 << 29)
-  @locks.push(lock)
-}
-
-fn Session.close(edit self) { @locks.clear() }
-
 // Neither would compile if the package used an `atomic` block.
 test "a lock can be used in a shared type, and in an atomic block" with Sessions = Session {} {
-  Sessions.open()
+  Sessions.try_acquire([writing(0, 10), writing(1 << 20, 1 << 30)])
+  Sessions.release(5, 1 << 29)
   expect atomic Locks { is_free([writing(5, 10)]) and not is_free([writing(0, 5)]) }
   Sessions.close()
   expect is_all_free()

@@ -1,10 +1,10 @@
 // Growing a lock, through the calls that a user has. The numbered cases are the ticket's.
 
 import cores
-import rangelock { Deadlock, Lock, Locks, Span, acquire, reading, try_acquire, writing }
+import rangelock { Deadlock, Locks, acquire, reading, writing }
 import sim
 import tasks
-import ./helpers { Timer, is_all_free, is_free }
+import ./helpers { Session, Sessions, Timer, is_all_free, is_free }
 
 with Locks = rangelock.new()
 
@@ -297,23 +297,13 @@ test "a thread that's stopped while it waits to grow leaves nothing behind" {
   expect is_all_free()
 }
 
-type Session { locks: List<Lock> = [] }
-
-shared port Sessions = Session { open, extend, close }
-
-fn Session.open(edit self) { @locks.push(try_acquire([reading(0, 10)]) else return) }
-
-fn Session.extend(edit self, end: Int) -> Bool { @locks[0].try_grow([writing(0, end)]) }
-
-fn Session.close(edit self) { @locks.clear() }
-
 test "a lock can grow in a shared type, and in an atomic block" with Sessions = Session {} {
   sim.allow_panics(1)
-  Sessions.open()
+  Sessions.try_acquire([reading(0, 10)])
 
   // The lock belongs to the session, so it outlasts the task that grew it.
   expect tasks.isolated(() => {
-    if Sessions.extend(1 << 20) { panic("a bug after the growth") }
+    if Sessions.try_grow([writing(0, 1 << 20)]) { panic("a bug after the growth") }
   }) fails tasks.StopReport { .. }
 
   var lock = acquire([])

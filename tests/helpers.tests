@@ -1,6 +1,6 @@
-// What the tests in this folder share.
+// What the tests of whole calls share.
 
-import rangelock { Span, acquire, try_acquire, writing }
+import rangelock { Lock, Span, acquire, try_acquire, writing }
 import sim
 import tasks
 
@@ -30,3 +30,20 @@ pub fn Timer.hold(self, second: Int, wanted: [Span]) -> Int {
   @wait_for(granted_at + 10)
   granted_at
 }
+
+// Keeps locks in a shared type, and makes the calls that don't wait from its methods.
+pub data Session { locks: List<Lock> = [] }
+
+pub shared port Sessions = Session { try_acquire, acquire_free, try_grow, release, close }
+
+pub fn Session.try_acquire(edit self, wanted: [Span]) {
+  @locks.push(try_acquire(wanted) else return)
+}
+
+pub fn Session.acquire_free(edit self, wanted: Span) { @locks.push(rangelock.acquire_free(wanted)) }
+
+pub fn Session.try_grow(edit self, wanted: [Span]) -> Bool { @locks[0].try_grow(wanted) }
+
+pub fn Session.release(edit self, start: Int, end: Int) { @locks[0].release(start, end) }
+
+pub fn Session.close(edit self) { @locks.clear() }

@@ -4,7 +4,7 @@
 import rangelock { Lock, Locks, Range, Span, acquire, acquire_free, reading, try_acquire, writing }
 import sim
 import tasks
-import ./helpers { Timer, is_all_free, is_free }
+import ./helpers { Session, Sessions, Timer, is_all_free, is_free }
 
 with Locks = rangelock.new()
 
@@ -197,17 +197,9 @@ test "a thread that's stopped by a memory limit during the call leaves nothing b
   expect is_all_free()
 }
 
-type Session { locks: List<Lock> = [] }
-
-shared port Sessions = Session { open, close }
-
-fn Session.open(edit self) { @locks.push(acquire_free(writing(0, 100))) }
-
-fn Session.close(edit self) { @locks.clear() }
-
 test "it works in a shared type, and in an atomic block" with Sessions = Session {} {
   reader = acquire([reading(20, 30)])
-  Sessions.open()
+  Sessions.acquire_free(writing(0, 100))
   expect atomic Locks {
     acquire_free(reading(0, 1 << 30)).held() == [reading(20, 30), reading(100, 1 << 30)]
   }
