@@ -1,4 +1,7 @@
-// Compares whole calls with the model. Each of the model's bytes stands for `unit` real ones, so
+// The tests of whole calls that have to see their steps or the package's constants. Those that need
+// only what a user has are in tests/.
+//
+// Some compare the calls with the model. Each of the model's bytes stands for `unit` real ones, so
 // the same requests fall in one block, cross the edges of several, or are wide.
 
 import cores
@@ -6,6 +9,7 @@ import random { Rng }
 import sim
 import ./model { Model }
 import ./samples { Sampler, SmallSpan, buffer_size, byte_modes, is_tidy }
+import ./tests/helpers { Timer, is_free }
 
 const units = [1, striping.block_size / 2 + 1, striping.max_narrow_size / 3]
 const sampler = Sampler { min_size: 0, one_write_in: 2 }
@@ -414,6 +418,58 @@ test "a wake that comes late doesn't reach the next waiter" {
   )
 
   expect Locks.is_granted.calls.map(call => call.result) == [false, true]
+}
+
+type WayOut = unlock | drop | release | shrink | downgrade | split_off | time_out | grow
+
+// The ballast has the holder stopped before its call, at some step of it, or not at all.
+test "however a thread lets go, and wherever a limit stops it, all of its waiters are woken" (
+  way_out: WayOut,
+  ballast: u8,
+) {
+  timer = Timer()
+  sim.allow_panics(1)
+  waiters = each(3, max_late_wakes, 5000)
+  _reader = acquire([reading(10, 20)])
+  (_, granted_at) = tasks.all(
+    () => tasks.isolated(limits: tasks.Limits { memory: 32 << 10 }, () => {
+      var lock = acquire([writing(0, if way_out is :time_out { 20 } else { 10 })], 2s) catch _ {
+        return
+      }
+
+      _ = tasks.sleep(2s)
+      used = List.filled(160 * Int(ballast), u8(0))
+      match way_out {
+        :unlock => lock.unlock()
+        :release => lock.release(0, 10)
+        :shrink => lock.shrink_to(5, 10)
+        :downgrade => lock.downgrade(0, 10)
+        :split_off => lock.split_off(0, 5).unlock()
+        :grow => lock.grow([writing(0, 10), writing(20, 1 << 20)])
+        :drop | :time_out => {}
+      }
+
+      expect used.all(byte => byte == 0)
+    }) catch tasks.StopReport(_) {},
+    () => tasks.map_index(waiters, _ => timer.hold(1, [reading(0, 5)])),
+  )
+
+  expect granted_at.all(second => second == 2)
+  expect is_free([writing(0, 10)])
+}
+
+test "on several cores, no thread is woken before it can proceed" (modes: [[Mode; 4]; 3]) {
+  simulate(only: [], () => {
+    // Wide requests go straight to the line.
+    cores.each(
+      modes.size,
+      core => for mode in modes[core] { _lock = acquire([Span { ..writing(0, 1 << 30), mode }]) },
+    )
+
+    // A waiter looks once before it sleeps, and again each time that it's woken.
+    in_vain = Locks.is_granted.calls.filter(call => call.result == false)
+    expect Set.of(in_vain.map(call => call.args.key.id)).size == in_vain.size
+  })
 }
 
 type Counter { count: Int = 0 }

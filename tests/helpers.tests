@@ -1,4 +1,4 @@
-// What the tests of whole calls share.
+// What the tests in this folder share. steps.tests uses some of it too.
 
 import rangelock { Lock, Span, acquire, try_acquire, writing }
 import sim
