@@ -1,5 +1,4 @@
-// Checks that taking what's free stays quick among many holders. The first two jobs are the
-// ticket's cases 7 and 8.
+// Checks that taking what's free stays quick among many holders.
 
 import rangelock { Lock, Locks, Span, reading, writing }
 import ./timing { exit_code, is_quick, time_of }

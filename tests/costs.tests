@@ -142,7 +142,7 @@ test "editing one header takes no longer for the other ranges of the lock, or of
   })
 }
 
-test "nor does it if the lock holds up a backup only through another waiter" {
+test "editing one header takes no longer in a larger file, past a backup that's held up by a chain" {
   edit_made = each(Edit.all)
   expect_flat(page_count => {
     link: List<Span> = [header(0, :exclusive), header(page_count + 1, :exclusive)]
@@ -170,7 +170,7 @@ fn steps_hand_over_hand(page_count: Int, held: Shape, wanted: Shape) -> Int {
   }
 }
 
-test "nor does it if no one byte keeps the waiter out for long" {
+test "editing one header takes no longer in a larger file, if the waiter's conflict keeps moving" {
   (held, wanted) = each((Shape.whole_file, Shape.headers), (Shape.headers, Shape.whole_file))
   expect_flat(page_count => steps_hand_over_hand(page_count, held, wanted))
 }

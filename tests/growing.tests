@@ -1,4 +1,4 @@
-// Growing a lock, through the calls that a user has. The numbered cases are the ticket's.
+// Growing a lock, through the calls that a user has.
 
 import cores
 import rangelock { Deadlock, Locks, acquire, reading, writing }
@@ -8,7 +8,7 @@ import ./helpers { Session, Sessions, Timer, is_all_free, is_free }
 
 with Locks = rangelock.new()
 
-test "1: each byte gets the stronger of its old and asked modes" {
+test "each byte gets the stronger of its old and asked modes" {
   var lock = acquire([reading(0, 100), writing(200, 300)])
   wanted = [writing(40, 60), reading(100, 150), reading(250, 350)]
   if each(true, false) { lock.grow(wanted, 0s) } else { expect lock.try_grow(wanted) }
@@ -16,7 +16,7 @@ test "1: each byte gets the stronger of its old and asked modes" {
     == [reading(0, 40), writing(40, 60), reading(60, 150), writing(200, 300), reading(300, 350)]
 }
 
-test "2: an upgrade passes the writer that it holds up, and later requests wait behind it" {
+test "an upgrade passes the writer that it holds up, and later requests wait behind it" {
   timer = Timer()
   (upgraded_at, _, writer_at, reader_at) = tasks.all(
     () => {
@@ -39,7 +39,7 @@ test "2: an upgrade passes the writer that it holds up, and later requests wait 
   expect Locks.is_granted.calls.size == 6
 }
 
-test "3: a growth waits behind a request that its lock doesn't hold up" {
+test "a growth waits behind a request that its lock doesn't hold up" {
   timer = Timer()
   _ = tasks.all(
     () => {
@@ -61,7 +61,7 @@ test "3: a growth waits behind a request that its lock doesn't hold up" {
   )
 }
 
-test "4: a growth passes a chain, and stays ahead when the chain is broken" {
+test "a growth passes a chain, and stays ahead when the chain is broken" {
   timer = Timer()
   (_, _, granted_at) = tasks.all(
     () => {
@@ -87,7 +87,7 @@ test "4: a growth passes a chain, and stays ahead when the chain is broken" {
   expect granted_at == 6
 }
 
-test "5: the second of two readers to upgrade is refused at once, and keeps its bytes" {
+test "the second of two readers to upgrade is refused at once, and keeps its bytes" {
   timer = Timer()
   _ = tasks.all(
     () => {
@@ -109,7 +109,7 @@ test "5: the second of two readers to upgrade is refused at once, and keeps its 
   )
 }
 
-test "6: the growth that would close a circle of three is refused" {
+test "the growth that would close a circle of three is refused" {
   timer = Timer()
   _ = tasks.all(
     () => {
@@ -137,7 +137,7 @@ test "6: the growth that would close a circle of three is refused" {
   )
 }
 
-test "7: a growth that times out gains nothing, and lets in those behind it" {
+test "a growth that times out gains nothing, and lets in those behind it" {
   timer = Timer()
   var lock = acquire([reading(0, 100)])
   _other = acquire([reading(0, 10)])

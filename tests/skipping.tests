@@ -1,5 +1,4 @@
-// Taking what's free of a range, through the calls that a user has. The numbered cases are the
-// ticket's.
+// Taking what's free of a range, through the calls that a user has.
 
 import rangelock { Lock, Locks, Range, Span, acquire, acquire_free, reading, try_acquire, writing }
 import sim
@@ -8,17 +7,17 @@ import ./helpers { Session, Sessions, Timer, is_all_free, is_free }
 
 with Locks = rangelock.new()
 
-test "1: a reader skips the bytes that are being written" {
+test "a reader skips the bytes that are being written" {
   _others = [acquire([writing(20, 30)]), acquire([reading(50, 60)])]
   expect acquire_free(reading(0, 100)).held() == [reading(0, 20), reading(30, 100)]
 }
 
-test "2: a writer skips the bytes that are held at all" {
+test "a writer skips the bytes that are held at all" {
   _others = [acquire([writing(20, 30)]), acquire([reading(50, 60)])]
   expect acquire_free(writing(0, 100)).held() == [writing(0, 20), writing(30, 50), writing(60, 100)]
 }
 
-test "3: a lock may get nothing, and skipped bytes don't come to it later" {
+test "a lock may get nothing, and skipped bytes don't come to it later" {
   writer = acquire([writing(0, 100)])
   (busy, empty) = (acquire_free(reading(10, 90)), acquire_free(writing(200, 200)))
   expect busy.held().is_empty() and empty.held().is_empty()
@@ -26,7 +25,7 @@ test "3: a lock may get nothing, and skipped bytes don't come to it later" {
   expect is_all_free() and busy.held().is_empty()
 }
 
-test "4: bytes that were released or downgraded are free" {
+test "bytes that were released or downgraded are free" {
   var writer = acquire([writing(0, 100)])
   writer.release(40, 60)
   writer.downgrade(0, 10)
@@ -34,7 +33,7 @@ test "4: bytes that were released or downgraded are free" {
     == [reading(0, 10), reading(40, 60), reading(100, 200)]
 }
 
-test "5: others wait for the bytes that it got, and not for those that it skipped" {
+test "others wait for the bytes that it got, and not for those that it skipped" {
   timer = Timer()
   var others: List<Lock> = [acquire([writing(20, 30)])], lock = acquire_free(writing(0, 100))
   (_, writer_at, reader_at) = tasks.all(
@@ -54,7 +53,7 @@ test "5: others wait for the bytes that it got, and not for those that it skippe
   expect Locks.is_granted.calls.size == 4
 }
 
-test "6: the lock can grow into the bytes that it skipped" {
+test "the lock can grow into the bytes that it skipped" {
   timer = Timer()
   _ = tasks.all(
     () => timer.hold(0, [writing(20, 30)]),

@@ -1,10 +1,11 @@
-// 10,000 readers share an index, and a writer asks for half of each of its 8,192 entries.
+// 10,000 readers share an index, and a writer asks for half of each of its 8,192 entries. Checks
+// that the writer times out quickly, and in little memory.
 
 import rangelock { Locks, Span, acquire, reading, writing }
 import tasks
+import ./timing { Trial, report, time_limit, time_of }
 
 const index = reading(0, 131_072)
-const time_limit = 2s
 
 fn times_out(wanted: [Span], is_growth: Bool) -> Bool {
   if is_growth {
@@ -22,14 +23,16 @@ fn main() {
   for is_growth in [false, true] {
     with Locks = rangelock.new() {
       var readers = List.filled_by(10_000, _ => acquire([index]))
-      (start, limits) = (Clock.monotonic(), tasks.Limits { memory: 64 << 20 })
-      if not tasks.isolated(limits: limits, () => times_out(wanted, is_growth)) {
-        panic("the writer didn't just time out")
-      }
+      limits = tasks.Limits { memory: 64 << 20 }
+      time = time_of(
+        () => if not tasks.isolated(limits: limits, () => times_out(wanted, is_growth)) {
+          panic("the writer didn't just time out")
+        }
+      )
 
-      time = Clock.monotonic() - start
-      Console.print("timed out after {time}")
-      if time >= time_limit { panic("the writer was slow") }
+      if not report("timing out", Trial { time, limit: time_limit }) {
+        panic("the writer was slow")
+      }
 
       readers.clear()
       if acquire(wanted, 0s).held() != wanted { panic("the writer doesn't list its ranges") }
