@@ -31,7 +31,8 @@ fn new_shards() -> List<Shard> {
 }
 
 // Another buffer's id could name a request here, and release bytes that someone is writing. So
-// every method that takes a Key reads its id through this, even if an earlier step has checked it.
+// a method that may be the first to hear of a caller's lock takes its Key, and reads the id through
+// this. The others take a bare id, which a shard has already checked or given out.
 fn Shard.id_of(self, key: Key) -> RequestId {
   if key.buffer != @buffer { panic("a Lock was used under the Locks of another buffer") }
   key.id
@@ -80,12 +81,12 @@ internal fn Shard.has_holder_in_way(self, _at: Int, span: Span) -> Bool {
 internal fn Shard.mark(
   edit self,
   _at: Int,
-  key: Key,
+  id: RequestId,
   pieces: [Span],
   fence: Fence,
 ) -> List<RequestId> {
   @stripe.move_fence(fence)
-  @stripe.mark(@id_of(key), pieces)
+  @stripe.mark(id, pieces)
   @stripe.freeze_strangers(pieces)
 }
 
@@ -107,19 +108,21 @@ internal fn Shard.freeze(
 
 internal fn Shard.note_known(edit self, _at: Int, id: RequestId) { @stripe.note_known(id) }
 
-internal fn Shard.weaken_marks(edit self, _at: Int, key: Key, range: Range, how: Weakening) {
-  @stripe.weaken_marks(@id_of(key), range, how)
+internal fn Shard.weaken_marks(edit self, _at: Int, id: RequestId, range: Range, how: Weakening) {
+  @stripe.weaken_marks(id, range, how)
 }
 
-internal fn Shard.split_marks(edit self, _at: Int, key: Key, range: Range, part: RequestId) {
-  @stripe.split_marks(@id_of(key), range, part)
+internal fn Shard.split_marks(edit self, _at: Int, id: RequestId, range: Range, part: RequestId) {
+  @stripe.split_marks(id, range, part)
 }
 
-internal fn Shard.copy_marks(edit self, _at: Int, growth: Key, key: Key) {
-  @stripe.copy_marks(@id_of(growth), @id_of(key))
+internal fn Shard.copy_marks(edit self, _at: Int, growth: RequestId, lock: RequestId) {
+  @stripe.copy_marks(growth, lock)
 }
 
-internal fn Shard.unmark(edit self, _at: Int, key: Key) { @stripe.unmark(@id_of(key), key.start) }
+internal fn Shard.unmark(edit self, _at: Int, id: RequestId, start: Offset) {
+  @stripe.unmark(id, start)
+}
 
 // The arbiter's operations, which arbiter.stet describes.
 
@@ -143,13 +146,12 @@ internal type Decision = granted | queued(tasks.Notify) | refused
 internal fn Shard.decide(
   edit self,
   _at: Int,
-  key: Key,
+  id: RequestId,
   take footprint: Footprint,
   strangers: [Stranger],
   may_wait: Bool,
   grows: Key?,
 ) -> Decision uses tasks {
-  id = @id_of(key)
   ticket = @arbiter.decide(
     id,
     footprint,
@@ -170,23 +172,23 @@ internal fn Shard.decide(
 internal fn Shard.grant_free_part(
   edit self,
   _at: Int,
-  key: Key,
+  id: RequestId,
   wanted: Span,
   strangers: [Stranger],
 ) -> Footprint uses tasks {
-  @arbiter.grant_free_part(@id_of(key), wanted, strangers, slot => @signals[slot].wake_all())
+  @arbiter.grant_free_part(id, wanted, strangers, slot => @signals[slot].wake_all())
 }
 
-internal fn Shard.absorb(edit self, _at: Int, key: Key, growth: Key) {
-  @arbiter.absorb(@id_of(key), @id_of(growth))
+internal fn Shard.absorb(edit self, _at: Int, lock: RequestId, growth: RequestId) {
+  @arbiter.absorb(lock, growth)
 }
 
-internal fn Shard.is_granted(self, _at: Int, key: Key) -> Bool { @arbiter.is_granted(@id_of(key)) }
+internal fn Shard.is_granted(self, _at: Int, id: RequestId) -> Bool { @arbiter.is_granted(id) }
 
 internal fn Shard.knows(self, _at: Int, key: Key) -> Bool { @arbiter.knows(@id_of(key)) }
 
-internal fn Shard.admit(edit self, _at: Int, key: Key, held: Footprint) {
-  @arbiter.admit(@id_of(key), held)
+internal fn Shard.admit(edit self, _at: Int, id: RequestId, held: Footprint) {
+  @arbiter.admit(id, held)
 }
 
 internal fn Shard.weaken(edit self, _at: Int, key: Key, range: Range, how: Weakening) -> LateWakes

@@ -93,7 +93,7 @@ fn claim_rest(key: Key, wanted: [Span], edit stripes: StripeSet) fails Refusal {
 fn arbitrate(wanted: [Span], may_wait: Bool, grows: Key? = none) -> (Lock, Decision) {
   footprint = Footprint(wanted)
   (lock, strangers, met) = inquire(footprint.spans())
-  decision = Locks.decide(central, lock.key, footprint, strangers, may_wait, grows)
+  decision = Locks.decide(central, lock.key.id, footprint, strangers, may_wait, grows)
   for (id, at) in met { Locks.note_known(at, id) }
   (lock, decision)
 }
@@ -102,11 +102,11 @@ fn arbitrate(wanted: [Span], may_wait: Bool, grows: Key? = none) -> (Lock, Decis
 // The marks then come off the skipped bytes, which would otherwise send requests to the arbiter.
 fn arbitrate_free_part(wanted: Span) -> Lock {
   (lock, strangers, met) = inquire([wanted])
-  skipped = Locks.grant_free_part(central, lock.key, wanted, strangers)
+  skipped = Locks.grant_free_part(central, lock.key.id, wanted, strangers)
   for (id, at) in met { Locks.note_known(at, id) }
   for span in skipped.spans() {
     for at in lock.key.stripes.intersection(StripeSet.covering(span.range)).numbers() {
-      Locks.weaken_marks(at, lock.key, span.range, :release)
+      Locks.weaken_marks(at, lock.key.id, span.range, :release)
     }
   }
 
@@ -123,7 +123,7 @@ inline fn inquire(wanted: [Span]) -> (Lock, List<Stranger>, List<(RequestId, Str
   var met = List<(RequestId, StripeNumber)>()
   for at in spread.stripes.numbers() {
     pieces = spread.pieces_in(at, wanted)
-    for id in Locks.mark(at, key, pieces, fence) { met.push((id, at)) }
+    for id in Locks.mark(at, key.id, pieces, fence) { met.push((id, at)) }
   }
 
   if not unswept.is_empty() {
@@ -141,7 +141,7 @@ inline fn inquire(wanted: [Span]) -> (Lock, List<Stranger>, List<(RequestId, Str
 
 fn wait_for_grant(key: Key, decision: Decision, timeout: Duration) {
   if decision is :queued(signal)
-      and not signal.wait_until(timeout, () => Locks.is_granted(central, key)) {
+      and not signal.wait_until(timeout, () => Locks.is_granted(central, key.id)) {
     fail tasks.cancel_reason() else :timed_out
   }
 }
@@ -157,8 +157,8 @@ fn absorb(edit lock: Lock, take growth: Lock) {
 
   key = Key { ..lock.key, stripes: lock.key.stripes.union(growth.key.stripes) }
   replace(edit lock, Lock { key }).cancel_cleanup()
-  for at in growth.key.stripes.numbers() { Locks.copy_marks(at, growth.key, key) }
-  Locks.absorb(central, key, growth.key)
+  for at in growth.key.stripes.numbers() { Locks.copy_marks(at, growth.key.id, key.id) }
+  Locks.absorb(central, key.id, growth.key.id)
 }
 
 // Freezes a request in all of its stripes, and returns what it holds, or none if it has ended.
@@ -192,10 +192,10 @@ unique type Wakes { signals: LateWakes } cleanup Locks.wake(uncontended, signals
 fn end_request(key: Key) {
   home = home_of(key.id)
   if home != central and Locks.try_end(home, key) {
-    for at in key.stripes.without(home).numbers() { Locks.unmark(at, key) }
+    for at in key.stripes.without(home).numbers() { Locks.unmark(at, key.id, key.start) }
   } else {
     _wakes = Wakes { signals: Locks.end(central, key) }
-    for at in key.stripes.numbers() { Locks.unmark(at, key) }
+    for at in key.stripes.numbers() { Locks.unmark(at, key.id, key.start) }
   }
 }
 
@@ -209,7 +209,7 @@ fn weaken(key: Key, range: Range, how: Weakening) {
 
   hand_over(key)
   _wakes = Wakes { signals: Locks.weaken(central, key, range, how) }
-  for at in touched.numbers() { Locks.weaken_marks(at, key, range, how) }
+  for at in touched.numbers() { Locks.weaken_marks(at, key.id, range, how) }
 }
 
 // Unlike the other calls, this is a series of releases.
@@ -232,7 +232,7 @@ fn split(key: Key, range: Range) -> Lock {
 
   hand_over(key)
   part = Lock { key: Key { ..key, id: Locks.split_off(central, key, range), stripes } }
-  for at in stripes.numbers() { Locks.split_marks(at, key, range, part.key.id) }
+  for at in stripes.numbers() { Locks.split_marks(at, key.id, range, part.key.id) }
   part
 }
 
@@ -257,7 +257,7 @@ fn hand_over(key: Key) {
   if not was_claimed(key) or Locks.knows(central, key) { return }
 
   held = freeze(key.id, key.start) else panic("a request that has a Lock hasn't ended")
-  Locks.admit(central, key, held)
+  Locks.admit(central, key.id, held)
 }
 
 // The claims above are written in these terms.

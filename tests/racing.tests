@@ -1,7 +1,7 @@
 // Threads on several cores, in whatever order the simulation runs them.
 
 import cores
-import rangelock { Deadlock, Locks, Mode, Span, acquire }
+import rangelock { Deadlock, Locks, Mode, Span, acquire, writing }
 import tasks
 import ../model { clash }
 import ../samples { SmallRange, SmallSpan, byte_modes }
@@ -77,4 +77,18 @@ test "on several cores, growing locks keep their bytes and never deadlock" (jobs
   }))
 
   expect is_all_free()
+}
+
+test "on several cores, no thread is woken before it can proceed" (modes: [[Mode; 4]; 3]) {
+  simulate(only: [], () => {
+    // Wide requests go straight to the line.
+    cores.each(
+      modes.size,
+      core => for mode in modes[core] { _lock = acquire([Span { ..writing(0, 1 << 30), mode }]) },
+    )
+
+    // A waiter looks once before it sleeps, and again each time that it's woken.
+    in_vain = Locks.is_granted.calls.filter(call => call.result == false)
+    expect Set.of(in_vain.map(call => call.args.id)).size == in_vain.size
+  })
 }
